@@ -1,0 +1,16 @@
+# The protocol
+
+Each datagram holds one message: the four bytes `HMD1`, one byte for its kind, and then its fields.
+Numbers are unsigned and big-endian, and take 8 bytes unless a size is given. A datagram that isn't
+exactly one of these messages is ignored.
+
+| Kind | Name | Sent by | Fields |
+|-|-|-|-|
+| 1 | join | speaker | session; room (32 bytes of UTF-8, padded with zeros) |
+| 129 | welcome | server | session |
+| 130 | refused | server | reason (1 byte): 0 for an unknown room, 1 for an occupied one |
+
+## Joining
+A speaker sends `join` with a session of 0, and gets a `welcome` with a random session. It then sends
+`join` again with that session, which shows that its address is real. Until then it gets only one
+reply to each datagram, and a smaller one, so a forged sender can't aim the music at someone else.

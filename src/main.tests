@@ -1,0 +1,89 @@
+// These tests run the real main on a simulated network and clock.
+import server/scenarios { checkpoint, run_command, send_sigterm, udp_connect_to, write_bytes }
+import /share/wire { FromServer, Join }
+
+with scenarios
+
+fn with_server(scene: fn()) {
+  settings: [Str] = ["--listen", "127.0.0.1:8090", "--room", "chapel", "--room", "lounge"]
+  scenarios.run(main, settings: settings, scene)
+}
+
+// Returns the next message that arrives within the time limit.
+fn send(client: Str, bytes: [u8], limit: Duration = 50ms) -> FromServer? {
+  udp_connect_to(client, 8090)
+  reply = write_bytes(client, bytes, limit).bytes()
+  if reply.is_empty() { return none }
+  FromServer.decode(reply) else panic("the server sent something that isn't a message")
+}
+
+fn join(client: Str, room: RoomName, session: u64 = 0) -> FromServer? {
+  send(client, FromSpeaker.join(Join { session, room }).encode())
+}
+
+fn invitation(client: Str, room: RoomName) -> u64 {
+  some(:welcome(welcome)) = join(client, room) else panic("no welcome")
+  welcome.session
+}
+
+test "a room goes to the speaker that echoes its session" {
+  with_server(() => {
+    session = invitation("a", "chapel")
+    expect invitation("a", "chapel") == session
+    expect join("a", "chapel", session) is none
+    expect join("b", "chapel") == :refused(:occupied)
+    expect join("b", "chapel", session) == :refused(:occupied)
+    expect invitation("b", "lounge") != session
+  })
+}
+
+test "a caller that never echoes its session gets nothing more, and doesn't hold the room" {
+  with_server(() => {
+    _ = invitation("forged", "chapel")
+    expect send("forged", [], limit: 2s) is none
+    _ = join("a", "chapel", invitation("a", "chapel"))
+    expect join("forged", "chapel") == :refused(:occupied)
+  })
+}
+
+test "of speakers that join one room at once, exactly one gets it" {
+  with_server(() => {
+    got_in = simulate(only: [], () => {
+      tasks.map(["a", "b", "c"], client => {
+        join(client, "chapel") is some(:welcome(welcome))
+          and join(client, "chapel", welcome.session) is none
+      })
+    })
+
+    expect got_in.count(has_room => has_room) == 1
+  })
+}
+
+test "an unknown room is refused, and other datagrams get no reply" {
+  with_server(() => {
+    expect join("a", "cellar") == :refused(:unknown_room)
+    expect send("a", "HMD1") is none
+    expect send("a", FromServer.refused(:occupied).encode()) is none
+    expect send("a", List.filled(5000, u8(1))) is none
+  })
+}
+
+test "a shutdown is prompt" {
+  with_server(() => {
+    since = checkpoint()
+    send_sigterm()
+    expect since.exit_codes() == [0] and checkpoint().at - since.at < 1000
+  })
+}
+
+test "bad options are refused" {
+  scenarios.run(main, autostart: false, () => {
+    (options, complaint) = each(
+      ("", "at least one --room"),
+      ("--room a --room a", "named twice"),
+      ("--room {"a".repeat(33)}", "1 to 32 bytes"),
+    )
+    result = run_command("--listen 127.0.0.1:8090 {options}")
+    expect result.exit_code == 2 and result.stderr.contains(complaint)
+  })
+}
