@@ -1,0 +1,72 @@
+import system { FakeDisk }
+import ./recordings { chunk, format_fields, numbered_samples, riff, wav_file }
+
+with Fs, Disk, FileInfo, FileControl = FakeDisk.new()
+
+fn open_file(take bytes: List<u8>) -> Playlist {
+  Fs.files["a.wav"] = bytes
+  open(["a.wav"])
+}
+
+fn with_format(fields: [u8]) -> List<u8> {
+  riff(chunk("fmt ", fields) + chunk("data", [1, 0, 2, 0]))
+}
+
+test "any part of the music can be read, across the ends of files" {
+  Fs.files["a.wav"] = wav_file(8000, numbered_samples(0, 3))
+  Fs.files["b.wav"] = wav_file(8000, numbered_samples(3, 1))
+  Fs.files["c.wav"] = wav_file(8000, numbered_samples(4, 3))
+  playlist = open(["a.wav", "b.wav", "c.wav"])
+  expect playlist.length() == 7 and playlist.rate == 8000
+
+  start = each(0..=8)
+  count = each(0..=8)
+  expect playlist.read(start, count) == numbered_samples(start, min(count, max(7 - start, 0)))
+}
+
+test "mono plays in both channels, and other chunks are skipped" {
+  format = chunk("fmt ", format_fields(44_100, channels: 1))
+  playlist = open_file(riff(chunk("LIST", "odd") + format + chunk("data", [1, 0, 2, 0]) + format))
+  expect playlist.read(1, 9) == [Sample { left: 2, right: 2 }]
+}
+
+test "an extensible format is played if it holds PCM" {
+  fields = format_fields(48_000, tag: 0xFFFE) + List.filled(8, u8(0))
+  expect open_file(with_format(fields + [1] + List.filled(15, u8(0)))).length() == 1
+  expect open_file(with_format(fields + [3] + List.filled(15, u8(0)))) fails Unplayable {
+    problem: :not_pcm,
+    ..,
+  }
+}
+
+test "sound of an unknown size runs to the end of the file" {
+  var bytes = wav_file(8000, numbered_samples(0, 5))
+  for at in 40..44 { bytes[at] = 0xFF }
+  expect open_file(bytes).read(0, 9) == numbered_samples(0, 5)
+}
+
+test "a file that can't be played is refused, with the reason" {
+  (bytes, problem) = each(
+    (concat(["ID3 and then an MP3"]), wav.Problem.not_wav),
+    (riff(chunk("data", [1, 0, 2, 0])), wav.Problem.not_wav),
+    (with_format(format_fields(8000, bits: 24)), wav.Problem.not_pcm),
+    (with_format(format_fields(8000, channels: 6)), wav.Problem.not_pcm),
+    (with_format(format_fields(7999)), wav.Problem.bad_rate),
+    (wav_file(8000, []), wav.Problem.no_sound),
+    (copy wav_file(8000, numbered_samples(0, 2))[..51], wav.Problem.cut_off),
+  )
+  expect open_file(bytes) fails Unplayable(refusal) and refusal.problem == problem
+}
+
+test "files with different rates are refused" {
+  Fs.files["a.wav"] = wav_file(44_100, numbered_samples(0, 1))
+  Fs.files["b.wav"] = wav_file(48_000, numbered_samples(0, 1))
+  expect open(["a.wav", "b.wav"]) fails Unplayable { file: "b.wav", problem: :other_rate }
+}
+
+test "a damaged header is refused, or else all of its sound can be read" (at: u8, byte: u8) {
+  var bytes = wav_file(8000, numbered_samples(0, 4))
+  bytes[Int(at) % 44] = byte
+  playlist = open_file(bytes) catch Unplayable(_) { return }
+  expect playlist.read(0, 99).size == playlist.length()
+}

@@ -1,0 +1,104 @@
+// Reads a WAV file a piece at a time, since hours of music needn't fit in memory.
+import io
+import /share/sound { Sample, SampleRate }
+
+const pcm_tag: u16 = 1
+const extensible_tag: u16 = 0xFFFE  // The real tag then comes later in the chunk.
+const longest_format_chunk = 40
+
+// A program that wrote to a pipe couldn't go back and fill in the size.
+const unknown_size: u32 = 0xFFFF_FFFF
+
+pub table Problem | message: Literal {
+  not_wav         | "it isn't a WAV file"
+  not_pcm         | "only 16-bit PCM, in mono or stereo, can be played"
+  bad_rate        | "its sample rate isn't from 8,000 to 192,000"
+  no_sound        | "it has no sound"
+  cut_off         | "it ends too soon"
+  other_rate      | "its sample rate isn't that of the first file"
+}
+
+pub data Unplayable { file: Text, problem: Problem }
+
+Unplayable is Shown {
+  fn text(self) -> LogLine { "can't play {@file}: {@problem.message}" }
+}
+
+table Channels | bytes_per_sample: Int {
+  mono         | 2
+  stereo       | 4
+}
+
+data Format { channels: Channels, rate: SampleRate }
+
+pub type Recording {
+  file: io.File,
+  format: Format,
+  data_offset: Int,
+  pub readonly length: Size,  // in samples
+}
+
+pub fn Recording.rate(self) -> SampleRate { @format.rate }
+
+pub fn Recording.name(self) -> Str { @file.name }
+
+pub fn open(path: Path) -> Recording {
+  file = io.open(path)
+  (format, data_offset, length) = find_sound(file) catch Problem(problem) {
+    fail Unplayable { file: file.name, problem }
+  }
+
+  Recording { file, format, data_offset, length }
+}
+
+// Returns the format, the offset of the first sample, and the number of samples.
+fn find_sound(file: io.File) -> (Format, Int, Size) {
+  header = file.read_exact(0, 12) else fail Problem.not_wav
+  if not header.starts_with("RIFF") or not header.ends_with("WAVE") { fail Problem.not_wav }
+
+  var format: Format? = none, offset = header.size
+  loop {
+    chunk = file.read_exact(offset, 8) else fail Problem.no_sound
+    size = chunk.le32(4) else panic("a chunk's header ends with its size")
+    offset += chunk.size
+    if chunk.starts_with("fmt ") {
+      fields = file.read_exact(offset, min(Int(size), longest_format_chunk))
+      format = parse_format(fields else fail Problem.cut_off)
+    } else if chunk.starts_with("data") {
+      found = format else fail Problem.not_wav
+      rest_of_file = file.size() - offset
+      data_size = if size == unknown_size { rest_of_file } else { Int(size) }
+      if data_size > rest_of_file { fail Problem.cut_off }
+      length = data_size / found.channels.bytes_per_sample
+      if length <= 0 { fail Problem.no_sound }
+      return (found, offset, length)
+    }
+
+    offset += Int(size).round_up(2)
+  }
+}
+
+fn parse_format(fields: [u8]) -> Format fails Problem {
+  tag = if fields.le16(0) == extensible_tag { fields.le16(24) } else { fields.le16(0) }
+  if tag != pcm_tag or fields.le16(14) != 16 { fail :not_pcm }
+  channels: Channels = match fields.le16(2) {
+    some(1) => :mono
+    some(2) => :stereo
+    else => fail :not_pcm
+  }
+
+  rate = fields.le32(4) else fail :not_pcm
+  Format { channels, rate: SampleRate.of(Int(rate)) else fail :bad_rate }
+}
+
+pub fn Recording.read(self, start: Size, count: Size) -> List<Sample> {
+  require start + count <= @length
+
+  width = @format.channels.bytes_per_sample
+  bytes = @file.read_exact(@data_offset + start * width, count * width)
+    else fail Unplayable { file: @file.name, problem: :cut_off }
+  match @format.channels {
+    :mono => sound.from_mono_pcm(bytes)
+    :stereo => sound.from_stereo_pcm(bytes)
+  }
+}
