@@ -1,0 +1,113 @@
+// Works out a speaker's clock from its reports, separating steady drift from network jitter.
+//
+// The speaker read its counter at some time between the question and the answer, so a quick round
+// trip pins the time down, and a slow one says little. Only the quickest are used, and they're
+// chosen without looking at the count, so a wild count has no better chance than an honest one.
+// Every figure is then a median, which one wild count can't drag.
+import sorted
+import /share/sound { SampleRate }
+
+// The quickest reading in each period is kept, for about two minutes. That's long enough to measure
+// drift to a few parts in a million, and short enough to follow a crystal as it warms up.
+const period = 1s
+const max_points = 120
+
+const points_for_estimate = 3  // the fewest whose median survives a wild one
+const points_for_drift = 10    // with fewer, a slope would be mostly jitter
+const points_for_offset = 31   // more would be steadier, but slower to notice a jump
+
+pub data Reading { asked_at: Duration, answered_at: Duration, played: Size }
+
+// All in seconds. `offset` is the sound that had been played, less the server's time.
+data Point { time: F64, offset: F64, round_trip: F64 }
+
+// A straight line from the server's time to the speaker's count.
+pub type Estimate {
+  rate: SampleRate,
+  offset_at_zero: F64,
+  pub readonly drift: F64,  // 0.0001 if the speaker is fast by 100 in a million
+
+  // If the network is slower one way than the other, no report shows it. This is how far off that
+  // could put the line.
+  pub readonly uncertainty: Duration,
+}
+
+// Returns how many samples the speaker will have played by `time`.
+pub fn Estimate.played_at(self, time: Duration) -> F64 {
+  (@offset_at_zero + time.float_seconds() * (1.0 + @drift)) * F64(@rate)
+}
+
+pub type DriftMeter {
+  rate: SampleRate,
+  points: Deque<Point> = Deque(),
+  period_start: Duration = 0s,
+  quickest: Point? = none,  // in the current period
+  pub readonly estimate: Estimate? = none,
+}
+
+pub fn DriftMeter.new(rate: SampleRate) -> DriftMeter { DriftMeter { rate } }
+
+pub fn DriftMeter.add(edit self, reading: Reading) {
+  require reading.asked_at <= reading.answered_at
+
+  round_trip = reading.answered_at - reading.asked_at
+  time = reading.asked_at + round_trip / 2
+  if time < @period_start { return }  // Points have to stay in order.
+  point = Point {
+    time: time.float_seconds(),
+    offset: F64(reading.played) / F64(@rate) - time.float_seconds(),
+    round_trip: round_trip.float_seconds(),
+  }
+
+  if @quickest is some(quickest) {
+    if time < @period_start + period {
+      if point.round_trip < quickest.round_trip { @quickest = point }
+      return
+    }
+
+    @keep(quickest)
+  }
+
+  @period_start = time
+  @quickest = point
+}
+
+fn DriftMeter.keep(edit self, point: Point) {
+  @points.push_back(point)
+  if @points.size > max_points { @points.pop_front() }
+  if @points.size >= points_for_estimate { @estimate = fit_line(uncongested(@points), @rate) }
+}
+
+// Leaves out the periods in which even the quickest round trip was slow. A queue usually builds up
+// in one direction only, which would look like a change in the speaker's clock.
+fn uncongested(points: Deque<Point>) -> List<Point> {
+  var round_trips = points.map(point => point.round_trip)
+  round_trips.sort_by(seconds => seconds)
+  good_round_trip = round_trips[max(points.size / 4, points_for_estimate - 1)]
+  points.filter(point => point.round_trip <= 2.0 * good_round_trip).into_list()
+}
+
+fn fit_line(points: [Point], rate: SampleRate) -> Estimate {
+  drift = if points.size >= points_for_drift { median_slope(points) } else { 0.0 }
+  recent = points.last_items(points_for_offset)
+  round_trip = median(recent.map(point => point.round_trip))
+  Estimate {
+    rate,
+    offset_at_zero: median(recent.map(point => point.offset - drift * point.time)),
+    drift,
+    uncertainty: Duration.from_float_seconds(round_trip / 2.0) else panic("it was a Duration"),
+  }
+}
+
+// Theil's method: each point in the older half is paired with one in the newer half.
+fn median_slope(points: [Point]) -> F64 {
+  gap = points.size.ceil_div(2)
+  median(List.filled_by(points.size - gap, i => {
+    (points[i + gap].offset - points[i].offset) / (points[i + gap].time - points[i].time)
+  }))
+}
+
+fn median(values: [F64]) -> F64 {
+  middle = sorted.quantiles(values, [0.5]) else panic("there are values, and none is NaN")
+  middle[0]
+}

@@ -1,0 +1,74 @@
+import random { Rng }
+
+const rate = 48_000
+
+// A speaker that had played 7 seconds when the server started.
+fn true_count(drift_ppm: Int, time: Duration) -> F64 {
+  (7.0 + time.float_seconds() * (1.0 + F64(drift_ppm) / 1e6)) * F64(rate)
+}
+
+fn reading(drift_ppm: Int, asked_at: Duration, out: Duration, back: Duration) -> Reading {
+  played = true_count(drift_ppm, asked_at + out).to_int(0, 1 << 48) else panic("out of range")
+  Reading { asked_at, answered_at: asked_at + out + back, played }
+}
+
+// Takes 1 ms, plus 5 ms of jitter on average, with a long tail.
+fn delay(edit rng: Rng) -> Duration {
+  1ms + (Duration.from_float_seconds(-0.005 * (1.0 - rng.float()).ln()) else panic("infinite"))
+}
+
+fn error_in_ms(meter: DriftMeter, drift_ppm: Int, time: Duration) -> F64 {
+  estimate = meter.estimate else panic("no estimate")
+  (estimate.played_at(time) - true_count(drift_ppm, time)).abs() * 1000.0 / F64(rate)
+}
+
+test "steady drift is found through jitter" {
+  drift_ppm = each(-300, 0, 42)
+  var meter = DriftMeter.new(rate), rng = random.new(each(1, 2, 3))
+  for i in 0..6000 {
+    meter.add(reading(drift_ppm, 100ms * i, delay(edit rng), delay(edit rng)))
+    if i < 1200 { continue }
+    expect meter.estimate is some(estimate) and (estimate.drift * 1e6 - F64(drift_ppm)).abs() < 10.0
+    expect error_in_ms(meter, drift_ppm, 100ms * i) < 0.7
+  }
+}
+
+test "there's no estimate for the first three seconds" {
+  var meter = DriftMeter.new(rate)
+  for i in 0..=30 {
+    expect meter.estimate is none
+    meter.add(reading(0, 100ms * i, 1ms, 1ms))
+  }
+
+  expect meter.estimate?.uncertainty == 1ms
+  expect error_in_ms(meter, 0, 4s) < 0.03
+}
+
+test "one wild count changes nothing, even if it came quickest" (wild_at: u8, played: Size) {
+  var meter = DriftMeter.new(rate)
+  for i in 0..400 {
+    honest = reading(0, 100ms * i, 1ms, 1ms)
+    meter.add(
+      if i == wild_at { Reading { ..reading(0, 100ms * i, 0s, 0s), played } } else { honest }
+    )
+    if meter.estimate is not none { expect error_in_ms(meter, 0, 100ms * i) < 0.1 }
+  }
+}
+
+test "a minute of congestion in one direction isn't taken for drift" {
+  var meter = DriftMeter.new(rate), rng = random.new(4)
+  for i in 0..3000 {
+    queue = if 1500 <= i < 2100 { 80ms } else { 0s }
+    meter.add(reading(100, 100ms * i, delay(edit rng), delay(edit rng) + queue))
+    if i >= 1200 { expect error_in_ms(meter, 100, 100ms * i) < 1.0 }
+  }
+}
+
+test "any readings, in any order, give a finite line" (readings: List<(u8, u8, Size)>) {
+  var meter = DriftMeter.new(rate), time = 0s
+  for (pause, round_trip, played) in readings {
+    time += 100ms * Int(pause)
+    meter.add(Reading { asked_at: time - 100ms * Int(round_trip), answered_at: time, played })
+    if meter.estimate is some(estimate) { expect estimate.played_at(time).abs() < F64.infinity() }
+  }
+}
