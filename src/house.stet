@@ -1,5 +1,6 @@
 // The rooms, and who plays in each. `Address` is whatever identifies a datagram's sender.
 // Here and in the modules below, a time is how long the server has been running.
+import /share/sound { SampleRate }
 import /share/wire { FromServer, Join, RoomName, Welcome }
 
 // Without this pause, two speakers with one name could cancel each other's invitations forever.
@@ -13,12 +14,12 @@ type Seat<Address> =
   | invited(guest: Caller<Address>, until: Duration)
   | taken(Caller<Address>)
 
-pub type House<Address> { rooms: Map<Text, Seat<Address>> }
+pub type House<Address> { rate: SampleRate, rooms: Map<Text, Seat<Address>> }
 
-pub fn House.new<Address: Plain + Equal>(names: [RoomName]) -> House<Address> {
+pub fn House.new<Address: Plain + Equal>(names: [RoomName], rate: SampleRate) -> House<Address> {
   var rooms = Map<Text, Seat<Address>>()
   for name in names { rooms[name] = :vacant }
-  House { rooms }
+  House { rate, rooms }
 }
 
 // Returns the reply, if there is one. Nobody else may be able to guess `new_session`.
@@ -37,11 +38,12 @@ pub fn House.join<Address: Plain + Equal>(
       seat = :taken(caller)
       none
     }
-    :invited(guest, _) if guest.address == address => :welcome(Welcome { session: guest.session })
+    :invited(guest, _) if guest.address == address =>
+      :welcome(Welcome { session: guest.session, rate: @rate })
     :invited(_, until) if now < until => :refused(:occupied)
     :invited(_, _) | :vacant => {
       seat = :invited(Caller { address, session: new_session }, now + invitation_lasts)
-      :welcome(Welcome { session: new_session })
+      :welcome(Welcome { session: new_session, rate: @rate })
     }
   }
 }

@@ -6,16 +6,19 @@ import serving
 import tasks
 import /share/wire { FromSpeaker, RoomName }
 import ./house { House }
+import ./playlist
 
 // Plays recordings through one speaker in each room, and keeps the rooms together.
 data Options {
   listen: net.Address,    // where speakers send their datagrams
   rooms: List<RoomName>,  // a room that has a speaker; give one for each
+  files: List<cli.File>,  // WAV files, which are played in this order
 }
   where not rooms.is_empty(), "give at least one --room",
-    Set.of(rooms).size == rooms.size, "a room is named twice"
+    Set.of(rooms).size == rooms.size, "a room is named twice",
+    not files.is_empty(), "give at least one file"
 
-Options is cli.Cli { rooms as "--room NAME" }
+Options is cli.Cli { rooms as "--room NAME", files as "FILE" }
 
 type Server { socket: net.Socket, house: House<net.Peer>, started: MonotonicTime }
 
@@ -29,6 +32,7 @@ fn Server.handle_datagram(edit self, sender: net.Peer, bytes: [u8]) {
       reply = @house.join(sender, join, new_session, @now()) else return
       _ = Udp.reply(@socket, sender, reply.encode())
     }
+    :report(_) => {}  // Nothing is asked yet.
   }
 }
 
@@ -47,7 +51,8 @@ fn Server.run(edit self) -> u8 {
 
 fn main() -> u8 {
   options = cli.read<Options>("nodrift") catch e { return cli.report(e) }
-  house = House.new<net.Peer>(options.rooms)
+  music = playlist.open(options.files.map(file => file.path()))
+  house = House.new<net.Peer>(options.rooms, music.rate)
 
   _serving = serving.begin()
   socket = net.listen_udp(options.listen.host, options.listen.port)

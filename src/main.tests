@@ -1,12 +1,23 @@
 // These tests run the real main on a simulated network and clock.
 import server/scenarios { checkpoint, run_command, send_sigterm, udp_connect_to, write_bytes }
 import /share/wire { FromServer, Join }
+import ./recordings { numbered_samples, wav_file }
 
 with scenarios
 
+const rate = 8000
+const music_length = 20 * rate + 100
+
 fn with_server(scene: fn()) {
-  settings: [Str] = ["--listen", "127.0.0.1:8090", "--room", "chapel", "--room", "lounge"]
-  scenarios.run(main, settings: settings, scene)
+  scenarios.run(
+    main,
+    settings: "--listen 127.0.0.1:8090 --room chapel --room lounge a.wav b.wav".words().list(),
+    files: [
+      ("a.wav", wav_file(rate, numbered_samples(0, 1000))),
+      ("b.wav", wav_file(rate, numbered_samples(1000, music_length - 1000))),
+    ],
+    scene,
+  )
 }
 
 // Returns the next message that arrives within the time limit.
@@ -79,11 +90,20 @@ test "a shutdown is prompt" {
 test "bad options are refused" {
   scenarios.run(main, autostart: false, () => {
     (options, complaint) = each(
-      ("", "at least one --room"),
-      ("--room a --room a", "named twice"),
-      ("--room {"a".repeat(33)}", "1 to 32 bytes"),
+      ("a.wav", "at least one --room"),
+      ("--room a", "at least one file"),
+      ("--room a --room a a.wav", "named twice"),
+      ("--room {"a".repeat(33)} a.wav", "1 to 32 bytes"),
     )
     result = run_command("--listen 127.0.0.1:8090 {options}")
     expect result.exit_code == 2 and result.stderr.contains(complaint)
+  })
+}
+
+test "a file that can't be played stops the server from starting" {
+  scenarios.run(main, autostart: false, files: [("a.mp3", "ID3 and then an MP3")], () => {
+    (file, complaint) = each(("a.mp3", "isn't a WAV file"), ("b.wav", "b.wav"))
+    result = run_command("--listen 127.0.0.1:8090 --room a {file}")
+    expect result.exit_code == 1 and result.stdout == "" and result.stderr.contains(complaint)
   })
 }
