@@ -37,6 +37,13 @@ pub fn Estimate.played_at(self, time: Duration) -> F64 {
   (@offset_at_zero + time.float_seconds() * (1.0 + @drift)) * F64(@rate)
 }
 
+// Returns how long after `time` the speaker's count will reach `count`. Wild reports can make that
+// any size, so it stops at some years either way.
+pub fn Estimate.time_until(self, count: Size, time: Duration) -> Duration {
+  micros = (F64(count) - @played_at(time)) * 1e6 / F64(@rate)
+  1us * micros.to_int_clamped(-(1 << 48), 1 << 48)
+}
+
 pub type DriftMeter {
   rate: SampleRate,
   points: Deque<Point> = Deque(),

@@ -1,0 +1,95 @@
+// Plays the music through one speaker: it corrects the stream a block at a time, and sends each
+// packet a little before it's due.
+import /share/sound { Sample }
+import /share/wire { Count, Packet, packet_size }
+import ./drift { Estimate }
+import ./pacer { Pacer }
+import ./stream { AllowedRate, Stream }
+import ./tape { Tape }
+import ./timeline { Timeline }
+
+pub const tick_length = 10ms
+
+// How long before it's due a packet is sent, which is all the time there is to repair it.
+pub const lead = 1s
+
+pub type Feed {
+  timeline: Timeline,
+  first_position: Size,  // where in the music this stream began
+  pub readonly stream: Stream,
+  pub readonly tape: Tape,
+  pacer: Pacer,
+  pub readonly resent: Size = 0,
+}
+  // What the packets really hold is the source samples used, plus inserted, minus dropped.
+  claim @tape.history.size == @stream.used + @stream.inserted - @stream.dropped
+
+// Begins at the first sample that can still be sent in good time. Returns none if the speaker's
+// count would be impossible by then, which takes several wild reports.
+pub fn start(
+  timeline: Timeline,
+  allowed_rate: AllowedRate,
+  estimate: Estimate,
+  now: Duration,
+) -> Feed? {
+  first_position = max(timeline.position_at(now + lead), 0)
+  first_count = try estimate.played_at(timeline.time_of(first_position)).round().to_int()
+  samples_per_tick = timeline.rate * tick_length.ms() / 1000
+  Feed {
+    timeline,
+    first_position,
+    stream: Stream.new(allowed_rate),
+    tape: Tape.new(try Count.of(first_count)),
+    pacer: Pacer.new(samples_per_tick.ceil_div(packet_size)),
+  }
+}
+
+// The next sample of the music that the stream will use.
+fn Feed.position(self) -> Size { @first_position + @stream.used }
+
+// Returns how far behind the music the room will be when it reaches the end of the stream so far.
+pub fn Feed.lateness(self, estimate: Estimate) -> Duration {
+  estimate.time_until(@tape.first_count + @stream.length, @timeline.time_of(@position()))
+}
+
+// Returns the first packet that isn't due before `time`. This goes by the timeline and not by the
+// speaker's reports, so that no report can cause a flood or a pause.
+fn Feed.first_packet_at(self, time: Duration) -> Size {
+  in_stream = @timeline.position_at(time) - @first_position + @stream.inserted - @stream.dropped
+  max(max(in_stream, 0).ceil_div(packet_size), @tape.first_kept)
+}
+
+// Returns the packets that have been sent and aren't yet due, as a first and an end.
+pub fn Feed.in_flight(self, now: Duration) -> (Size, Size) { (@first_packet_at(now), @pacer.next) }
+
+pub fn Feed.note_missing(edit self, missing: [Size]) { @pacer.note_missing(missing) }
+
+// Returns the packets to send. `read` takes a position and a count, and returns that much music, or
+// all that's left.
+pub fn Feed.tick<E>(
+  edit self,
+  now: Duration,
+  estimate: Estimate,
+  read: fn(Size, Size) -> List<Sample> fails E,
+) -> List<Packet> fails E {
+  // Each packet, new or resent, has the samples that the tape fixed for its number.
+  claim if succeeds {
+    every packet in result {
+      @tape.is_complete(packet.number) and packet.samples == @tape.original(packet.number)
+    }
+  }
+
+  while not @tape.is_finished and @tape.packet_count() < @first_packet_at(now + lead) {
+    block = read(@position(), @stream.block_size())
+    @tape.add(@stream.extend(block, @lateness(estimate)))
+    if block.size < @stream.block_size() { @tape.finish() }
+  }
+
+  @tape.forget_before(@first_packet_at(now))
+  sent_before = @pacer.next
+  first = @first_packet_at(now)
+  end = min(@first_packet_at(now + lead), @tape.packet_count())
+  numbers = @pacer.release(first, end)
+  @resent += numbers.count(number => number < sent_before)
+  numbers.map(number => @tape.packet(number))
+}

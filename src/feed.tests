@@ -1,0 +1,87 @@
+import ./drift { DriftMeter, Reading }
+import ./recordings { numbered_samples }
+
+const rate = 8000
+const music = Timeline { start: 21s, rate, length: 10 * rate + 7 }
+
+fn read_music(start: Size, count: Size) -> List<Sample> {
+  numbered_samples(start, min(count, max(music.length - start, 0)))
+}
+
+// A speaker whose count was `at_zero` when the server started.
+fn clock(drift_ppm: Int, at_zero: Size = 0) -> Estimate {
+  var meter = DriftMeter.new(rate)
+  for second in 0..20 {
+    played = at_zero + second * rate * (1_000_000 + drift_ppm) / 1_000_000
+    meter.add(Reading { asked_at: 1s * second, answered_at: 1s * second, played })
+  }
+
+  meter.estimate else panic("no estimate")
+}
+
+fn feed_at(now: Duration, estimate: Estimate) -> Feed {
+  start(music, 500, estimate, now) else panic("no feed")
+}
+
+test "a perfect speaker gets exactly the music, each packet a second before it's due" {
+  estimate = clock(0, at_zero: 5)
+  var feed = feed_at(20s, estimate), heard = List<Sample>()
+  for tick in 0..1200 {
+    now = 20s + tick_length * tick
+    for packet in feed.tick(now, estimate, read_music) {
+      expect packet.play_at == 5 + 21 * rate + heard.size
+      expect lead - tick_length <= music.time_of(heard.size) - now <= lead
+      heard.extend(packet.samples)
+    }
+  }
+
+  expect heard == read_music(0, music.length)
+}
+
+test "a fast speaker gets extra samples, and a slow one fewer" {
+  (drift_ppm, extra) = each((250, 20), (-250, -20))
+  estimate = clock(drift_ppm)
+  var feed = feed_at(20s, estimate), length = 0
+  for tick in 0..1200 {
+    for packet in feed.tick(20s + tick_length * tick, estimate, read_music) {
+      length += packet.samples.size
+    }
+  }
+
+  expect length == music.length + feed.stream.inserted - feed.stream.dropped
+  expect feed.stream.inserted == 0 or feed.stream.dropped == 0
+  expect feed.lateness(estimate).abs() <= 625us  // the urgent limit, and one sample
+  expect (length - music.length - extra).abs() <= 5
+}
+
+test "a speaker that joins late starts where the music has got to" {
+  var feed = feed_at(25s, clock(0))
+  expect feed.tick(25.01s, clock(0), read_music)
+    == [Packet { number: 0, play_at: 26 * rate, samples: read_music(5 * rate, packet_size) }]
+}
+
+test "a lost packet is resent as it was, whatever has been learned since, until it's due" {
+  var feed = feed_at(20s, clock(250)), sent = List<Packet>()
+  for tick in 0..300 {
+    sent.append(feed.tick(20s + tick_length * tick, clock(250), read_music))
+  }
+
+  (first, end) = feed.in_flight(23s)
+  feed.note_missing([first - 1, first, end - 1, end + 5])
+  resent =
+    feed.tick(23s, clock(-250, at_zero: 9999), read_music).filter(packet => packet.number < end)
+  expect resent == [sent[first], sent[end - 1]] and feed.resent == 2
+}
+
+test "a wild estimate changes neither the allowed rate nor the pace" (at_zero: Count) {
+  wild = clock(0, at_zero)
+  var feed = feed_at(20s, clock(0))
+  for tick in 0..300 {
+    expect feed.tick(20s + tick_length * tick, wild, read_music).size <= 1
+  }
+
+  expect feed.in_flight(23s).1 == 94
+  expect (feed.stream.inserted + feed.stream.dropped) * 2000 <= feed.stream.length
+}
+
+expect start(music, 500, clock(0, at_zero: 1 << 48), 20s) is none
