@@ -1,0 +1,85 @@
+// One speaker's stay in its room: asking for its reports, and feeding it once its clock is known.
+import /share/sound { Sample, SampleRate }
+import /share/wire { Ask, Ending, Packet, Report }
+import ./drift { DriftMeter, Reading }
+import ./feed { Feed }
+import ./stream { AllowedRate }
+import ./timeline { Timeline }
+
+const ask_interval = 100ms
+const max_open_asks = 10  // An answer that takes longer than these could repair nothing.
+const longest_silence = 3s
+
+// Further off than this, a room is heard as an echo, and single samples would take minutes to help.
+const max_lateness = 50ms
+
+data OpenAsk { number: Size, at: Duration }
+
+pub type Session {
+  pub readonly id: u64,
+  pub readonly meter: DriftMeter,
+  pub readonly feed: Feed? = none,
+  last_heard: Duration,
+  next_ask: OpenAsk,
+  open_asks: List<OpenAsk> = [],
+
+  // An ask covers only the packets sent before the previous one, since it might overtake the rest.
+  sent_by_last_ask: Size = 0,
+}
+
+pub fn Session.new(id: u64, rate: SampleRate, now: Duration) -> Session {
+  Session {
+    id,
+    meter: DriftMeter.new(rate),
+    last_heard: now,
+    next_ask: OpenAsk { number: 0, at: now },
+  }
+}
+
+// Returns an ask if one is due. It has to be sent at once, since its round trip is timed.
+pub fn Session.ask(edit self, now: Duration) -> Ask? {
+  if now < @next_ask.at { return none }
+  number = @next_ask.number
+  @next_ask = OpenAsk { number: number + 1, at: now.round_down(feed.tick_length) + ask_interval }
+  @open_asks.push(OpenAsk { number, at: now })
+  if @open_asks.size > max_open_asks { _ = @open_asks.remove(0) }
+
+  (first, sent) = @feed?.in_flight(now) else (0, 0)
+  end = max(first, replace(edit @sent_by_last_ask, sent))
+  Ask { session: @id, number, first, end }
+}
+
+// Ignores a report that wasn't asked for, or is a copy, or is older than one already heard.
+pub fn Session.hear(edit self, report: Report, now: Duration) {
+  index = @open_asks.find_where(ask => ask.number == report.number) else return
+  @meter.add(Reading { asked_at: @open_asks[index].at, answered_at: now, played: report.played })
+  @open_asks.remove_range(0, index + 1)
+  @last_heard = now
+  if edit @feed is some(playing) { playing.note_missing(report.missing) }
+}
+
+pub fn Session.is_ready(self) -> Bool { @meter.estimate is not none }
+
+// Returns how far behind the music the room is, once it's playing.
+pub fn Session.lateness(self) -> Duration? { (try @feed).lateness(try @meter.estimate) }
+
+// Returns why the session has to end, if it does.
+pub fn Session.ending(self, now: Duration) -> Ending? {
+  if now - @last_heard > longest_silence { return :silent }
+  tolerance = max_lateness + (try @meter.estimate).uncertainty
+  if (try @lateness()).abs() > tolerance { :out_of_step } else { none }
+}
+
+// Returns the packets to send on this tick.
+pub fn Session.play<E>(
+  edit self,
+  timeline: Timeline,
+  allowed_rate: AllowedRate,
+  now: Duration,
+  read: fn(Size, Size) -> List<Sample> fails E,
+) -> List<Packet> fails E {
+  estimate = @meter.estimate else return []
+  if @feed is none { @feed = feed.start(timeline, allowed_rate, estimate, now) }
+  edit playing = @feed else return []
+  playing.tick(now, estimate, read)
+}
