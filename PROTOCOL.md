@@ -20,3 +20,25 @@ A sample is one instant of sound: a left and a right level, each 16-bit, signed 
 A speaker sends `join` with a session of 0, and gets a `welcome` with a random session. It then sends
 `join` again with that session, which shows that its address is real. Until then it gets only one
 reply to each datagram, and a smaller one, so a forged sender can't aim the music at someone else.
+
+A speaker repeats its `join` until it gets an `ask`. From then on it ignores messages for any other
+session, and so does the server, which also checks the sender's address.
+
+## Playing
+A speaker needs no clock but its own converter. Once it's welcomed it plays without a pause, and
+its *count* is the number of samples that it has played, silence included. The count may start
+anywhere, but has to stay below 2^48, and other numbers apart from the session below 2^56.
+
+Ten times a second the server sends an `ask`. The speaker answers at once, with its exact count, and
+with the lowest packet numbers that it lacks from the first packet up to, but not including, the end.
+
+After three seconds of answers the server knows the speaker's clock, and can start sending `audio`.
+Packets are numbered from 0, and all but the last have 256 samples. Each is sent about a second before
+it's due, and again whenever it's reported missing, until it's due. The speaker plays it when its
+count reaches the one in the packet, and plays silence where it has no packet.
+
+## Leaving
+The server sends one `bye` when the music is over, when it shuts down, when it has had no answer for
+three seconds, or when the speaker is too far off to correct. A speaker that gets one, or that hears
+nothing for three seconds, discards its packets. It may then join again, and gets a new stream that
+starts where the music has got to.

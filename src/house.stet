@@ -1,10 +1,28 @@
 // The rooms, and who plays in each. `Address` is whatever identifies a datagram's sender.
 // Here and in the modules below, a time is how long the server has been running.
-import /share/sound { SampleRate }
-import /share/wire { FromServer, Join, RoomName, Welcome }
+import /share/sound { Sample, SampleRate }
+import /share/wire { Ending, FromServer, Join, Report, RoomName, Welcome }
+import ./feed
+import ./session { Session }
+import ./stream { AllowedRate }
+import ./timeline { Timeline }
 
 // Without this pause, two speakers with one name could cancel each other's invitations forever.
 const invitation_lasts = 1s
+
+// Once one room is ready, the music waits this long for the others.
+const wait_for_rooms = 10s
+
+// Lets a room that's a little late play its last samples.
+const wait_after_music = 500ms
+
+pub data Program { rate: SampleRate, length: Size, allowed_rate: AllowedRate }
+
+// A datagram to send.
+pub data Letter<Address> { to: Address, message: FromServer }
+
+// Something that the operator should know.
+pub type Notice = joined(room: Text) | left(room: Text, reason: Ending) | music_started
 
 data Caller<Address> { address: Address, session: u64 }
 
@@ -12,14 +30,21 @@ data Caller<Address> { address: Address, session: u64 }
 type Seat<Address> =
   | vacant
   | invited(guest: Caller<Address>, until: Duration)
-  | taken(Caller<Address>)
+  | taken(address: Address, session: Session)
 
-pub type House<Address> { rate: SampleRate, rooms: Map<Text, Seat<Address>> }
+type Phase = nobody_ready | some_ready(since: Duration) | playing(Timeline)
 
-pub fn House.new<Address: Plain + Equal>(names: [RoomName], rate: SampleRate) -> House<Address> {
+pub type House<Address> {
+  program: Program,
+  rooms: Map<Text, Seat<Address>>,
+  phase: Phase = :nobody_ready,
+  notices: List<Notice> = [],
+}
+
+pub fn House.new<Address: Plain + Equal>(names: [RoomName], program: Program) -> House<Address> {
   var rooms = Map<Text, Seat<Address>>()
   for name in names { rooms[name] = :vacant }
-  House { rate, rooms }
+  House { program, rooms }
 }
 
 // Returns the reply, if there is one. Nobody else may be able to guess `new_session`.
@@ -30,20 +55,115 @@ pub fn House.join<Address: Plain + Equal>(
   new_session: u64,
   now: Duration,
 ) -> FromServer? {
+  rate = @program.rate
   edit seat = @rooms.get(join.room) else return :refused(:unknown_room)
-  caller = Caller { address, session: join.session }
   match seat {
-    :taken(holder) => if holder == caller { none } else { :refused(:occupied) }
-    :invited(guest, _) if guest == caller => {
-      seat = :taken(caller)
+    :taken(holder, session) if holder == address and session.id == join.session => none
+    :taken(_, _) => :refused(:occupied)
+    :invited(guest, _) if guest == Caller { address, session: join.session } => {
+      seat = :taken(address, Session.new(join.session, rate, now))
+      @notices.push(:joined(join.room))
       none
     }
     :invited(guest, _) if guest.address == address =>
-      :welcome(Welcome { session: guest.session, rate: @rate })
+      :welcome(Welcome { session: guest.session, rate })
     :invited(_, until) if now < until => :refused(:occupied)
     :invited(_, _) | :vacant => {
       seat = :invited(Caller { address, session: new_session }, now + invitation_lasts)
-      :welcome(Welcome { session: new_session, rate: @rate })
+      :welcome(Welcome { session: new_session, rate })
     }
   }
 }
+
+pub fn House.hear<Address: Plain + Equal>(
+  edit self,
+  sender: Address,
+  report: Report,
+  now: Duration,
+) {
+  for _, edit seat in @rooms {
+    if edit seat is :taken(address, session)
+        and address == sender
+        and session.id == report.session {
+      session.hear(report, now)
+    }
+  }
+}
+
+// Call this on each tick, and then `ask`. `read` is as for `Feed.tick`.
+pub fn House.play<Address: Plain, E>(
+  edit self,
+  now: Duration,
+  read: fn(Size, Size) -> List<Sample> fails E,
+) -> List<Letter<Address>> fails E {
+  var letters = @end_sessions(session => session.ending(now))
+  @start_if_ready(now)
+  :playing(timeline) = @phase else return letters
+  for _, edit seat in @rooms {
+    if edit seat is :taken(address, session) {
+      for packet in take session.play(timeline, @program.allowed_rate, now, read) {
+        letters.push(Letter { to: address, message: :audio(session.id, packet) })
+      }
+    }
+  }
+
+  letters
+}
+
+// This is apart from `play` so that reading and sending music isn't counted in a round trip.
+pub fn House.ask<Address: Plain>(edit self, now: Duration) -> List<Letter<Address>> {
+  var letters = List<Letter<Address>>()
+  for _, edit seat in @rooms {
+    if edit seat is :taken(address, session) and session.ask(now) is some(ask) {
+      letters.push(Letter { to: address, message: :ask(ask) })
+    }
+  }
+
+  letters
+}
+
+fn House.start_if_ready<Address: Plain>(edit self, now: Duration) {
+  since = match @phase {
+    :playing(_) => return
+    :some_ready(time) => time
+    :nobody_ready => now
+  }
+
+  ready = @rooms.count((_, seat) => seat is :taken(_, session) and session.is_ready())
+  if ready == 0 {
+    @phase = :nobody_ready
+  } else if ready < @rooms.size and now < since + wait_for_rooms {
+    @phase = :some_ready(since)
+  } else {
+    @phase =
+      :playing(Timeline { start: now + feed.lead, rate: @program.rate, length: @program.length })
+    @notices.push(:music_started)
+  }
+}
+
+pub fn House.is_over<Address: Plain>(self, now: Duration) -> Bool {
+  @phase is :playing(timeline) and now >= timeline.end() + wait_after_music
+}
+
+// Says goodbye to every speaker.
+pub fn House.close<Address: Plain>(edit self, reason: Ending) -> List<Letter<Address>> {
+  @end_sessions(_ => reason)
+}
+
+fn House.end_sessions<Address: Plain>(
+  edit self,
+  ending: fn(Session) -> Ending?,
+) -> List<Letter<Address>> {
+  var letters = List<Letter<Address>>()
+  for name, edit seat in @rooms {
+    :taken(address, session) = seat else continue
+    reason = ending(session) else continue
+    letters.push(Letter { to: address, message: :bye(session.id, reason) })
+    @notices.push(:left(name, reason))
+    seat = :vacant
+  }
+
+  letters
+}
+
+pub fn House.take_notices<Address: Plain>(edit self) -> List<Notice> { replace(edit @notices, []) }

@@ -5,14 +5,17 @@ import net
 import serving
 import tasks
 import /share/wire { FromSpeaker, RoomName }
-import ./house { House }
-import ./playlist
+import ./feed { tick_length }
+import ./house { House, Letter, Notice, Program }
+import ./playlist { Playlist }
+import ./stream { AllowedRate }
 
 // Plays recordings through one speaker in each room, and keeps the rooms together.
 data Options {
-  listen: net.Address,    // where speakers send their datagrams
-  rooms: List<RoomName>,  // a room that has a speaker; give one for each
-  files: List<cli.File>,  // WAV files, which are played in this order
+  listen: net.Address,         // where speakers send their datagrams
+  rooms: List<RoomName>,       // a room that has a speaker; give one for each
+  max_ppm: AllowedRate = 500,  // the most samples in a million to insert or drop
+  files: List<cli.File>,       // WAV files, which are played in this order
 }
   where not rooms.is_empty(), "give at least one --room",
     Set.of(rooms).size == rooms.size, "a room is named twice",
@@ -20,9 +23,20 @@ data Options {
 
 Options is cli.Cli { rooms as "--room NAME", files as "FILE" }
 
-type Server { socket: net.Socket, house: House<net.Peer>, started: MonotonicTime }
+type Server { socket: net.Socket, music: Playlist, house: House<net.Peer>, started: MonotonicTime }
+
+type SocketFailed {}
+
+SocketFailed is Shown {
+  fn text(self) -> LogLine { "the socket failed" }
+}
 
 fn Server.now(self) -> Duration { Clock.monotonic() - @started }
+
+// A datagram that can't be sent is as good as lost, and the protocol recovers from that.
+fn Server.send(self, letters: [Letter<net.Peer>]) {
+  for letter in letters { _ = Udp.reply(@socket, letter.to, letter.message.encode()) }
+}
 
 fn Server.handle_datagram(edit self, sender: net.Peer, bytes: [u8]) {
   message = FromSpeaker.decode(bytes) else return
@@ -30,33 +44,70 @@ fn Server.handle_datagram(edit self, sender: net.Peer, bytes: [u8]) {
     :join(join) => {
       new_session = Random.bytes(8).be64(0) else panic("8 bytes hold a u64")
       reply = @house.join(sender, join, new_session, @now()) else return
-      _ = Udp.reply(@socket, sender, reply.encode())
+      @send([Letter { to: sender, message: reply }])
     }
-    :report(_) => {}  // Nothing is asked yet.
+    :report(report) => @house.hear(sender, report, @now())
   }
 }
 
-// Returns the exit code.
-fn Server.run(edit self) -> u8 {
-  loop {
+fn Server.receive_until(edit self, deadline: Duration) {
+  while @now() < deadline {
     var bytes = List<u8>()
-    match Udp.receive(@socket, edit bytes, wire.max_datagram_size) {
+    received = tasks.limit_waits(deadline - @now(), () => {
+      Udp.receive(@socket, edit bytes, wire.max_datagram_size)
+    })
+
+    match received {
       :ok(_, sender) => @handle_datagram(sender, bytes)
-      :refused | :timed_out => {}
-      :canceled => return 0
-      :closed | :malformed => return io.report(1, "the socket failed")
+      :refused => {}
+      :timed_out | :canceled => return
+      :closed | :malformed => fail SocketFailed {}
     }
   }
 }
 
+fn log_notice(notice: Notice) {
+  match notice {
+    :joined(room) => Log.line("{room} joined")
+    :left(room, reason) => Log.line("{room} left: {reason}")
+    :music_started => Log.line("the music is starting")
+  }
+}
+
+// Returns when the music is over, or the task is canceled.
+fn Server.run(edit self) {
+  while not @house.is_over(@now()) and not tasks.is_canceled() {
+    @send(@house.play(@now(), (start, count) => @music.read(start, count)))
+    @send(@house.ask(@now()))
+    for notice in @house.take_notices() { log_notice(notice) }
+    @receive_until(@now().round_down(tick_length) + tick_length)
+  }
+}
+
+// The exit code is 2 for a bad option, and 1 for any other failure.
 fn main() -> u8 {
   options = cli.read<Options>("nodrift") catch e { return cli.report(e) }
   music = playlist.open(options.files.map(file => file.path()))
-  house = House.new<net.Peer>(options.rooms, music.rate)
+  program = Program { rate: music.rate, length: music.length(), allowed_rate: options.max_ppm }
+  house = House.new<net.Peer>(options.rooms, program)
 
   _serving = serving.begin()
   socket = net.listen_udp(options.listen.host, options.listen.port)
   Console.line("listening on {options.listen}")
-  var server = Server { socket, house, started: Clock.monotonic() }
-  tasks.cancel_when(() => server.run(), () => { _ = Signal.wait_for_term() })
+  var server = Server { socket, music, house, started: Clock.monotonic() }
+  exit_code = tasks.cancel_when(
+    () => {
+      // A shutdown can interrupt a read, which isn't the file's fault.
+      server.run() catch e {
+        if not tasks.is_canceled() { return io.report(1, "{e}") }
+      }
+
+      0
+    },
+    () => { _ = Signal.wait_for_term() },
+  )
+
+  reason: wire.Ending = if server.house.is_over(server.now()) { :finished } else { :shutting_down }
+  server.send(server.house.close(reason))
+  exit_code
 }

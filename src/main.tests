@@ -37,11 +37,18 @@ fn invitation(client: Str, room: RoomName) -> u64 {
   welcome.session
 }
 
+fn next_after_asks(client: Str) -> FromServer? {
+  loop {
+    message = send(client, [], limit: 1s)
+    if message is not some(:ask(_)) { return message }
+  }
+}
+
 test "a room goes to the speaker that echoes its session" {
   with_server(() => {
     session = invitation("a", "chapel")
     expect invitation("a", "chapel") == session
-    expect join("a", "chapel", session) is none
+    expect join("a", "chapel", session) is some(:ask(_))
     expect join("b", "chapel") == :refused(:occupied)
     expect join("b", "chapel", session) == :refused(:occupied)
     expect invitation("b", "lounge") != session
@@ -62,11 +69,22 @@ test "of speakers that join one room at once, exactly one gets it" {
     got_in = simulate(only: [], () => {
       tasks.map(["a", "b", "c"], client => {
         join(client, "chapel") is some(:welcome(welcome))
-          and join(client, "chapel", welcome.session) is none
+          and join(client, "chapel", welcome.session) is some(:ask(_))
       })
     })
 
     expect got_in.count(has_room => has_room) == 1
+  })
+}
+
+test "a silent speaker loses its room" {
+  with_server(() => {
+    since = checkpoint()
+    session = invitation("a", "chapel")
+    _ = join("a", "chapel", session)
+    expect next_after_asks("a") == :bye(session, :silent)
+    expect 3000 <= checkpoint().at - since.at < 3300 and since.was_logged("left: silent")
+    expect invitation("b", "chapel") != session
   })
 }
 
@@ -79,11 +97,14 @@ test "an unknown room is refused, and other datagrams get no reply" {
   })
 }
 
-test "a shutdown is prompt" {
+test "a shutdown is prompt, and the speakers are told" {
   with_server(() => {
+    session = invitation("a", "chapel")
+    _ = join("a", "chapel", session)
     since = checkpoint()
     send_sigterm()
     expect since.exit_codes() == [0] and checkpoint().at - since.at < 1000
+    expect next_after_asks("a") == :bye(session, :shutting_down)
   })
 }
 
@@ -91,6 +112,7 @@ test "bad options are refused" {
   scenarios.run(main, autostart: false, () => {
     (options, complaint) = each(
       ("a.wav", "at least one --room"),
+      ("--room a --max-ppm 0 a.wav", "from 50 to 5000"),
       ("--room a", "at least one file"),
       ("--room a --room a a.wav", "named twice"),
       ("--room {"a".repeat(33)} a.wav", "1 to 32 bytes"),
