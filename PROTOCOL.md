@@ -38,7 +38,7 @@ it's due, and again whenever it's reported missing, until it's due. The speaker 
 count reaches the one in the packet, and plays silence where it has no packet.
 
 ## Leaving
-The server sends one `bye` when the music is over, when it shuts down, when it has had no answer for
+The server sends `bye` when the music is over, when it shuts down, when it has had no answer for
 three seconds, or when the speaker is too far off to correct. A speaker that gets one, or that hears
 nothing for three seconds, discards its packets. It may then join again, and gets a new stream that
 starts where the music has got to.

@@ -10,6 +10,8 @@ import ./house { House, Letter, Notice, Program }
 import ./playlist { Playlist }
 import ./stream { AllowedRate }
 
+const goodbye_copies = 8
+
 // Plays recordings through one speaker in each room, and keeps the rooms together.
 data Options {
   listen: net.Address,         // where speakers send their datagrams
@@ -84,6 +86,15 @@ fn Server.run(edit self) {
   }
 }
 
+// Says it several times, since nobody will be here to notice that it was lost.
+fn Server.say_goodbye(edit self) {
+  letters = @house.close(if @house.is_over(@now()) { :finished } else { :shutting_down })
+  for _ in 0..goodbye_copies {
+    @send(letters)
+    _ = tasks.sleep(tick_length)
+  }
+}
+
 // The exit code is 2 for a bad option, and 1 for any other failure.
 fn main() -> u8 {
   options = cli.read<Options>("nodrift") catch e { return cli.report(e) }
@@ -107,7 +118,6 @@ fn main() -> u8 {
     () => { _ = Signal.wait_for_term() },
   )
 
-  reason: wire.Ending = if server.house.is_over(server.now()) { :finished } else { :shutting_down }
-  server.send(server.house.close(reason))
+  server.say_goodbye()
   exit_code
 }

@@ -1,7 +1,11 @@
 // These tests run the real main on a simulated network and clock.
-import server/scenarios { checkpoint, run_command, send_sigterm, udp_connect_to, write_bytes }
+import server/scenarios {
+  HostProcess, checkpoint, main_host, run_command, send_sigterm, udp_connect_to, wait, write_bytes,
+}
+import /share/sound
 import /share/wire { FromServer, Join }
-import ./recordings { numbered_samples, wav_file }
+import ./recordings { number_of, numbered_samples, wav_file }
+import ./speaker/main as speaker
 
 with scenarios
 
@@ -16,6 +20,7 @@ fn with_server(scene: fn()) {
       ("a.wav", wav_file(rate, numbered_samples(0, 1000))),
       ("b.wav", wav_file(rate, numbered_samples(1000, music_length - 1000))),
     ],
+    other_programs: _ => speaker.main(),
     scene,
   )
 }
@@ -127,5 +132,67 @@ test "a file that can't be played stops the server from starting" {
     (file, complaint) = each(("a.mp3", "isn't a WAV file"), ("b.wav", "b.wav"))
     result = run_command("--listen 127.0.0.1:8090 --room a {file}")
     expect result.exit_code == 1 and result.stdout == "" and result.stderr.contains(complaint)
+  })
+}
+
+fn start_speaker(options: Str) -> HostProcess {
+  main_host().start_command("--server 127.0.0.1:8090 {options}", program: "speaker")
+}
+
+// Waits for a speaker to end, and returns where in the music each sample that it played came from.
+fn played_by(process: HostProcess) -> List<Int> {
+  expect process.wait_for_exit(1m) == 0
+  sound.from_stereo_pcm(process.stdout_bytes()).filter_map(sample => number_of(sample))
+}
+
+fn steps_of(positions: [Int]) -> List<Int> {
+  List.filled_by(positions.size - 1, i => positions[i + 1] - positions[i])
+}
+
+test "two drifting speakers play all of the music, though they lose packets" {
+  with_server(() => {
+    since = checkpoint()
+    fast = start_speaker("--room chapel --drift-ppm 200 --loss 10")
+    slow = start_speaker("--room lounge --drift-ppm -200 --loss 10")
+    for (positions, correction) in [(played_by(fast), 0), (played_by(slow), 2)] {
+      expect positions.first() == 0 and positions.last() == music_length - 1
+      steps = steps_of(positions)
+      expect steps.all(step => step == 1 or step == correction)
+
+      // The drift adds up to 32 samples, and the urgent limit is 4.
+      expect 27 <= steps.count(step => step == correction) <= 37
+    }
+
+    wait(100ms)  // The server is still repeating its goodbye.
+    expect since.exit_codes() == [0, 0, 0]
+  })
+}
+
+test "a speaker that's restarted comes back in where the music has got to" {
+  with_server(() => {
+    _ = start_speaker("--room lounge")
+    first = start_speaker("--room chapel")
+    wait(8s)
+    first.signal(:kill)
+    positions = played_by(start_speaker("--room chapel"))
+    expect 11 * rate <= positions[0] <= 12 * rate and positions.last() == music_length - 1
+  })
+}
+
+test "a speaker is told that its room is unknown" {
+  with_server(() => {
+    process = start_speaker("--room cellar")
+    expect process.wait_for_exit(1s) == 1 and process.stderr().contains("no such room")
+  })
+}
+
+test "a recording that's cut short while it plays ends the server, with the reason" {
+  with_server(() => {
+    since = checkpoint()
+    for room in ["chapel", "lounge"] { _ = start_speaker("--room {room}") }
+    wait(5s)
+    main_host().edit_disk(disk => { disk.files["b.wav"] = [] })
+    wait(1s)
+    expect since.exit_codes() == [1] and since.was_logged("it ends too soon")
   })
 }

@@ -28,3 +28,12 @@ pub fn numbered_samples(start: Int, count: Size) -> List<Sample> {
     Sample { left: i16.wrap(start + i), right: i16(1 + ((start + i) >> 16)) }
   })
 }
+
+// Returns where a numbered sample came from, or none for silence.
+pub fn number_of(sample: Sample) -> Int? {
+  if sample.right == 0 {
+    none
+  } else {
+    ((Int(sample.right) - 1) << 16) + Int(u16.wrap(sample.left))
+  }
+}
