@@ -16,6 +16,9 @@ const points_for_estimate = 3  // the fewest whose median survives a wild one
 const points_for_drift = 10    // with fewer, a slope would be mostly jitter
 const points_for_offset = 31   // more would be steadier, but slower to notice a jump
 
+// How far a poor crystal, off by 250 in a million, can stray while its drift is still unknown.
+const unmeasured_drift = 2ms
+
 pub data Reading { asked_at: Duration, answered_at: Duration, played: Size }
 
 // All in seconds. `offset` is the sound that had been played, less the server's time.
@@ -25,7 +28,7 @@ data Point { time: F64, offset: F64, round_trip: F64 }
 pub type Estimate {
   rate: SampleRate,
   offset_at_zero: F64,
-  pub readonly drift: F64,  // 0.0001 if the speaker is fast by 100 in a million
+  pub readonly drift: F64?,  // 0.0001 if the speaker is fast by 100 in a million, once it's known
 
   // If the network is slower one way than the other, no report shows it. This is how far off that
   // could put the line.
@@ -34,7 +37,7 @@ pub type Estimate {
 
 // Returns how many samples the speaker will have played by `time`.
 pub fn Estimate.played_at(self, time: Duration) -> F64 {
-  (@offset_at_zero + time.float_seconds() * (1.0 + @drift)) * F64(@rate)
+  (@offset_at_zero + time.float_seconds() * (1.0 + (@drift else 0.0))) * F64(@rate)
 }
 
 // Returns how long after `time` the speaker's count will reach `count`. Wild reports can make that
@@ -95,14 +98,15 @@ fn uncongested(points: Deque<Point>) -> List<Point> {
 }
 
 fn fit_line(points: [Point], rate: SampleRate) -> Estimate {
-  drift = if points.size >= points_for_drift { median_slope(points) } else { 0.0 }
+  drift: F64? = if points.size >= points_for_drift { median_slope(points) } else { none }
   recent = points.last_items(points_for_offset)
-  round_trip = median(recent.map(point => point.round_trip))
+  round_trip = Duration.from_float_seconds(median(recent.map(point => point.round_trip)))
+    else panic("each round trip was a Duration")
   Estimate {
     rate,
-    offset_at_zero: median(recent.map(point => point.offset - drift * point.time)),
+    offset_at_zero: median(recent.map(point => point.offset - (drift else 0.0) * point.time)),
     drift,
-    uncertainty: Duration.from_float_seconds(round_trip / 2.0) else panic("it was a Duration"),
+    uncertainty: round_trip / 2 + if drift is none { unmeasured_drift } else { 0s },
   }
 }
 

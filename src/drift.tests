@@ -28,7 +28,7 @@ test "steady drift is found through jitter" {
   for i in 0..6000 {
     meter.add(reading(drift_ppm, 100ms * i, delay(edit rng), delay(edit rng)))
     if i < 1200 { continue }
-    expect meter.estimate is some(estimate) and (estimate.drift * 1e6 - F64(drift_ppm)).abs() < 10.0
+    expect meter.estimate?.drift is some(drift) and (drift * 1e6 - F64(drift_ppm)).abs() < 10.0
     expect error_in_ms(meter, drift_ppm, 100ms * i) < 0.7
   }
 }
@@ -40,7 +40,7 @@ test "there's no estimate for the first three seconds" {
     meter.add(reading(0, 100ms * i, 1ms, 1ms))
   }
 
-  expect meter.estimate?.uncertainty == 1ms
+  expect meter.estimate?.uncertainty == 1ms + unmeasured_drift
   expect error_in_ms(meter, 0, 4s) < 0.03
 }
 

@@ -4,6 +4,7 @@ import /share/sound { Sample, SampleRate }
 import /share/wire { Ending, FromServer, Join, Report, RoomName, Welcome }
 import ./feed
 import ./session { Session }
+import ./status { RoomStatus, Status }
 import ./stream { AllowedRate }
 import ./timeline { Timeline }
 
@@ -143,6 +144,25 @@ fn House.start_if_ready<Address: Plain>(edit self, now: Duration) {
 
 pub fn House.is_over<Address: Plain>(self, now: Duration) -> Bool {
   @phase is :playing(timeline) and now >= timeline.end() + wait_after_music
+}
+
+pub fn House.status<Address: Plain>(self, now: Duration) -> Status {
+  elapsed: Duration? = match @phase {
+    :playing(timeline) => now.clamp(timeline.start, timeline.end()) - timeline.start
+    :nobody_ready | :some_ready(_) => none
+  }
+
+  rooms = @rooms.map((name, seat) => {
+    activity = if seat is :taken(_, session) {
+      session.activity()
+    } else {
+      status.Activity.no_speaker
+    }
+
+    RoomStatus { name, activity }
+  })
+
+  Status { elapsed, rooms }
 }
 
 // Says goodbye to every speaker.

@@ -14,13 +14,15 @@ const goodbye_copies = 8
 
 // Plays recordings through one speaker in each room, and keeps the rooms together.
 data Options {
-  listen: net.Address,         // where speakers send their datagrams
-  rooms: List<RoomName>,       // a room that has a speaker; give one for each
-  max_ppm: AllowedRate = 500,  // the most samples in a million to insert or drop
-  files: List<cli.File>,       // WAV files, which are played in this order
+  listen: net.Address,           // where speakers send their datagrams
+  rooms: List<RoomName>,         // a room that has a speaker; give one for each
+  max_ppm: AllowedRate = 500,    // the most samples in a million to insert or drop
+  report_every: Duration = 10s,  // how often to print how far apart the rooms are
+  files: List<cli.File>,         // WAV files, which are played in this order
 }
   where not rooms.is_empty(), "give at least one --room",
     Set.of(rooms).size == rooms.size, "a room is named twice",
+    report_every > 0s, "--report-every has to be more than 0",
     not files.is_empty(), "give at least one file"
 
 Options is cli.Cli { rooms as "--room NAME", files as "FILE" }
@@ -76,12 +78,22 @@ fn log_notice(notice: Notice) {
   }
 }
 
+fn Server.print_status(self) {
+  for line in @house.status(@now()).lines() { Console.print(line) }
+}
+
 // Returns when the music is over, or the task is canceled.
-fn Server.run(edit self) {
+fn Server.run(edit self, report_every: Duration) {
+  var next_report = report_every
   while not @house.is_over(@now()) and not tasks.is_canceled() {
     @send(@house.play(@now(), (start, count) => @music.read(start, count)))
-    @send(@house.ask(@now()))
     for notice in @house.take_notices() { log_notice(notice) }
+    if @now() >= next_report {
+      @print_status()
+      next_report = @now().round_down(report_every) + report_every
+    }
+
+    @send(@house.ask(@now()))  // This comes last, so that the answers are read as they arrive.
     @receive_until(@now().round_down(tick_length) + tick_length)
   }
 }
@@ -109,7 +121,7 @@ fn main() -> u8 {
   exit_code = tasks.cancel_when(
     () => {
       // A shutdown can interrupt a read, which isn't the file's fault.
-      server.run() catch e {
+      server.run(options.report_every) catch e {
         if not tasks.is_canceled() { return io.report(1, "{e}") }
       }
 
@@ -118,6 +130,7 @@ fn main() -> u8 {
     () => { _ = Signal.wait_for_term() },
   )
 
+  server.print_status()
   server.say_goodbye()
   exit_code
 }

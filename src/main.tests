@@ -1,6 +1,7 @@
 // These tests run the real main on a simulated network and clock.
 import server/scenarios {
-  HostProcess, checkpoint, main_host, run_command, send_sigterm, udp_connect_to, wait, write_bytes,
+  HostProcess, checkpoint, kill, main_host, run_command, send_sigterm, start_command,
+  udp_connect_to, wait, write_bytes,
 }
 import /share/sound
 import /share/wire { FromServer, Join }
@@ -9,13 +10,14 @@ import ./speaker/main as speaker
 
 with scenarios
 
+const server_arguments = "--listen 127.0.0.1:8090 --room chapel --room lounge a.wav b.wav"
 const rate = 8000
 const music_length = 20 * rate + 100
 
 fn with_server(scene: fn()) {
   scenarios.run(
     main,
-    settings: "--listen 127.0.0.1:8090 --room chapel --room lounge a.wav b.wav".words().list(),
+    settings: server_arguments.words().list(),
     files: [
       ("a.wav", wav_file(rate, numbered_samples(0, 1000))),
       ("b.wav", wav_file(rate, numbered_samples(1000, music_length - 1000))),
@@ -118,6 +120,7 @@ test "bad options are refused" {
     (options, complaint) = each(
       ("a.wav", "at least one --room"),
       ("--room a --max-ppm 0 a.wav", "from 50 to 5000"),
+      ("--room a --report-every 0s a.wav", "more than 0"),
       ("--room a", "at least one file"),
       ("--room a --room a a.wav", "named twice"),
       ("--room {"a".repeat(33)} a.wav", "1 to 32 bytes"),
@@ -165,6 +168,25 @@ test "two drifting speakers play all of the music, though they lose packets" {
 
     wait(100ms)  // The server is still repeating its goodbye.
     expect since.exit_codes() == [0, 0, 0]
+  })
+}
+
+test "the rooms are reported every ten seconds, and at the end" {
+  with_server(() => {
+    kill()
+    server = start_command(server_arguments)  // This keeps its output apart from the speakers'.
+    wait(12s)
+    _ = start_speaker("--room lounge --drift-ppm -250")
+    samples = played_by(start_speaker("--room chapel --drift-ppm 250")).size
+    lines = copy server.stdout().lines()[1..]
+    expect lines[..3] == ["waiting for speakers", "  chapel: no speaker", "  lounge: no speaker"]
+    expect lines.size == 12 and lines[9].starts_with("0:00:20 the rooms are 1.0")
+
+    // The counts are of what the speaker really played.
+    inserted = samples - music_length
+    expect lines[10].contains(
+      "{samples} samples = {music_length} used + {inserted} inserted - 0 dropped"
+    )
   })
 }
 

@@ -3,6 +3,7 @@ import /share/sound { Sample, SampleRate }
 import /share/wire { Ask, Ending, Packet, Report }
 import ./drift { DriftMeter, Reading }
 import ./feed { Feed }
+import ./status { Activity, Playing }
 import ./stream { AllowedRate }
 import ./timeline { Timeline }
 
@@ -17,8 +18,8 @@ data OpenAsk { number: Size, at: Duration }
 
 pub type Session {
   pub readonly id: u64,
-  pub readonly meter: DriftMeter,
-  pub readonly feed: Feed? = none,
+  meter: DriftMeter,
+  feed: Feed? = none,
   last_heard: Duration,
   next_ask: OpenAsk,
   open_asks: List<OpenAsk> = [],
@@ -61,7 +62,14 @@ pub fn Session.hear(edit self, report: Report, now: Duration) {
 pub fn Session.is_ready(self) -> Bool { @meter.estimate is not none }
 
 // Returns how far behind the music the room is, once it's playing.
-pub fn Session.lateness(self) -> Duration? { (try @feed).lateness(try @meter.estimate) }
+fn Session.lateness(self) -> Duration? { (try @feed).lateness(try @meter.estimate) }
+
+pub fn Session.activity(self) -> Activity {
+  estimate = @meter.estimate else return :measuring
+  playing = @feed else return :ready
+  lateness = playing.lateness(estimate)
+  :playing(Playing { lateness, estimate, stream: playing.stream, resent: playing.resent })
+}
 
 // Returns why the session has to end, if it does.
 pub fn Session.ending(self, now: Duration) -> Ending? {
