@@ -21,7 +21,7 @@ pub fn Status.spread(self) -> Duration? {
 }
 
 // A network that's slower one way could hide this much more between any two rooms.
-fn Status.uncertainty(self) -> Duration {
+pub fn Status.uncertainty(self) -> Duration {
   var total = 0s
   for each in @playing().map(room => room.estimate.uncertainty).sorted().last_items(2) {
     total += each

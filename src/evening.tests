@@ -1,0 +1,221 @@
+// Plays whole evenings through drifting speakers on a bad network, and judges the rules by what a
+// listener in each room would hear, and not by the server's own counts.
+import random { Rng }
+import /share/sound { Sample, SampleRate }
+import /share/wire { Count, FromServer, Join, Packet, Report, RoomName, Welcome }
+import ./feed { tick_length }
+import ./house { House, Letter, Notice, Program }
+import ./recordings { number_of, numbered_samples }
+import ./speaker/player { Player }
+
+data Network {
+  jitter: Duration = 0s,  // on average, each way
+  loss: F64 = 0.0,
+  copies: F64 = 0.0,
+  wild_counts: F64 = 0.0,
+  outage: (Duration, Duration) = (0s, 0s),
+}
+
+const bad_wifi = Network { jitter: 5ms, loss: 0.05, copies: 0.01, wild_counts: 0.01 }
+
+type Room {
+  drift_ppm: Int,
+  player: Player,
+  recent_packets: Map<Int, Packet> = Map(),
+  position: Int? = none,  // of the last sample that was heard
+  heard: Int = 0,
+  silences: Int = 0,
+  inserted: Int = 0,
+  dropped: Int = 0,
+}
+
+// Each crystal also wanders by 10 in a million every hour or so, as its room warms and cools.
+fn Room.count_at(self, time: Duration) -> Count {
+  seconds = time.float_seconds()
+  wander = 10e-6 * 600.0 * (seconds / 600.0 + F64(@drift_ppm)).sin()
+  count = (1.0 + seconds * (1.0 + F64(@drift_ppm) / 1e6) + wander) * F64(@player.welcome.rate)
+  count.to_int(0, (1 << 48) - 1) else panic("out of range")
+}
+
+fn Room.listen_until(edit self, time: Duration, program: Program) {
+  for sample in @player.play_until(@count_at(time)) {
+    position = number_of(sample) else {
+      if @position is some(last) and last < program.length - 1 { @silences += 1 }
+      continue
+    }
+
+    if @position is some(last) and position != last + 1 and @silences == 0 {
+      expect position == last or position == last + 2
+      if position == last { @inserted += 1 } else { @dropped += 1 }
+
+      // This allows for the rest of the block, which hasn't been heard yet.
+      expect (@inserted + @dropped - 1) * 1_000_000 <= program.allowed_rate * @heard
+    }
+
+    @position = position
+    @heard += 1
+  }
+}
+
+type Datagram = to_speaker(FromServer) | to_server(Report)
+data InFlight { arrives: Duration, room: Size, datagram: Datagram }
+
+fn is_sooner(a: InFlight, b: InFlight) -> Bool { a.arrives < b.arrives }
+
+type Evening {
+  program: Program,
+  network: Network,
+  house: House<Size>,
+  rooms: List<Room>,
+  rng: Rng = random.new(1),
+  in_flight: Heap<InFlight> = Heap(),
+  now: Duration = 0s,
+  resent: Int = 0,
+}
+
+fn Evening.new(rate: SampleRate, length: Duration, drifts: [Int], network: Network) -> Evening {
+  program = Program { rate, length: length.seconds() * rate, allowed_rate: 500 }
+  names = List.filled_by(drifts.size, i => RoomName.of("{i}") else panic("a bad name"))
+  var house = House.new<Size>(names, program), rooms = List<Room>()
+  for i, drift_ppm in drifts {
+    for _ in 0..2 {
+      _ = house.join(i, Join { session: u64(i), room: names[i] }, u64(i), 0s)
+    }
+
+    rooms.push(Room { drift_ppm, player: Player.new(Welcome { session: u64(i), rate }) })
+  }
+
+  _ = house.take_notices()
+  Evening { program, network, house, rooms }
+}
+
+fn Evening.post(edit self, sent: Duration, room: Size, datagram: Datagram) {
+  if @rng.float() < @network.loss or @network.outage.0 <= sent < @network.outage.1 { return }
+  for _ in 0..(if @rng.float() < @network.copies { 2 } else { 1 }) {
+    jitter = -@network.jitter.float_seconds() * (1.0 - @rng.float()).ln()
+    arrives = sent + 500us + (Duration.from_float_seconds(jitter) else panic("infinite"))
+    @in_flight.push(InFlight { arrives, room, datagram }, is_sooner)
+  }
+}
+
+fn Evening.deliver(edit self, flight: InFlight) {
+  edit room = @rooms[flight.room]
+  room.listen_until(flight.arrives, @program)
+  match flight.datagram {
+    :to_server(report) => @house.hear(flight.room, report, flight.arrives)
+    :to_speaker(:audio(_, packet)) => room.player.store(packet)
+    :to_speaker(:ask(ask)) => {
+      var report = room.player.answer(ask)
+      if @rng.float() < @network.wild_counts { report.played = @rng.below(1 << @rng.below(49)) }
+      @post(flight.arrives, flight.room, :to_server(report))
+    }
+    :to_speaker(_) => {}
+  }
+}
+
+fn Evening.tick(edit self) {
+  length = @program.length
+  letters = @house.play(@now, (start, count) => {
+    numbered_samples(start, min(count, max(length - start, 0)))
+  })
+
+  for letter in letters + @house.ask(@now) {
+    if letter.message is :audio(_, packet) {
+      edit recent = @rooms[letter.to].recent_packets
+      if recent.get(packet.number % 1024) is some(original) and original.number == packet.number {
+        expect packet == original
+        @resent += 1
+      }
+
+      recent[packet.number % 1024] = packet
+    }
+
+    @post(@now, letter.to, :to_speaker(letter.message))
+  }
+
+  @now += tick_length
+  while @in_flight.peek() is some(next) and next.arrives <= @now {
+    @deliver(@in_flight.pop(is_sooner) else panic("it was just there"))
+  }
+
+  for edit room in @rooms { room.listen_until(@now, @program) }
+}
+
+// Returns how far apart the rooms really are, or none unless all are in the middle of the music.
+fn Evening.spread(self) -> Duration? {
+  positions = @rooms.filter_map(room => room.position)
+  if positions.size < @rooms.size or positions.has(@program.length - 1) { return none }
+  1s * ((try positions.max()) - (try positions.min())) / @program.rate
+}
+
+// Returns the widest spread until then, or until the music ends. The server's report has to be
+// right to within its own margin, and a sample at each end.
+fn Evening.run_until(edit self, end: Duration) -> Duration {
+  var widest = 0s
+  while @now < end and not @house.is_over(@now) {
+    @tick()
+    spread = @spread() else continue
+    widest = max(widest, spread)
+    if @now.ms() % 1000 != 0 { continue }
+    status = @house.status(@now)
+    if status.spread() is some(reported) {
+      expect (reported - spread).abs() <= status.uncertainty() + 2s / @program.rate
+    }
+  }
+
+  widest
+}
+
+fn Evening.expect_all_was_heard(edit self) {
+  expect @house.take_notices() == [:music_started]
+  for i, room in @rooms {
+    expect room.silences == 0 and room.position == @program.length - 1
+    expect room.heard == @program.length + room.inserted - room.dropped
+    :playing(playing) = @house.status(@now).rooms[i].activity else panic("it isn't playing")
+    expect (playing.stream.length, playing.stream.inserted, playing.stream.dropped)
+      == (room.heard, room.inserted, room.dropped)
+  }
+}
+
+// Left alone, the first two of these rooms would end more than three seconds apart.
+test "rooms stay together for three hours on a bad network, and miss nothing" {
+  set_time_limit(300s)
+  var evening = Evening.new(8000, 3h, [180, -120, 15], bad_wifi)
+  expect evening.run_until(2m) <= 3ms
+  expect evening.run_until(forever) <= 2ms
+  evening.expect_all_was_heard()
+  expect evening.resent > 40_000
+}
+
+test "on a steady network, rooms stay within about a millisecond at any sample rate" {
+  set_time_limit(120s)
+  var evening = Evening.new(each(44_100, 192_000), 2m, [100, -100], Network { jitter: 200us })
+  expect evening.run_until(30s) <= 2ms
+  expect evening.run_until(forever) <= 1.1ms
+  evening.expect_all_was_heard()
+  expect evening.resent == 0
+}
+
+test "nothing is missed when the network is down for half a second" {
+  var evening = Evening.new(48_000, 20s, [100, -100], Network { outage: (10s, 10.5s) })
+  _ = evening.run_until(forever)
+  evening.expect_all_was_heard()
+}
+
+test "after a longer outage, the music goes on from the right place" {
+  var evening = Evening.new(48_000, 30s, [100, -100], Network { outage: (20s, 22.5s) })
+  while evening.now < 23s { evening.tick() }
+  expect evening.run_until(forever) <= 1.5ms
+  expect evening.house.take_notices() == [:music_started]
+  for room in evening.rooms { expect 1500 * 48 <= room.silences <= 1800 * 48 }
+}
+
+test "a speaker that drifts faster than the allowed rate is started again before it echoes" {
+  var evening = Evening.new(8000, 3m, [1000, 0], Network {})
+  while evening.now < 2m {
+    evening.tick()
+    expect (evening.spread() else 0s) <= 52ms or evening.rooms[0].silences > 0
+  }
+
+  expect evening.house.take_notices() == [:music_started, :left("0", :out_of_step)]
+}
