@@ -19,6 +19,9 @@ const points_for_offset = 31   // more would be steadier, but slower to notice a
 // How far a poor crystal, off by 250 in a million, can stray while its drift is still unknown.
 const unmeasured_drift = 2ms
 
+// A round trip this short isn't congested, however much shorter the others were.
+const quick_round_trip = 1ms
+
 pub data Reading { asked_at: Duration, answered_at: Duration, played: Size }
 
 // All in seconds. `offset` is the sound that had been played, less the server's time.
@@ -94,7 +97,8 @@ fn uncongested(points: Deque<Point>) -> List<Point> {
   var round_trips = points.map(point => point.round_trip)
   round_trips.sort_by(seconds => seconds)
   good_round_trip = round_trips[max(points.size / 4, points_for_estimate - 1)]
-  points.filter(point => point.round_trip <= 2.0 * good_round_trip).into_list()
+  limit = max(2.0 * good_round_trip, quick_round_trip.float_seconds())
+  points.filter(point => point.round_trip <= limit).into_list()
 }
 
 fn fit_line(points: [Point], rate: SampleRate) -> Estimate {

@@ -72,3 +72,13 @@ test "any readings, in any order, give a finite line" (readings: List<(u8, u8, S
     if meter.estimate is some(estimate) { expect estimate.played_at(time).abs() < F64.infinity() }
   }
 }
+
+test "on a fast network, drift is known after ten seconds, however uneven the round trips" {
+  var meter = DriftMeter.new(rate)
+  for i in 0..=100 {
+    each_way = if i < 30 { 20us } else { 150us }
+    meter.add(reading(100, 100ms * i + 1ms * (i / 10), each_way, each_way))
+  }
+
+  expect meter.estimate?.drift is some(drift) and (drift * 1e6 - 100.0).abs() < 10.0
+}
