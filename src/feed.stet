@@ -24,6 +24,15 @@ pub type Feed {
   // What the packets really hold is the source samples used, plus inserted, minus dropped.
   claim @tape.history.size == @stream.used + @stream.inserted - @stream.dropped
 
+  // No later tick or report changes the allowed rate, or a packet that may have been sent.
+  claim every method {
+    @stream.allowed_rate == old @stream.allowed_rate and every number: Size {
+      if (old @tape).is_complete(number) {
+        @tape.is_complete(number) and @tape.original(number) == (old @tape).original(number)
+      }
+    }
+  }
+
 // Begins at the first sample that can still be sent in good time. Returns none if the speaker's
 // count would be impossible by then, which takes several wild reports.
 pub fn start(

@@ -190,6 +190,16 @@ test "the rooms are reported every ten seconds, and at the end" {
   })
 }
 
+test "--max-ppm limits the corrections, though a speaker needs more" {
+  with_server(() => {
+    kill()
+    _ = start_command("--max-ppm 100 {server_arguments}")
+    _ = start_speaker("--room lounge")
+    steps = steps_of(played_by(start_speaker("--room chapel --drift-ppm 400")))
+    expect 12 <= steps.count(step => step != 1) <= 16
+  })
+}
+
 test "a speaker that's restarted comes back in where the music has got to" {
   with_server(() => {
     _ = start_speaker("--room lounge")
