@@ -1,7 +1,7 @@
 # Notes
 
 ## Open questions
-- SPEC.md names no protocol, so this project defines one. Speakers have to be taught it.
+- SPEC.md names no protocol, so PROTOCOL.md defines one. Speakers have to be taught it.
 - It doesn't give the allowed rate. It's a setting, 500 corrections in a million samples by default.
 - It doesn't say who may connect. The network is trusted: whoever can reach the server and knows
   the name of a vacant room can play in it, and nothing is encrypted.
@@ -17,3 +17,21 @@
 5. The rooms stay together for hours, and neither jitter nor one wild report pulls them apart.
 6. A lost packet is sent again while there's still time to play it.
 7. Music goes only to a speaker that asked for it, and no other sender can disturb its room.
+
+## Other rules
+- A sample is one instant of sound. Both channels are inserted or dropped together, and mono plays
+  in both.
+- The server's clock sets the pace, and every room is steered toward it.
+- A speaker is ready three seconds after it joins. The music starts a second after every room is
+  ready, or eleven seconds after the first is. Once started it goes on, even with no speakers.
+- A speaker that joins later comes in where the music has got to.
+- A room has one speaker. Another is refused until the first has been silent for three seconds, or for
+  one second if the first never finished joining.
+- An error under 0.15 ms is left alone. One under 0.5 ms waits for a block that's quieter than usual.
+- A speaker that's more than 50 ms off, beyond the margin, is told to start again, and is silent for
+  about four seconds. A jump in its count takes up to about 16 seconds to be believed.
+- A new stream starts its counts, and its allowance of corrections, from zero.
+- A packet that's still missing when it's due is heard as silence, and the music keeps its place.
+- The report gives each room's error at the end of its stream so far, which is heard a second later.
+- A file that can't be played stops the server from starting, and one that can't be read later stops
+  it then. Both exit with 1, and a bad option with 2. SIGTERM says goodbye and exits with 0.

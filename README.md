@@ -1,3 +1,61 @@
 # Hours of Music Without Drift
 
-A UDP server that plays long recordings through several speakers, and keeps them together.
+A UDP server that plays long recordings through several speakers whose clocks run at slightly
+different speeds, and keeps the rooms within a millisecond or two of each other.
+
+Ten times a second it asks each speaker how many samples it has played. From the quickest round trips
+it works out the speaker's steady drift, and makes up for it by repeating or dropping single samples
+where the music is quietest. It sends numbered packets a second before they're due, and sends lost
+ones again while there's time. [PROTOCOL.md](PROTOCOL.md) says what a speaker has to do.
+
+## Running it
+
+    stet build && stet build src/speaker
+    tmp/main --listen 0.0.0.0:7400 --room chapel --room lounge prelude.wav hymns.wav
+
+The files are 16-bit PCM WAV, in mono or stereo, all at one rate from 8,000 to 192,000. They're read
+as they play, so they can be hours long. The server exits when the last one ends. Use a network that
+you trust, since there are no passwords.
+
+| Option | Default | Meaning |
+|-|-|-|
+| `--max-ppm N` | 500 | The allowed rate: the most corrections in a million samples, from 50 to 5000 |
+| `--report-every TIME` | 10s | How often to print how far apart the rooms are |
+
+To try it without real speakers, run a stand-in for each room. It imitates a poor clock and a lossy
+network, and writes what it plays as raw 16-bit stereo:
+
+    tmp/speaker --server 127.0.0.1:7400 --room chapel --drift-ppm 80 --loss 5 > tmp/chapel.pcm &
+    tmp/speaker --server 127.0.0.1:7400 --room lounge --drift-ppm -120 > tmp/lounge.pcm
+
+The server's reports look like this:
+
+    0:00:35 the rooms are 0.29 ms apart, give or take 0.07 ms
+      chapel: 0.14 ms early, drift +80.3 ppm, 1606937 samples = 1606803 used + 134 inserted - 0 dropped, 299 resent
+      lounge: 0.15 ms late, drift -120.0 ppm, 1606602 samples = 1606803 used + 0 inserted - 201 dropped, 0 resent
+
+"Give or take" is what a network that's slower in one direction could hide. It's 2 ms more for each
+room whose drift isn't known yet, which takes ten seconds.
+
+## What's proved
+- The samples stored for a speaker's packets are as many as the source samples used, plus those
+  inserted, minus those dropped.
+- A stream's corrections never exceed its allowed rate, whatever its speaker reports. A stream is made
+  in blocks (2,001 samples by default) with at most one correction each, so none can be saved up.
+- Each block is the source as it was, or with one sample repeated or left out. That sample is the
+  middle of the quietest 33 in a row in the block.
+- A correction is never against the error that was measured, and a whole block always gets one if
+  that error is over half a millisecond. The measuring is only tested.
+- Every packet that a stream gives out under one number has the same samples, the first time and any
+  later time. Addressing it and turning it into bytes are only tested.
+
+## What's only tested
+- That the rooms stay together. In three simulated hours, with clocks 300 in a million apart, 5 ms of
+  jitter each way, 5% loss and 1% wild reports, they stay within 3 ms at first and 2 ms after two
+  minutes. No sample is missed, and the reported gap is within its margin.
+- That packets go out on time, and that lost ones are repaired before they're due.
+- That music goes only to a speaker that asked for it, and that other senders can't take its room or
+  report for it.
+- Reading WAV files, the messages' bytes, the options and the printed reports.
+
+By hand, 64 stand-ins at 48,000 samples a second took a tenth of a core and 35 MB in the server.
