@@ -9,7 +9,8 @@ import ./recordings { number_of, numbered_samples }
 import ./speaker/player { Player }
 
 data Network {
-  jitter: Duration = 0s,  // on average, each way
+  delay: Duration = 500us,  // at least, each way
+  jitter: Duration = 0s,    // on average, each way
   loss: F64 = 0.0,
   copies: F64 = 0.0,
   wild_counts: F64 = 0.0,
@@ -18,9 +19,14 @@ data Network {
 
 const bad_wifi = Network { jitter: 5ms, loss: 0.05, copies: 0.01, wild_counts: 0.01 }
 
+type Mishap = stall(Duration) | skip(Duration) | speed_up(ppm: Int)
+
 type Room {
   drift_ppm: Int,
   player: Player,
+  wander_ppm: F64 = 10.0,  // A crystal wanders every hour or so, as its room warms and cools.
+  mishaps: List<(Duration, Mishap)> = [],  // each with the time when it happens
+  next_report_short_by: Duration = 0s,
   recent_packets: Map<Int, Packet> = Map(),
   position: Int? = none,  // of the last sample that was heard
   heard: Int = 0,
@@ -29,10 +35,20 @@ type Room {
   dropped: Int = 0,
 }
 
-// Each crystal also wanders by 10 in a million every hour or so, as its room warms and cools.
+// Returns how much more the speaker has played, in seconds, than it would have without the mishap.
+fn Mishap.gain_after(self, time: Duration) -> F64 {
+  if time < 0s { return 0.0 }
+  match self {
+    :stall(length) => -min(time, length).float_seconds()
+    :skip(length) => length.float_seconds()
+    :speed_up(ppm) => time.float_seconds() * F64(ppm) / 1e6
+  }
+}
+
 fn Room.count_at(self, time: Duration) -> Count {
-  seconds = time.float_seconds()
-  wander = 10e-6 * 600.0 * (seconds / 600.0 + F64(@drift_ppm)).sin()
+  var seconds = time.float_seconds()
+  for (at, mishap) in @mishaps { seconds += mishap.gain_after(time - at) }
+  wander = @wander_ppm / 1e6 * 600.0 * (seconds / 600.0 + F64(@drift_ppm)).sin()
   count = (1.0 + seconds * (1.0 + F64(@drift_ppm) / 1e6) + wander) * F64(@player.welcome.rate)
   count.to_int(0, (1 << 48) - 1) else panic("out of range")
 }
@@ -93,7 +109,7 @@ fn Evening.post(edit self, sent: Duration, room: Size, datagram: Datagram) {
   if @rng.float() < @network.loss or @network.outage.0 <= sent < @network.outage.1 { return }
   for _ in 0..(if @rng.float() < @network.copies { 2 } else { 1 }) {
     jitter = -@network.jitter.float_seconds() * (1.0 - @rng.float()).ln()
-    arrives = sent + 500us + (Duration.from_float_seconds(jitter) else panic("infinite"))
+    arrives = sent + @network.delay + (Duration.from_float_seconds(jitter) else panic("infinite"))
     @in_flight.push(InFlight { arrives, room, datagram }, is_sooner)
   }
 }
@@ -106,6 +122,7 @@ fn Evening.deliver(edit self, flight: InFlight) {
     :to_speaker(:audio(_, packet)) => room.player.store(packet)
     :to_speaker(:ask(ask)) => {
       var report = room.player.answer(ask)
+      report.played -= replace(edit room.next_report_short_by, 0s).ms() * @program.rate / 1000
       if @rng.float() < @network.wild_counts { report.played = @rng.below(1 << @rng.below(49)) }
       @post(flight.arrives, flight.room, :to_server(report))
     }
@@ -218,4 +235,100 @@ test "a speaker that drifts faster than the allowed rate is started again before
   }
 
   expect evening.house.take_notices() == [:music_started, :left("0", :out_of_step)]
+}
+
+const chapel = 0
+const lounge = 1
+
+const quiet_network = Network { delay: 50us, jitter: 50us }
+
+// Both speakers join at time 0, and only the lounge misbehaves.
+fn chapel_and_lounge(mishaps: [(Duration, Mishap)]) -> Evening {
+  var evening = Evening.new(16_000, 6m, [50, -80], quiet_network)
+  for edit room in evening.rooms { room.wander_ppm = 0.0 }
+  evening.rooms[lounge].mishaps = mishaps
+  evening
+}
+
+// How far the lounge really is behind the chapel, and what the server reports at that time.
+data Glance { time: Duration, behind: Duration, gap: Duration, margin: Duration, drift_ppm: F64? }
+
+fn Evening.glance(self) -> Glance? {
+  if @spread() is none { return none }
+  samples_behind = (try @rooms[chapel].position) - (try @rooms[lounge].position)
+  status = @house.status(@now)
+  :playing(playing) = status.rooms[lounge].activity else return none
+  Glance {
+    time: @now,
+    behind: 1s * samples_behind / @program.rate,
+    gap: try status.spread(),
+    margin: status.uncertainty(),
+    drift_ppm: playing.estimate.drift.map(drift => drift * 1e6),
+  }
+}
+
+// Plays until then, or until the music ends, and glances at the rooms ten times a second.
+fn Evening.watch_until(edit self, end: Duration) -> List<Glance> {
+  var glances = List<Glance>()
+  while @now < end and not @house.is_over(@now) {
+    @tick()
+    if @now.ms() % 100 == 0 and @glance() is some(glance) { glances.push(glance) }
+  }
+
+  glances
+}
+
+fn since(glances: [Glance], time: Duration) -> List<Glance> {
+  later = glances.filter(glance => glance.time >= time)
+  expect not later.is_empty()
+  later
+}
+
+fn expect_together(glances: [Glance], limit: Duration) {
+  for glance in glances { expect glance.behind.abs() <= limit }
+}
+
+fn expect_drift(glances: [Glance], ppm: Int, tolerance: F64) {
+  for glance in glances {
+    expect glance.drift_ppm is some(reported) and (reported - F64(ppm)).abs() <= tolerance
+  }
+}
+
+test "a speaker that stalls for 300 ms is started again, where the music has got to" {
+  var evening = chapel_and_lounge([(130s, :stall(300ms))])
+  _ = evening.watch_until(150s)
+  expect evening.house.take_notices() == [:music_started, :left("1", :out_of_step)]
+
+  for _ in 0..2 {
+    _ = evening.house.join(lounge, Join { session: 9, room: "1" }, 9, evening.now)
+  }
+
+  edit room = evening.rooms[lounge]
+  room.player = Player.new(Welcome { session: 9, rate: 16_000 })
+  room.recent_packets.clear()
+  room.position = none
+  glances = evening.watch_until(forever)
+  expect glances[0].time < 155s
+  expect_together(glances, 2ms)
+  expect evening.house.take_notices() == [:joined("1")]
+}
+
+test "a real change of speed is followed" {
+  var evening = chapel_and_lounge([(130s, :speed_up(40))])
+  glances = evening.watch_until(forever)
+  evening.expect_all_was_heard()
+  expect_together(glances, 2ms)
+  expect_drift(since(glances, 280s), -40, tolerance: 5.0)
+}
+
+test "one report that's 20 ms short changes nothing" {
+  var evening = chapel_and_lounge([])
+
+  // Only the quickest report in a second is used, so this tries a whole second's worth.
+  _ = evening.watch_until(130s + 100ms * each(0..11))
+  evening.rooms[lounge].next_report_short_by = 20ms
+  glances = evening.watch_until(forever)
+  evening.expect_all_was_heard()
+  expect_together(glances, 1ms)
+  expect_drift(glances, -80, tolerance: 5.0)
 }
