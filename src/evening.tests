@@ -294,6 +294,28 @@ fn expect_drift(glances: [Glance], ppm: Int, tolerance: F64) {
   }
 }
 
+// The lounge has to come back from the side that the hiccup put it on, and not go far beyond.
+fn expect_no_overshoot(glances: [Glance], hiccup: Mishap) {
+  for glance in glances {
+    expect (if hiccup is :stall(_) { -glance.behind } else { glance.behind }) <= 1ms
+  }
+}
+
+test "a hiccup is made up by single samples, and isn't taken for drift" {
+  (at, hiccup, made_up_after) = each(
+    (130s, Mishap.stall(20ms), 75s),
+    (130s, Mishap.stall(45ms), 135s),
+    (20s, Mishap.stall(40ms), 125s),
+    (130s, Mishap.skip(20ms), 60s),
+  )
+  var evening = chapel_and_lounge([(at, hiccup)])
+  glances = since(evening.watch_until(forever), at)
+  evening.expect_all_was_heard()
+  expect_drift(glances, -80, tolerance: 10.0)
+  expect_no_overshoot(glances, hiccup)
+  expect_together(since(glances, at + made_up_after), 1ms)
+}
+
 test "a speaker that stalls for 300 ms is started again, where the music has got to" {
   var evening = chapel_and_lounge([(130s, :stall(300ms))])
   _ = evening.watch_until(150s)
