@@ -82,3 +82,97 @@ test "on a fast network, drift is known after ten seconds, however uneven the ro
 
   expect meter.estimate?.drift is some(drift) and (drift * 1e6 - 100.0).abs() < 10.0
 }
+
+type DriftPpm = Int where -400 <= it <= 400
+type Tenths = Int where 0 <= it <= 600
+
+// The count jumps by `ms`, this many tenths of a second after the hiccup before.
+data Hiccup { after: Tenths, ms: i8 }
+type Hiccups = List<Hiccup> where it.size <= 6
+
+// A speaker on a quiet network, and the meter that hears its reports.
+type Trial {
+  rng: Rng,
+  drift_ppm: Int,
+  meter: DriftMeter = DriftMeter.new(rate),
+  now: Duration = 0s,
+  gained: F64 = 0.0,  // in seconds, by everything but a drift of `drift_ppm` since the start
+}
+
+fn Trial.count_at(self, time: Duration) -> F64 {
+  true_count(@drift_ppm, time) + @gained * F64(rate)
+}
+
+fn Trial.run(edit self, tenths: Int) {
+  for _ in 0..tenths {
+    out = 1us * (50 + @rng.below(200))
+    back = 1us * (50 + @rng.below(200))
+    played = @count_at(@now + out).to_int(0, 1 << 48) else panic("out of range")
+    @meter.add(Reading { asked_at: @now, answered_at: @now + out + back, played })
+    @now += 100ms
+  }
+}
+
+fn Trial.change_speed(edit self, ppm: Int) {
+  @drift_ppm += ppm
+  @gained -= @now.float_seconds() * F64(ppm) / 1e6
+}
+
+fn Trial.drift_error_in_ppm(self) -> F64 {
+  ((@meter.estimate?.drift else panic("no drift")) * 1e6 - F64(@drift_ppm)).abs()
+}
+
+fn Trial.error_in_ms(self) -> F64 {
+  estimate = @meter.estimate else panic("no estimate")
+  (estimate.played_at(@now) - @count_at(@now)).abs() * 1000.0 / F64(rate)
+}
+
+// Call this just after a jump. The drift has to be right throughout, and the line after 20 seconds.
+fn Trial.expect_recovery(edit self, tenths: Int) {
+  for tenth in 1..=tenths {
+    @run(1)
+    expect @drift_error_in_ppm() <= 10.0
+    if tenth >= 200 { expect @error_in_ms() < 0.25 }
+  }
+}
+
+test "hiccups move the line to where the speaker is, and never tilt it" (
+  hiccups: Hiccups,
+  drift_ppm: DriftPpm,
+  seed: u64,
+) {
+  var trial = Trial { rng: random.new(seed), drift_ppm }
+  trial.run(200)
+  for hiccup in hiccups {
+    trial.expect_recovery(hiccup.after)
+    trial.gained += F64(hiccup.ms) / 1000.0
+  }
+
+  trial.expect_recovery(1500)
+}
+
+type SmallJumpMicros = Int where -1000 <= it <= 1000
+
+test "after two minutes, not even a jump that's too small to notice passes for drift" (
+  micros: SmallJumpMicros,
+  drift_ppm: DriftPpm,
+  seed: u64,
+) {
+  var trial = Trial { rng: random.new(seed), drift_ppm }
+  trial.run(1200)
+  trial.gained += F64(micros) / 1e6
+  trial.expect_recovery(1500)
+}
+
+test "a change of speed is followed, however sharp, and even if it comes with a jump" (
+  change_ppm: i16,
+  jump_ms: i8,
+  seed: u64,
+) {
+  var trial = Trial { rng: random.new(seed), drift_ppm: 0 }
+  trial.run(1300)
+  trial.change_speed(change_ppm)
+  trial.gained += F64(jump_ms) / 1000.0
+  trial.run(1500)
+  expect trial.drift_error_in_ppm() <= 5.0 and trial.error_in_ms() < 0.25
+}

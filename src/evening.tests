@@ -294,10 +294,15 @@ fn expect_drift(glances: [Glance], ppm: Int, tolerance: F64) {
   }
 }
 
-// The lounge has to come back from the side that the hiccup put it on, and not go far beyond.
-fn expect_no_overshoot(glances: [Glance], hiccup: Mishap) {
+// Plays to the end, and judges the evening from the time of the lounge's hiccup.
+fn expect_recovery(edit evening: Evening, at: Duration, hiccup: Mishap, made_up_after: Duration) {
+  glances = since(evening.watch_until(forever), at)
+  evening.expect_all_was_heard()
+  expect_drift(glances, -80, tolerance: 10.0)
+  expect_together(since(glances, at + made_up_after), 1ms)
   for glance in glances {
-    expect (if hiccup is :stall(_) { -glance.behind } else { glance.behind }) <= 1ms
+    overshoot = if hiccup is :stall(_) { -glance.behind } else { glance.behind }
+    expect overshoot <= 1ms
   }
 }
 
@@ -309,11 +314,25 @@ test "a hiccup is made up by single samples, and isn't taken for drift" {
     (130s, Mishap.skip(20ms), 60s),
   )
   var evening = chapel_and_lounge([(at, hiccup)])
-  glances = since(evening.watch_until(forever), at)
-  evening.expect_all_was_heard()
-  expect_drift(glances, -80, tolerance: 10.0)
-  expect_no_overshoot(glances, hiccup)
-  expect_together(since(glances, at + made_up_after), 1ms)
+  expect_recovery(edit evening, at, hiccup, made_up_after)
+}
+
+type HiccupMs = Int where 1 <= it <= 49
+type HiccupSecond = Int where 20 <= it <= 150
+
+test "no hiccup under 50 ms silences a room, passes for drift or pushes it past the others" (
+  ms: HiccupMs,
+  is_stall: Bool,
+  second: HiccupSecond,
+  seed: u64,
+) {
+  set_time_limit(300s)
+  hiccup: Mishap = if is_stall { :stall(1ms * ms) } else { :skip(1ms * ms) }
+  var evening = chapel_and_lounge([(1s * second, hiccup)])
+  evening.rng = random.new(seed)
+
+  // It takes under 20 seconds to be believed, and is then made up by at least 0.4 ms a second.
+  expect_recovery(edit evening, 1s * second, hiccup, made_up_after: 20s + 2.5s * ms)
 }
 
 test "a speaker that stalls for 300 ms is started again, where the music has got to" {
