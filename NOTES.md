@@ -17,6 +17,8 @@
 5. The rooms stay together for hours, and neither jitter nor one wild report pulls them apart.
 6. A lost packet is sent again while there's still time to play it.
 7. Music goes only to a speaker that asked for it, and no other sender can disturb its room.
+8. Once a room's drift is known, a hiccup that leaves it under 50 ms off never silences it, or passes
+   for drift. README.md gives the limits on what can be told from jitter.
 
 ## Other rules
 - A sample is one instant of sound. Both channels are inserted or dropped together, and mono plays
@@ -29,7 +31,9 @@
   one second if the first never finished joining.
 - An error under 0.15 ms is left alone. One under 0.5 ms waits for a block that's quieter than usual.
 - A speaker that's more than 50 ms off, beyond the margin, is told to start again, and is silent for
-  about four seconds. A jump in its count takes up to about 16 seconds to be believed.
+  about four seconds.
+- A jump in a speaker's count takes 16 to 19 seconds to be believed, or less in its first half minute.
+  Its drift stays known meanwhile.
 - A new stream starts its counts, and its allowance of corrections, from zero.
 - A packet that's still missing when it's due is heard as silence, and the music keeps its place.
 - The report gives each room's error at the end of its stream so far, which is heard a second later.

@@ -4,6 +4,9 @@
 // trip pins the time down, and a slow one says little. Only the quickest are used, and they're
 // chosen without looking at the count, so a wild count has no better chance than an honest one.
 // Every figure is then a median, which one wild count can't drag.
+//
+// A speaker can also hiccup: its count jumps, and then goes on at its old speed. So drift is
+// measured between jumps and never across one, and a jump moves the line without tilting it.
 import sorted
 import /share/sound { SampleRate }
 
@@ -21,6 +24,9 @@ const unmeasured_drift = 2ms
 
 // A round trip this short isn't congested, however much shorter the others were.
 const quick_round_trip = 1ms
+
+// Rounding a count to a whole sample can't make a step this large, even at the lowest rate.
+const smallest_jump = 300us
 
 pub data Reading { asked_at: Duration, answered_at: Duration, played: Size }
 
@@ -102,7 +108,7 @@ fn uncongested(points: Deque<Point>) -> List<Point> {
 }
 
 fn fit_line(points: [Point], rate: SampleRate) -> Estimate {
-  drift: F64? = if points.size >= points_for_drift { median_slope(points) } else { none }
+  drift: F64? = if points.size >= points_for_drift { steady_drift(points) } else { none }
   recent = points.last_items(points_for_offset)
   round_trip = Duration.from_float_seconds(median(recent.map(point => point.round_trip)))
     else panic("each round trip was a Duration")
@@ -114,13 +120,58 @@ fn fit_line(points: [Point], rate: SampleRate) -> Estimate {
   }
 }
 
+// Averages the slopes of the stretches between jumps.
+fn steady_drift(points: [Point]) -> F64 {
+  usual = UsualStep {
+    drift: median(List.filled_by(points.size - 1, i => slope(points[i], points[i + 1]))),
+    round_trip: points.map(point => point.round_trip).min() else panic("there are points"),
+  }
+
+  // The first split leaves out the wild points, so that they don't cut a stretch in the second.
+  stretches = usual.split_at_jumps(usual.split_at_jumps(points).join([]))
+  if stretches.is_empty() { return usual.drift }
+
+  var sum = 0.0, total_weight = 0.0
+  for stretch in stretches {
+    // A slope's variance falls with the cube of the time that it's measured over.
+    weight = (stretch[stretch.size - 1].time - stretch[0].time).powi(3)
+    sum += weight * median_slope(stretch)
+    total_weight += weight
+  }
+
+  sum / total_weight
+}
+
+// What to expect from one point to the next: a drift that's rough, but that a few jumps can't move,
+// and a round trip with no jitter in it.
+data UsualStep { drift: F64, round_trip: F64 }
+
+// Only neighbors are compared, since a change of speed also takes points far from the line in time.
+fn UsualStep.is_jump(self, from: Point, to: Point) -> Bool {
+  unexplained = to.offset - from.offset - @drift * (to.time - from.time)
+  jitter = (from.round_trip - @round_trip) + (to.round_trip - @round_trip)
+  unexplained.abs() > smallest_jump.float_seconds() + jitter
+}
+
+// Leaves out any point that would be alone in its stretch.
+fn UsualStep.split_at_jumps(self, points: [Point]) -> List<List<Point>> {
+  var stretches = List<List<Point>>(), start = 0
+  for end in 1..=points.size {
+    if end < points.size and not @is_jump(points[end - 1], points[end]) { continue }
+    if end - start > 1 { stretches.push(points[start..end]) }
+    start = end
+  }
+
+  stretches
+}
+
 // Theil's method: each point in the older half is paired with one in the newer half.
 fn median_slope(points: [Point]) -> F64 {
   gap = points.size.ceil_div(2)
-  median(List.filled_by(points.size - gap, i => {
-    (points[i + gap].offset - points[i].offset) / (points[i + gap].time - points[i].time)
-  }))
+  median(List.filled_by(points.size - gap, i => slope(points[i], points[i + gap])))
 }
+
+fn slope(from: Point, to: Point) -> F64 { (to.offset - from.offset) / (to.time - from.time) }
 
 fn median(values: [F64]) -> F64 {
   middle = sorted.quantiles(values, [0.5]) else panic("there are values, and none is NaN")
