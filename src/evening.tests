@@ -294,6 +294,12 @@ fn expect_drift(glances: [Glance], ppm: Int, tolerance: F64) {
   }
 }
 
+fn expect_true_reports(glances: [Glance]) {
+  for glance in glances {
+    expect (glance.gap - glance.behind.abs()).abs() <= glance.margin + 500us
+  }
+}
+
 // Plays to the end, and judges the evening from the time of the lounge's hiccup.
 fn expect_recovery(edit evening: Evening, at: Duration, hiccup: Mishap, made_up_after: Duration) {
   glances = since(evening.watch_until(forever), at)
@@ -304,6 +310,8 @@ fn expect_recovery(edit evening: Evening, at: Duration, hiccup: Mishap, made_up_
     overshoot = if hiccup is :stall(_) { -glance.behind } else { glance.behind }
     expect overshoot <= 1ms
   }
+
+  expect_true_reports(since(glances, at + 20s))
 }
 
 test "a hiccup is made up by single samples, and isn't taken for drift" {
