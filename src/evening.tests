@@ -7,6 +7,7 @@ import ./feed { tick_length }
 import ./house { House, Letter, Notice, Program }
 import ./recordings { number_of, numbered_samples }
 import ./speaker/player { Player }
+import ./stream { AllowedRate }
 
 data Network {
   delay: Duration = 500us,  // at least, each way
@@ -89,8 +90,14 @@ type Evening {
   resent: Int = 0,
 }
 
-fn Evening.new(rate: SampleRate, length: Duration, drifts: [Int], network: Network) -> Evening {
-  program = Program { rate, length: length.seconds() * rate, allowed_rate: 500 }
+fn Evening.new(
+  rate: SampleRate,
+  length: Duration,
+  drifts: [Int],
+  network: Network,
+  allowed_rate: AllowedRate = 500,
+) -> Evening {
+  program = Program { rate, length: length.seconds() * rate, allowed_rate }
   names = List.filled_by(drifts.size, i => RoomName.of("{i}") else panic("a bad name"))
   var house = House.new<Size>(names, program), rooms = List<Room>()
   for i, drift_ppm in drifts {
@@ -243,8 +250,8 @@ const lounge = 1
 const quiet_network = Network { delay: 50us, jitter: 50us }
 
 // Both speakers join at time 0, and only the lounge misbehaves.
-fn chapel_and_lounge(mishaps: [(Duration, Mishap)]) -> Evening {
-  var evening = Evening.new(16_000, 6m, [50, -80], quiet_network)
+fn chapel_and_lounge(mishaps: [(Duration, Mishap)], allowed_rate: AllowedRate = 500) -> Evening {
+  var evening = Evening.new(16_000, 6m, [50, -80], quiet_network, allowed_rate)
   for edit room in evening.rooms { room.wander_ppm = 0.0 }
   evening.rooms[lounge].mishaps = mishaps
   evening
@@ -341,6 +348,19 @@ test "no hiccup under 50 ms silences a room, passes for drift or pushes it past 
 
   // It takes under 20 seconds to be believed, and is then made up by at least 0.4 ms a second.
   expect_recovery(edit evening, 1s * second, hiccup, made_up_after: 20s + 2.5s * ms)
+}
+
+test "the reported gap is the one that's being heard, however fast a room catches up" (
+  allowed_rate: AllowedRate,
+  is_stall: Bool,
+  seed: u64,
+) {
+  set_time_limit(120s)
+  hiccup: Mishap = if is_stall { :stall(40ms) } else { :skip(40ms) }
+  var evening = chapel_and_lounge([(40s, hiccup)], allowed_rate)
+  evening.rng = random.new(seed)
+  expect_true_reports(since(evening.watch_until(39.9s), 20s))
+  expect_true_reports(since(evening.watch_until(90s), 60s))
 }
 
 test "a speaker that stalls for 300 ms is started again, where the music has got to" {
