@@ -36,6 +36,7 @@
   Its drift stays known meanwhile.
 - A new stream starts its counts, and its allowance of corrections, from zero.
 - A packet that's still missing when it's due is heard as silence, and the music keeps its place.
-- The report gives each room's error at the end of its stream so far, which is heard a second later.
+- The report gives each room's error in the block that it's playing. Its counts of samples are for the
+  whole stream so far, which runs a second ahead.
 - A file that can't be played stops the server from starting, and one that can't be read later stops
   it then. Both exit with 1, and a bad option with 2. SIGTERM says goodbye and exits with 0.

@@ -13,11 +13,15 @@ pub const tick_length = 10ms
 // How long before it's due a packet is sent, which is all the time there is to repair it.
 pub const lead = 1s
 
+// The speaker plays the music's sample at `position` when it reaches `count`.
+data Mark { position: Size, count: Size }
+
 pub type Feed {
   timeline: Timeline,
   first_position: Size,  // where in the music this stream began
   pub readonly stream: Stream,
   pub readonly tape: Tape,
+  block_ends: Deque<Mark> = Deque(),  // those that aren't yet due
   pacer: Pacer,
   pub readonly resent: Size = 0,
 }
@@ -56,9 +60,20 @@ pub fn start(
 // The next sample of the music that the stream will use.
 fn Feed.position(self) -> Size { @first_position + @stream.used }
 
+fn Feed.end(self) -> Mark {
+  Mark { position: @position(), count: @tape.first_count + @stream.length }
+}
+
+fn Feed.lateness_at(self, mark: Mark, estimate: Estimate) -> Duration {
+  estimate.time_until(mark.count, @timeline.time_of(mark.position))
+}
+
 // Returns how far behind the music the room will be when it reaches the end of the stream so far.
-pub fn Feed.lateness(self, estimate: Estimate) -> Duration {
-  estimate.time_until(@tape.first_count + @stream.length, @timeline.time_of(@position()))
+pub fn Feed.lateness(self, estimate: Estimate) -> Duration { @lateness_at(@end(), estimate) }
+
+// Returns how far behind it is in the block that's playing, without the corrections to come.
+pub fn Feed.audible_lateness(self, estimate: Estimate) -> Duration {
+  @lateness_at(@block_ends.first() else @end(), estimate)
 }
 
 // Returns the first packet that isn't due before `time`. This goes by the timeline and not by the
@@ -91,9 +106,12 @@ pub fn Feed.tick<E>(
   while not @tape.is_finished and @tape.packet_count() < @first_packet_at(now + lead) {
     block = read(@position(), @stream.block_size())
     @tape.add(@stream.extend(block, @lateness(estimate)))
+    @block_ends.push_back(@end())
     if block.size < @stream.block_size() { @tape.finish() }
   }
 
+  position = @timeline.position_at(now)
+  @block_ends.retain(mark => mark.position > position)
   @tape.forget_before(@first_packet_at(now))
   sent_before = @pacer.next
   first = @first_packet_at(now)

@@ -61,13 +61,13 @@ pub fn Session.hear(edit self, report: Report, now: Duration) {
 
 pub fn Session.is_ready(self) -> Bool { @meter.estimate is not none }
 
-// Returns how far behind the music the room is, once it's playing.
+// Returns how far behind the music the room will be at the end of its stream so far, if it has one.
 fn Session.lateness(self) -> Duration? { (try @feed).lateness(try @meter.estimate) }
 
 pub fn Session.activity(self) -> Activity {
   estimate = @meter.estimate else return :measuring
   playing = @feed else return :ready
-  lateness = playing.lateness(estimate)
+  lateness = playing.audible_lateness(estimate)
   :playing(Playing { lateness, estimate, stream: playing.stream, resent: playing.resent })
 }
 
