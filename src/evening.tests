@@ -363,6 +363,19 @@ test "the reported gap is the one that's being heard, however fast a room catche
   expect_true_reports(since(evening.watch_until(90s), 60s))
 }
 
+test "a second stall, while the first is being made up, is made up too" {
+  second = each(135s, 150s, 170s)
+  var evening = chapel_and_lounge([(130s, :stall(20ms)), (second, :stall(25ms))])
+  expect_recovery(edit evening, second, :stall(25ms), made_up_after: 135s)
+}
+
+test "a jump that's only just over 50 ms still starts a new stream" {
+  at = each(20s, 130s)
+  var evening = chapel_and_lounge([(at, each(Mishap.stall(51ms), Mishap.skip(51ms)))])
+  _ = evening.watch_until(at + 20s)
+  expect evening.house.take_notices() == [:music_started, :left("1", :out_of_step)]
+}
+
 test "a speaker that stalls for 300 ms is started again, where the music has got to" {
   var evening = chapel_and_lounge([(130s, :stall(300ms))])
   _ = evening.watch_until(150s)
