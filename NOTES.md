@@ -7,6 +7,11 @@
   the name of a vacant room can play in it, and nothing is encrypted.
 - It doesn't say what to do when a speaker is too far off for single samples to help. Its stream is
   ended and a new one begins at the right place, since a short gap seems better than hours of echo.
+- Should a jump be believed sooner? The wait keeps a run of wild reports from silencing a room. But a
+  second jump that undoes the first can push a room more than 1 ms past the others (README.md), and
+  if that jump is itself over 50 ms, the push can take the room over the limit.
+- Should a correction wait less for a lull? Each room may be 0.5 ms off, so in music with no lulls a
+  fast room and a slow one can be just over 1 ms apart, with or without a hiccup.
 
 ## Rules that must always hold
 1. No music goes missing or appears from nowhere. Each speaker's stream is as long as the source

@@ -37,6 +37,22 @@ The server's reports look like this:
 "Give or take" is what a network that's slower in one direction could hide. It's 2 ms more for each
 room whose drift isn't known yet, which takes ten seconds.
 
+## Hiccups
+A speaker's count may jump, either way, and then go on at its old speed. The server believes a jump
+within 20 seconds. If it leaves the room under 50 ms off, it's made up by single samples, at about half
+a millisecond a second by default. Otherwise the speaker starts a new stream.
+
+Drift is measured between jumps, so a hiccup doesn't disturb it. The rule is that the count has jumped
+if the quickest reports of two neighboring seconds disagree by more than 0.3 ms, plus however much
+longer their round trips were than the quickest of all. There are three limits:
+- **Too small.** A step below that counts as drift. On a quiet network, a jump of 1 ms is noticed. A
+  smaller one can put the drift out by some 100 ppm in a speaker's first seconds, but by less than 10 ppm
+  once it has been there for two minutes. Jitter hides larger ones.
+- **Too early.** In a speaker's first 20 seconds its drift may be more than 10 ppm out, and a jump then
+  keeps it so for longer.
+- **Too soon after another.** Until a jump is believed, the server goes on making up the one before.
+  If they're in opposite directions, that can push the room about 10 ms further by default.
+
 ## What's proved
 - The samples stored for a speaker's packets are as many as the source samples used, plus those
   inserted, minus those dropped.
@@ -53,6 +69,10 @@ room whose drift isn't known yet, which takes ten seconds.
 - That the rooms stay together. In three simulated hours, with clocks 300 in a million apart, 5 ms of
   jitter each way, 5% loss and 1% wild reports, they stay within 3 ms at first and 2 ms after two
   minutes. No sample is missed, and the reported gap is within its margin.
+- That hiccups are made up. On a quiet network, after a jump of 1 to 49 ms from 20 seconds after joining,
+  no sample is missed, the room doesn't go more than 1 ms past its neighbor, and its drift stays within
+  10 ppm. From 20 seconds after the jump, the reported gap is within its margin and half a millisecond.
+  A change of speed is still followed, and one wild report changes nothing.
 - That packets go out on time, and that lost ones are repaired before they're due.
 - That music goes only to a speaker that asked for it, and that other senders can't take its room or
   report for it.

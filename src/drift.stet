@@ -3,7 +3,7 @@
 // The speaker read its counter at some time between the question and the answer, so a quick round
 // trip pins the time down, and a slow one says little. Only the quickest are used, and they're
 // chosen without looking at the count, so a wild count has no better chance than an honest one.
-// Every figure is then a median, which one wild count can't drag.
+// Every figure then comes from medians, which one wild count can't drag.
 //
 // A speaker can also hiccup: its count jumps, and then goes on at its old speed. So drift is
 // measured between jumps and never across one, and a jump moves the line without tilting it.
