@@ -43,11 +43,12 @@ within 20 seconds. If it leaves the room under 50 ms off, it's made up by single
 a millisecond a second by default. Otherwise the speaker starts a new stream.
 
 Drift is measured between jumps, so a hiccup doesn't disturb it. The rule is that the count has jumped
-if the quickest reports of two neighboring seconds disagree by more than 0.3 ms, plus however much
-longer their round trips were than the quickest of all. There are three limits:
-- **Too small.** A step below that counts as drift. On a quiet network, a jump of 1 ms is noticed. A
-  smaller one can put the drift out by some 100 ppm in a speaker's first seconds, but by less than 10 ppm
-  once it has been there for two minutes. Jitter hides larger ones.
+if the quickest reports of two neighboring seconds disagree by more than 0.3 ms, and by more than their
+jitter, which is how much longer their two round trips took than the quickest of all. There are three
+limits:
+- **Too small.** Any smaller step counts as drift, so jitter can hide a jump of about its own size. On
+  a quiet network, a jump of 1 ms is noticed. One that isn't can put the drift out by tens of ppm at
+  first, but by less than 10 once the speaker has been there for two minutes.
 - **Too early.** In a speaker's first 20 seconds its drift may be more than 10 ppm out, and a jump then
   keeps it so for longer.
 - **Too soon after another.** Until a jump is believed, the server goes on making up the one before.

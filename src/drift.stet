@@ -120,17 +120,21 @@ fn fit_line(points: [Point], rate: SampleRate) -> Estimate {
   }
 }
 
-// Averages the slopes of the stretches between jumps.
 fn steady_drift(points: [Point]) -> F64 {
-  usual = UsualStep {
+  var usual = UsualStep {
     drift: median(List.filled_by(points.size - 1, i => slope(points[i], points[i + 1]))),
     round_trip: points.map(point => point.round_trip).min() else panic("there are points"),
   }
 
-  // The first split leaves out the wild points, so that they don't cut a stretch in the second.
-  stretches = usual.split_at_jumps(usual.split_at_jumps(points).join([]))
-  if stretches.is_empty() { return usual.drift }
+  // That drift is too rough to bridge a long gap between points, and a wild point cuts its stretch
+  // in two. So the points are split again, with a better drift and without the wild ones.
+  stretches = usual.split_at_jumps(points)
+  usual.drift = average_slope(stretches) else usual.drift
+  average_slope(usual.split_at_jumps(stretches.join([]))) else usual.drift
+}
 
+fn average_slope(stretches: [List<Point>]) -> F64? {
+  if stretches.is_empty() { return none }
   var sum = 0.0, total_weight = 0.0
   for stretch in stretches {
     // A slope's variance falls with the cube of the time that it's measured over.
@@ -142,15 +146,14 @@ fn steady_drift(points: [Point]) -> F64 {
   sum / total_weight
 }
 
-// What to expect from one point to the next: a drift that's rough, but that a few jumps can't move,
-// and a round trip with no jitter in it.
+// What to expect from one point to the next: the drift, and a round trip with no jitter in it.
 data UsualStep { drift: F64, round_trip: F64 }
 
 // Only neighbors are compared, since a change of speed also takes points far from the line in time.
 fn UsualStep.is_jump(self, from: Point, to: Point) -> Bool {
   unexplained = to.offset - from.offset - @drift * (to.time - from.time)
   jitter = (from.round_trip - @round_trip) + (to.round_trip - @round_trip)
-  unexplained.abs() > smallest_jump.float_seconds() + jitter
+  unexplained.abs() > max(smallest_jump.float_seconds(), jitter)
 }
 
 // Leaves out any point that would be alone in its stretch.

@@ -64,6 +64,23 @@ test "a minute of congestion in one direction isn't taken for drift" {
   }
 }
 
+test "the gap that congestion leaves isn't usually taken for a jump, which would cost accuracy" {
+  var total_ppm = 0.0
+  for seed in 0..100 {
+    var meter = DriftMeter.new(rate), rng = random.new(u64(seed)), worst_ppm = 0.0
+    for i in 0..3000 {
+      queue = if 1500 <= i < 2100 { 80ms } else { 0s }
+      meter.add(reading(0, 100ms * i, delay(edit rng), delay(edit rng) + queue))
+      if i < 1200 { continue }
+      worst_ppm = max(worst_ppm, (meter.estimate?.drift else panic("no drift")).abs() * 1e6)
+    }
+
+    total_ppm += worst_ppm
+  }
+
+  expect total_ppm / 100.0 < 14.5
+}
+
 test "any readings, in any order, give a finite line" (readings: List<(u8, u8, Size)>) {
   var meter = DriftMeter.new(rate), time = 0s
   for (pause, round_trip, played) in readings {
@@ -161,6 +178,13 @@ test "after two minutes, not even a jump that's too small to notice passes for d
   var trial = Trial { rng: random.new(seed), drift_ppm }
   trial.run(1200)
   trial.gained += F64(micros) / 1e6
+  trial.expect_recovery(1500)
+}
+
+test "a small jump between two rather slow round trips is noticed" {
+  var trial = Trial { rng: random.new(6), drift_ppm: 0 }
+  trial.run(1200)
+  trial.gained -= 644e-6
   trial.expect_recovery(1500)
 }
 
