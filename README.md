@@ -35,7 +35,7 @@ The server's reports look like this:
       lounge: 0.15 ms late, drift -120.0 ppm, 1606602 samples = 1606803 used + 0 inserted - 201 dropped, 0 resent
 
 "Give or take" is what a network that's slower in one direction could hide. It's 2 ms more for each
-room whose drift isn't known yet, which takes ten seconds.
+room whose drift isn't known yet, which takes ten seconds, or up to about twice that with heavy jitter.
 
 ## Hiccups
 A speaker's count may jump, either way, and then go on at its old speed. The server believes a jump

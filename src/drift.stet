@@ -19,6 +19,13 @@ const points_for_estimate = 3  // the fewest whose median survives a wild one
 const points_for_drift = 10    // with fewer, a slope would be mostly jitter
 const points_for_offset = 31   // more would be steadier, but slower to notice a jump
 
+// While the drift is unknown, the line is level, so older points would leave it further behind.
+const points_for_level_offset = 5
+
+// Jitter can pass for jumps, and cut a few points into stretches that are too short for a slope.
+// So between them, the stretches have to be as good as one of this length.
+const shortest_stretch = 7s
+
 // How far a poor crystal, off by 250 in a million, can stray while its drift is still unknown.
 const unmeasured_drift = 2ms
 
@@ -94,7 +101,11 @@ pub fn DriftMeter.add(edit self, reading: Reading) {
 fn DriftMeter.keep(edit self, point: Point) {
   @points.push_back(point)
   if @points.size > max_points { @points.pop_front() }
-  if @points.size >= points_for_estimate { @estimate = fit_line(uncongested(@points), @rate) }
+  if @points.size < points_for_estimate { return }
+  quick = uncongested(@points)
+  drift = steady_drift(quick) else @estimate?.drift
+  recent = quick.last_items(if drift is none { points_for_level_offset } else { points_for_offset })
+  @estimate = fit_line(recent, drift, @rate)
 }
 
 // Leaves out the periods in which even the quickest round trip was slow. A queue usually builds up
@@ -107,9 +118,7 @@ fn uncongested(points: Deque<Point>) -> List<Point> {
   points.filter(point => point.round_trip <= limit).into_list()
 }
 
-fn fit_line(points: [Point], rate: SampleRate) -> Estimate {
-  drift: F64? = if points.size >= points_for_drift { steady_drift(points) } else { none }
-  recent = points.last_items(points_for_offset)
+fn fit_line(recent: [Point], drift: F64?, rate: SampleRate) -> Estimate {
   round_trip = Duration.from_float_seconds(median(recent.map(point => point.round_trip)))
     else panic("each round trip was a Duration")
   Estimate {
@@ -120,7 +129,9 @@ fn fit_line(points: [Point], rate: SampleRate) -> Estimate {
   }
 }
 
-fn steady_drift(points: [Point]) -> F64 {
+// Returns none if these points don't show it.
+fn steady_drift(points: [Point]) -> F64? {
+  if points.size < points_for_drift { return none }
   var usual = UsualStep {
     drift: median(List.filled_by(points.size - 1, i => slope(points[i], points[i + 1]))),
     round_trip: points.map(point => point.round_trip).min() else panic("there are points"),
@@ -130,11 +141,10 @@ fn steady_drift(points: [Point]) -> F64 {
   // in two. So the points are split again, with a better drift and without the wild ones.
   stretches = usual.split_at_jumps(points)
   usual.drift = average_slope(stretches) else usual.drift
-  average_slope(usual.split_at_jumps(stretches.join([]))) else usual.drift
+  average_slope(usual.split_at_jumps(stretches.join([])))
 }
 
 fn average_slope(stretches: [List<Point>]) -> F64? {
-  if stretches.is_empty() { return none }
   var sum = 0.0, total_weight = 0.0
   for stretch in stretches {
     // A slope's variance falls with the cube of the time that it's measured over.
@@ -143,7 +153,7 @@ fn average_slope(stretches: [List<Point>]) -> F64? {
     total_weight += weight
   }
 
-  sum / total_weight
+  if total_weight < shortest_stretch.float_seconds().powi(3) { none } else { sum / total_weight }
 }
 
 // What to expect from one point to the next: the drift, and a round trip with no jitter in it.

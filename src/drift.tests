@@ -55,6 +55,32 @@ test "one wild count changes nothing, even if it came quickest" (wild_at: u8, pl
   }
 }
 
+// Returns the line's worst error in a speaker's first minute, on a jittery network.
+fn worst_error_in_ms(wild_at: u8, played: Size, seed: u64) -> F64 {
+  var meter = DriftMeter.new(rate), rng = random.new(seed), worst = 0.0
+  for i in 0..600 {
+    honest = reading(100, 100ms * i, delay(edit rng), delay(edit rng))
+    meter.add(
+      if i == wild_at { Reading { ..reading(100, 100ms * i, 1ms, 1ms), played } } else { honest }
+    )
+    if meter.estimate is not none { worst = max(worst, error_in_ms(meter, 100, 100ms * i)) }
+  }
+
+  worst
+}
+
+test "through jitter too, one wild count never takes the line far from the speaker" (
+  wild_at: u8,
+  played: Size,
+  seed: u64,
+) {
+  expect worst_error_in_ms(wild_at, played, seed) < 6.0
+}
+
+test "drift isn't taken from the scraps that jitter and a wild count leave of ten points" {
+  expect worst_error_in_ms(107, 0, 13_394_541_201_877_538_875) < 3.0
+}
+
 test "a minute of congestion in one direction isn't taken for drift" {
   var meter = DriftMeter.new(rate), rng = random.new(4)
   for i in 0..3000 {
@@ -166,6 +192,16 @@ test "hiccups move the line to where the speaker is, and never tilt it" (
   }
 
   trial.expect_recovery(1500)
+}
+
+test "drift stays known when hiccups come too often to measure it again" {
+  var trial = Trial { rng: random.new(1), drift_ppm: 100 }
+  trial.run(300)
+  for _ in 0..80 {
+    trial.gained -= 0.002
+    trial.run(25)
+    expect trial.drift_error_in_ppm() <= 10.0
+  }
 }
 
 type SmallJumpMicros = Int where -1000 <= it <= 1000
