@@ -1,7 +1,8 @@
 # Hours of Music Without Drift
 
 A UDP server that plays long recordings through several speakers whose clocks run at slightly
-different speeds, and keeps the rooms within a millisecond or two of each other.
+different speeds, and keeps the rooms within a millisecond or two of each other once it has measured
+them.
 
 Ten times a second it asks each speaker how many samples it has played. From the quickest round trips
 it works out the speaker's steady drift, and makes up for it by repeating or dropping single samples
@@ -36,6 +37,7 @@ The server's reports look like this:
 
 "Give or take" is what a network that's slower in one direction could hide. It's 2 ms more for each
 room whose drift isn't known yet, which takes ten seconds, or up to about twice that with heavy jitter.
+Its jitter is then added, until there's about half a minute of reports to go on.
 
 ## Hiccups
 A speaker's count may jump, either way, and then go on at its old speed. The server believes a jump
@@ -67,9 +69,16 @@ limits:
   later time. Addressing it and turning it into bytes are only tested.
 
 ## What's only tested
-- That the rooms stay together. In three simulated hours, with clocks 300 in a million apart, 5 ms of
-  jitter each way, 5% loss and 1% wild reports, they stay within 3 ms at first and 2 ms after two
-  minutes. No sample is missed, and the reported gap is within its margin.
+- That the rooms stay together on a bad network, which has 5 ms of jitter each way, 5% loss and 1% wild
+  reports. With clocks 300 in a million apart, in 200 short evenings:
+  - In the first minute they're within 3 ms in nine evenings of ten, and 4.5 ms in all. Most of that
+    builds up before the drift is known. After it they're within 2 ms, as they are in one evening of
+    three hours.
+  - No sample is missed, and the reported gap is within its margin.
+  - One evening is left out, because wild reports outvoted a speaker's first few and it had to start again.
+
+  These are odds, and not limits. By hand, the widest gap in 4,000 evenings was 4.75 ms. Roughly one packet
+  in 100 million is lost on every try, and is heard as a moment of silence.
 - That hiccups are made up. On a quiet network, after a jump of 1 to 49 ms from 20 seconds after joining,
   no sample is missed, the room doesn't go more than 1 ms past its neighbor, and its drift stays within
   10 ppm. From 20 seconds after the jump, the reported gap is within its margin and half a millisecond.

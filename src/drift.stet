@@ -47,7 +47,7 @@ pub type Estimate {
   pub readonly drift: F64?,  // 0.0001 if the speaker is fast by 100 in a million, once it's known
 
   // If the network is slower one way than the other, no report shows it. This is how far off that
-  // could put the line.
+  // could put the line, and it's more while the line is new.
   pub readonly uncertainty: Duration,
 }
 
@@ -119,14 +119,29 @@ fn uncongested(points: Deque<Point>) -> List<Point> {
 }
 
 fn fit_line(recent: [Point], drift: F64?, rate: SampleRate) -> Estimate {
-  round_trip = Duration.from_float_seconds(median(recent.map(point => point.round_trip)))
-    else panic("each round trip was a Duration")
+  round_trips = recent.map(point => point.round_trip)
+  round_trip = median(round_trips)
+
+  // A line through only a few points is also tilted and moved by their jitter.
+  jitter = round_trip - (round_trips.min() else panic("there are points"))
+  roughness = if drift is none {
+    unmeasured_drift
+  } else if recent.size < points_for_offset {
+    to_duration(jitter)
+  } else {
+    0s
+  }
+
   Estimate {
     rate,
     offset_at_zero: median(recent.map(point => point.offset - (drift else 0.0) * point.time)),
     drift,
-    uncertainty: round_trip / 2 + if drift is none { unmeasured_drift } else { 0s },
+    uncertainty: to_duration(round_trip) / 2 + roughness,
   }
+}
+
+fn to_duration(seconds: F64) -> Duration {
+  Duration.from_float_seconds(seconds) else panic("each round trip was a Duration")
 }
 
 // Returns none if these points don't show it.

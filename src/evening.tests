@@ -211,6 +211,32 @@ test "rooms stay together for three hours on a bad network, and miss nothing" {
   expect evening.resent > 40_000
 }
 
+// The rooms are furthest apart at first. Until their drift is known, these clocks part by over 2 ms
+// even without jitter, and the first figures for it then come from only ten noisy points.
+test "in two hundred evenings on a bad network, the rooms start close and draw together" {
+  set_time_limit(600s)
+  var widest_at_first = List<Duration>(), restarted = 0
+  for seed in 0..200 {
+    var evening = Evening.new(8000, 150s, [180, -120, 15], bad_wifi)
+    evening.rng = random.new(u64(seed))
+
+    // Two wild reports among a speaker's first few points outvote the rest, and it starts again.
+    at_start = evening.run_until(6s)
+    if evening.house.status(6s).rooms.any(room => room.activity is :no_speaker) {
+      restarted += 1
+      continue
+    }
+
+    widest_at_first.push(max(at_start, evening.run_until(1m)))
+    expect evening.run_until(forever) <= 2ms
+    evening.expect_all_was_heard()
+  }
+
+  expect restarted <= 1
+  expect widest_at_first.all(widest => widest <= 4.5ms)
+  expect widest_at_first.count(widest => widest <= 3ms) >= 180
+}
+
 test "on a steady network, rooms stay within about a millisecond at any sample rate" {
   set_time_limit(120s)
   var evening = Evening.new(each(44_100, 192_000), 2m, [100, -100], Network { jitter: 200us })
