@@ -12,6 +12,9 @@
   if that jump is itself over 50 ms, the push can take the room over the limit.
 - Should a correction wait less for a lull? Each room may be 0.5 ms off, so in music with no lulls a
   fast room and a slow one can be just over 1 ms apart, with or without a hiccup.
+- How close must the rooms be in the first minute? Music starts before the drift is known, so clocks
+  300 ppm apart part by 2.6 ms, and by 4 ms or more now and then with heavy jitter. It's left so, since
+  measuring the drift first would hold the music up for at least seven more seconds.
 
 ## Rules that must always hold
 1. No music goes missing or appears from nowhere. Each speaker's stream is as long as the source
@@ -37,8 +40,11 @@
 - An error under 0.15 ms is left alone. One under 0.5 ms waits for a block that's quieter than usual.
 - A speaker that's more than 50 ms off, beyond the margin, is told to start again, and is silent for
   about four seconds.
-- A jump in a speaker's count takes 16 to 19 seconds to be believed, or less in its first half minute.
-  Its drift stays known meanwhile.
+- A jump in a speaker's count takes 16 to 19 seconds to be believed, or less in its first half minute or
+  just after another jump. README.md says when it takes longer.
+- Once a speaker's drift is known, it stays known. If hiccups come too often to measure it again, the
+  last figure stands.
+- Two wild reports in a speaker's first five seconds or so can make it start again.
 - A new stream starts its counts, and its allowance of corrections, from zero.
 - A packet that's still missing when it's due is heard as silence, and the music keeps its place.
 - The report gives each room's error in the block that it's playing. Its counts of samples are for the

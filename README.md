@@ -41,18 +41,23 @@ Its jitter is then added, until there's about half a minute of reports to go on.
 
 ## Hiccups
 A speaker's count may jump, either way, and then go on at its old speed. The server believes a jump
-within 20 seconds. If it leaves the room under 50 ms off, it's made up by single samples, at about half
-a millisecond a second by default. Otherwise the speaker starts a new stream.
+within 20 seconds, if it's larger than the network's round trips and most reports get through. If it
+leaves the room under 50 ms off, it's made up by single samples, at about half a millisecond a second by
+default. Otherwise the speaker starts a new stream.
 
 Drift is measured between jumps, so a hiccup doesn't disturb it. The rule is that the count has jumped
 if the quickest reports of two neighboring seconds disagree by more than 0.3 ms, and by more than their
-jitter, which is how much longer their two round trips took than the quickest of all. There are three
+jitter, which is how much longer their two round trips took than the quickest of all. There are four
 limits:
 - **Too small.** Any smaller step counts as drift, so jitter can hide a jump of about its own size. On
   a quiet network, a jump of 1 ms is noticed. One that isn't can put the drift out by tens of ppm at
-  first, but by less than 10 once the speaker has been there for two minutes.
+  first, but by less than 10 once the speaker has been there for two minutes. With 5 ms of jitter each
+  way, a jump of up to about 10 ms can be missed. By hand, those have put the drift out by 150 ppm even
+  after two minutes, pushed the room 4 ms past its neighbor, and taken a minute to show in the report.
 - **Too early.** In a speaker's first 20 seconds its drift may be more than 10 ppm out, and a jump then
-  keeps it so for longer.
+  keeps it so for longer. With that jitter, it can be hundreds out then, and 30 after a minute.
+- **During congestion.** A jump isn't believed while nearly every second's round trips are twice as slow
+  as usual, since a queue in one direction looks just like one.
 - **Too soon after another.** Until a jump is believed, the server goes on making up the one before.
   If they're in opposite directions, that can push the room about 10 ms further by default.
 
@@ -83,6 +88,9 @@ limits:
   no sample is missed, the room doesn't go more than 1 ms past its neighbor, and its drift stays within
   10 ppm. From 20 seconds after the jump, the reported gap is within its margin and half a millisecond.
   A change of speed is still followed, and one wild report changes nothing.
+- The same on the bad network, for jumps of 12, 20 and 48 ms, 130 seconds after joining. There the room
+  doesn't go more than 2 ms past its neighbor, and its drift stays within 25 ppm. A jump of 25 ms or more
+  is believed in time even if four seconds in ten are congested, and one that lasts ten seconds isn't.
 - That packets go out on time, and that lost ones are repaired before they're due.
 - That music goes only to a speaker that asked for it, and that other senders can't take its room or
   report for it.

@@ -105,7 +105,29 @@ fn DriftMeter.keep(edit self, point: Point) {
   quick = uncongested(@points)
   drift = steady_drift(quick) else @estimate?.drift
   recent = quick.last_items(if drift is none { points_for_level_offset } else { points_for_offset })
-  @estimate = fit_line(recent, drift, @rate)
+  line = fit_line(recent, drift, @rate)
+  @estimate = if drift is not none and since_jump(line, @points, recent) is some(newer) {
+    fit_line(newer, drift, @rate)
+  } else {
+    line
+  }
+}
+
+// A median moves when most of its points have, and those are only the quick ones, which could take
+// any time to come. But even a slow point shows that a line is wrong, if it's further from it than
+// its round trip can explain. Once most of the latest points are, this returns the quick ones from
+// their newer half.
+fn since_jump(line: Estimate, points: Deque<Point>, quick: [Point]) -> List<Point>? {
+  start = max(points.size - points_for_offset, 0)
+  latest = List.filled_by(points.size - start, i => points[start + i])
+  if 2 * latest.count(point => line.is_ruled_out_by(point)) <= latest.size { return none }
+  newer = quick.filter(point => point.time >= latest[latest.size / 2].time)
+  if newer.size >= points_for_estimate { newer } else { none }
+}
+
+fn Estimate.is_ruled_out_by(self, point: Point) -> Bool {
+  miss = point.offset - @offset_at_zero - (@drift else 0.0) * point.time
+  miss.abs() > point.round_trip / 2.0 + smallest_jump.float_seconds()
 }
 
 // Leaves out the periods in which even the quickest round trip was slow. A queue usually builds up

@@ -236,3 +236,47 @@ test "a change of speed is followed, however sharp, and even if it comes with a 
   trial.run(1500)
   expect trial.drift_error_in_ppm() <= 5.0 and trial.error_in_ms() < 0.25
 }
+
+type LargeJumpMs = Int where 25 <= it <= 500
+
+// Returns how many ms the line has moved, at each report after the count jumps on a jittery
+// network. The jump is undone after `lasts`, and in `slow_seconds` of every ten the answers wait in
+// a queue.
+fn shifts_after_jump(ms: Int, lasts: Duration, slow_seconds: Int, seed: u64) -> List<F64> {
+  var meter = DriftMeter.new(rate), rng = random.new(seed), shifts = List<F64>()
+  for i in 0..1900 {
+    now = 100ms * i
+    queue = if now.seconds() % 10 < slow_seconds { 8ms } else { 0s }
+    var heard = reading(100, now, delay(edit rng), delay(edit rng) + queue)
+    if 130s <= now < 130s + lasts { heard.played += ms * rate / 1000 }
+    meter.add(heard)
+    if now < 130s { continue }
+    line = (meter.estimate else panic("no estimate")).played_at(now)
+    shifts.push((line - true_count(100, now)) * 1000.0 / F64(rate))
+  }
+
+  shifts
+}
+
+type SlowSeconds = Int where 0 <= it <= 4
+
+test "a jump is believed within 20 seconds, even if many of those seconds are congested" (
+  size: LargeJumpMs,
+  is_stall: Bool,
+  slow_seconds: SlowSeconds,
+  seed: u64,
+) {
+  ms = if is_stall { -size } else { size }
+  for shift in shifts_after_jump(ms, lasts: 1h, slow_seconds, seed)[200..] {
+    expect (shift - F64(ms)).abs() < 7.0
+  }
+}
+
+test "ten seconds of wild reports that agree with each other aren't believed" (
+  size: LargeJumpMs,
+  is_stall: Bool,
+  seed: u64,
+) {
+  ms = if is_stall { -size } else { size }
+  for shift in shifts_after_jump(ms, lasts: 10s, slow_seconds: 0, seed) { expect shift.abs() < 3.0 }
+}

@@ -333,17 +333,20 @@ fn expect_true_reports(glances: [Glance]) {
   }
 }
 
+fn expect_no_overshoot(glances: [Glance], hiccup: Mishap, limit: Duration) {
+  for glance in glances {
+    overshoot = if hiccup is :stall(_) { -glance.behind } else { glance.behind }
+    expect overshoot <= limit
+  }
+}
+
 // Plays to the end, and judges the evening from the time of the lounge's hiccup.
 fn expect_recovery(edit evening: Evening, at: Duration, hiccup: Mishap, made_up_after: Duration) {
   glances = since(evening.watch_until(forever), at)
   evening.expect_all_was_heard()
   expect_drift(glances, -80, tolerance: 10.0)
   expect_together(since(glances, at + made_up_after), 1ms)
-  for glance in glances {
-    overshoot = if hiccup is :stall(_) { -glance.behind } else { glance.behind }
-    expect overshoot <= 1ms
-  }
-
+  expect_no_overshoot(glances, hiccup, 1ms)
   expect_true_reports(since(glances, at + 20s))
 }
 
@@ -374,6 +377,21 @@ test "no hiccup under 50 ms silences a room, passes for drift or pushes it past 
 
   // It takes under 20 seconds to be believed, and is then made up by at least 0.4 ms a second.
   expect_recovery(edit evening, 1s * second, hiccup, made_up_after: 20s + 2.5s * ms)
+}
+
+test "on a bad network too, a hiccup is believed within 20 seconds and made up" {
+  set_time_limit(300s)
+  ms = each(12, 20, 48)
+  hiccup = each(Mishap.stall(1ms * ms), Mishap.skip(1ms * ms))
+  var evening = chapel_and_lounge([(130s, hiccup)])
+  evening.network = bad_wifi
+  evening.rng = random.new(u64(100 * ms + each(0..10)))
+  glances = since(evening.watch_until(forever), 130s)
+  evening.expect_all_was_heard()
+  expect_true_reports(since(glances, 150s))
+  expect_drift(glances, -80, tolerance: 25.0)
+  expect_no_overshoot(glances, hiccup, 2ms)
+  expect_together(since(glances, 150s + 2.5s * ms), 2ms)
 }
 
 test "the reported gap is the one that's being heard, however fast a room catches up" (
