@@ -68,6 +68,9 @@ limits:
   in blocks (2,001 samples by default) with at most one correction each, so none can be saved up.
 - Each block is the source as it was, or with one sample repeated or left out. That sample is the
   middle of the quietest 33 in a row in the block.
+- Those packets hold the music, in order, from the place where the speaker came in. No block is skipped or
+  read twice, and a stream isn't finished before the music is. This takes it that a read gives the part
+  of the music that was asked for. Reading it from the files is only tested.
 - A correction is never against the error that was measured, and a whole block always gets one if
   that error is over half a millisecond. The measuring is only tested.
 - Every packet that a stream gives out under one number has the same samples, the first time and any

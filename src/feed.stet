@@ -18,7 +18,7 @@ data Mark { position: Size, count: Size }
 
 pub type Feed {
   timeline: Timeline,
-  first_position: Size,  // where in the music this stream began
+  pub readonly first_position: Size,  // where in the music this stream began
   pub readonly stream: Stream,
   pub readonly tape: Tape,
   block_ends: Deque<Mark> = Deque(),  // those that aren't yet due
@@ -27,6 +27,18 @@ pub type Feed {
 }
   // What the packets really hold is the source samples used, plus inserted, minus dropped.
   claim @tape.history.size == @stream.used + @stream.inserted - @stream.dropped
+
+  // The tape holds the stream, and nothing else.
+  claim @tape.history == @stream.output()
+
+  // Only a tick takes more of the music, or ends it.
+  claim every method except [tick] {
+    @stream.source() == (old @stream).source() and @tape.is_finished == old @tape.is_finished
+  }
+
+  claim every method {
+    @first_position == old @first_position and @tape.first_count == old @tape.first_count
+  }
 
   // No later tick or report changes the allowed rate, or a packet that may have been sent.
   claim every method {
@@ -37,6 +49,39 @@ pub type Feed {
     }
   }
 
+// That much of the music from `start`, or all that's left.
+spec fn excerpt(music: [Sample], start: Int, count: Int) -> [Sample] {
+  music[start.clamp(0, music.size)..(start + max(count, 0)).clamp(0, music.size)]
+}
+
+// Whether the stream was made from this music, from where the feed began, with nothing skipped or
+// read twice, and is finished only if it has reached the end.
+pub spec fn Feed.follows(self, music: [Sample]) -> Bool {
+  @stream.source() == excerpt(music, @first_position, @stream.used)
+    and (not @tape.is_finished or @first_position + @stream.used >= music.size)
+}
+
+// Whether the packet has the samples that the tape fixed for its number, and their place in time.
+pub spec fn Feed.gave(self, packet: Packet) -> Bool {
+  @tape.is_complete(packet.number)
+    and packet.samples == @tape.original(packet.number)
+    and packet.play_at == @tape.first_count + packet.number * packet_size
+}
+
+// Whether each read so far gave the part of this music that it was asked for.
+spec fn reads_are_of(music: [Sample]) -> Bool {
+  every read_block(start, count, _) returned block { block == excerpt(music, start, count) }
+}
+
+// A claim can't name a callback's calls, so they all go through here.
+fn read_block<E>(
+  start: Size,
+  count: Size,
+  read: fn(Size, Size) -> List<Sample> fails E,
+) -> List<Sample> fails E {
+  read(start, count)
+}
+
 // Begins at the first sample that can still be sent in good time. Returns none if the speaker's
 // count would be impossible by then, which takes several wild reports.
 pub fn start(
@@ -45,6 +90,12 @@ pub fn start(
   estimate: Estimate,
   now: Duration,
 ) -> Feed? {
+  claim if result is some(feed) {
+    feed.first_position == max(timeline.position_at(now + lead), 0)
+      and feed.stream.allowed_rate == allowed_rate
+      and every music: List<Sample> { feed.follows(music) }
+  }
+
   first_position = max(timeline.position_at(now + lead), 0)
   first_count = try estimate.played_at(timeline.time_of(first_position)).round().to_int()
   samples_per_tick = timeline.rate * tick_length.ms() / 1000
@@ -98,13 +149,20 @@ pub fn Feed.tick<E>(
 ) -> List<Packet> fails E {
   // Each packet, new or resent, has the samples that the tape fixed for its number.
   claim if succeeds {
-    every packet in result {
-      @tape.is_complete(packet.number) and packet.samples == @tape.original(packet.number)
-    }
+    every packet in result { @gave(packet) }
+  }
+
+  // The tape goes on with the music from just where it had got to, whatever the estimate is.
+  claim every music: List<Sample> {
+    if (old self).follows(music) and reads_are_of(music) { @follows(music) }
   }
 
   while not @tape.is_finished and @tape.packet_count() < @first_packet_at(now + lead) {
-    block = read(@position(), @stream.block_size())
+    invariant every music: List<Sample> {
+      if (old self).follows(music) and reads_are_of(music) { @follows(music) }
+    }
+
+    block = read_block(@position(), @stream.block_size(), read)
     @tape.add(@stream.extend(block, @lateness(estimate)))
     @block_ends.push_back(@end())
     if block.size < @stream.block_size() { @tape.finish() }

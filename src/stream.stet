@@ -17,16 +17,31 @@ const loudness_memory = 32
 // The most corrections in a million samples.
 pub type AllowedRate = Int where 50 <= it <= 5_000, "the allowed rate is from 50 to 5000"
 
+// A block of the source, and what the stream made of it.
+spec data Block { source: List<Sample>, version: List<Sample>, inserts: Int, drops: Int }
+
 pub type Stream {
   pub readonly allowed_rate: AllowedRate,
   pub readonly length: Size = 0,
   pub readonly used: Size = 0,
   pub readonly inserted: Size = 0,
   pub readonly dropped: Size = 0,
-  usual_loudness: Int = 0,  // of the quietest place in each recent block
+  usual_loudness: Int = 0,                          // of the quietest place in each recent block
+  blocks: ProofOnly<List<Block>> = proof_only([]),  // all that it was ever given
 }
   claim @length == @used + @inserted - @dropped
   claim (@inserted + @dropped) * million <= @allowed_rate * @length
+
+  // The whole stream is its source, in order, with at most one correction in each block.
+  claim @source().size == @used and @output().size == @length
+  claim every block in @blocks {
+    is_version_of(block.version, block.source, block.inserts, block.drops)
+      and (block.inserts + block.drops) * million <= @allowed_rate * block.version.size
+  }
+
+pub spec fn Stream.source(self) -> [Sample] { @blocks.flat_map(block => block.source) }
+
+pub spec fn Stream.output(self) -> [Sample] { @blocks.flat_map(block => block.version) }
 
 pub fn Stream.new(allowed_rate: AllowedRate) -> Stream { Stream { allowed_rate } }
 
@@ -59,6 +74,7 @@ spec fn is_version_of(version: [Sample], block: [Sample], inserts: Int, drops: I
 pub fn Stream.extend(edit self, block: [Sample], lateness: Duration) -> List<Sample> {
   claim @allowed_rate == old @allowed_rate
   claim @used == old @used + block.size and @length == old @length + result.size
+  claim @source() == (old self).source() + block and @output() == (old self).output() + result
 
   // The counts are of what really happened, which is at most one correction.
   claim is_version_of(result, block, @inserted - old @inserted, @dropped - old @dropped)
@@ -91,5 +107,13 @@ pub fn Stream.extend(edit self, block: [Sample], lateness: Duration) -> List<Sam
 
   @used += block.size
   @length += samples.size
+  spec made = Block {
+    source: block,
+    version: samples,
+    inserts: max(samples.size - block.size, 0),
+    drops: max(block.size - samples.size, 0),
+  }
+
+  @blocks = proof_only(@blocks + [made])
   samples
 }
