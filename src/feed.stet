@@ -69,7 +69,7 @@ pub spec fn Feed.gave(self, packet: Packet) -> Bool {
 }
 
 // Whether each read so far gave the part of this music that it was asked for.
-spec fn reads_are_of(music: [Sample]) -> Bool {
+pub spec fn reads_are_of(music: [Sample]) -> Bool {
   every read_block(start, count, _) returned block { block == excerpt(music, start, count) }
 }
 

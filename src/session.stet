@@ -27,6 +27,47 @@ pub type Session {
   // An ask covers only the packets sent before the previous one, since it might overtake the rest.
   sent_by_last_ask: Size = 0,
 }
+  claim every method { @continues(old self) }
+
+  // Its stream is never swapped for another, which would have a fresh allowance of corrections.
+  claim every method {
+    if old @feed is some(was) {
+      @feed is some(playing)
+        and playing.first_position == was.first_position
+        and playing.stream.allowed_rate == was.stream.allowed_rate
+        and playing.stream.used >= was.stream.used
+    }
+  }
+
+  claim every method except [play] {
+    every music: List<Sample> { @follows(music) == (old self).follows(music) }
+  }
+
+pub spec fn Session.gave(self, packet: Packet) -> Bool {
+  @feed is some(playing) and playing.gave(packet)
+}
+
+// Whether this is the same session, with the same packet under each number that `earlier` had.
+pub spec fn Session.continues(self, earlier: Session) -> Bool {
+  @id == earlier.id and every packet: Packet {
+    if earlier.gave(packet) { @gave(packet) }
+  }
+}
+
+pub spec fn Session.follows(self, music: [Sample]) -> Bool {
+  if @feed is some(playing) { playing.follows(music) } else { true }
+}
+
+// A number never stands for two different packets, however much later it's sent again.
+pub proof fn resent_packet_is_the_same(
+  earlier: Session,
+  later: Session,
+  original: Packet,
+  resent: Packet,
+) {
+  require later.continues(earlier), earlier.gave(original), later.gave(resent)
+  claim if resent.number == original.number { resent == original }
+}
 
 pub fn Session.new(id: u64, rate: SampleRate, now: Duration) -> Session {
   Session {
@@ -86,6 +127,19 @@ pub fn Session.play<E>(
   now: Duration,
   read: fn(Size, Size) -> List<Sample> fails E,
 ) -> List<Packet> fails E {
+  claim if succeeds {
+    every packet in result { @gave(packet) }
+  }
+
+  claim every music: List<Sample> {
+    if (old self).follows(music) and feed.reads_are_of(music) { @follows(music) }
+  }
+
+  claim if old @feed is none and @feed is some(playing) {
+    playing.stream.allowed_rate == allowed_rate
+      and playing.first_position == max(timeline.position_at(now + feed.lead), 0)
+  }
+
   estimate = @meter.estimate else return []
   if @feed is none { @feed = feed.start(timeline, allowed_rate, estimate, now) }
   edit playing = @feed else return []
