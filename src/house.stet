@@ -41,8 +41,73 @@ pub type House<Address> {
   phase: Phase = :nobody_ready,
   notices: List<Notice> = [],
 }
+  // Only a tick or closing the house can take a speaker's room from it.
+  claim every method except [play, close, end_sessions] {
+    every room: Text {
+      if (old self).seat(room) is :taken(_, _) { @seat(room) is :taken(_, _) }
+    }
+  }
+
+  // Only a join can invite a caller or seat one. Otherwise a room stays as it was, or falls vacant.
+  claim every method except [join] {
+    every room: Text {
+      @seat(room) is :vacant or @seat(room).continues((old self).seat(room))
+    }
+  }
+
+  // Only a tick takes more of the music.
+  claim every method except [play] {
+    every music: List<Sample> {
+      if (old self).follows(music) { @follows(music) }
+    }
+  }
+
+spec fn House.seat<Address: Plain>(self, room: Text) -> Seat<Address> {
+  @rooms.get(room) else :vacant
+}
+
+// Whether the same caller has it, and in the same session.
+spec fn Seat.continues<Address: Plain>(self, earlier: Seat<Address>) -> Bool {
+  if earlier is :taken(address, was) {
+    self is :taken(holder, session) and identical(holder, address) and session.continues(was)
+  } else {
+    identical(self, earlier)
+  }
+}
+
+spec fn Seat.is_held_by<Address: Plain>(self, address: Address, id: u64) -> Bool {
+  self is :taken(holder, session) and identical(holder, address) and session.id == id
+}
+
+spec fn Seat.is_offered_to<Address: Plain + Equal>(self, address: Address, id: u64) -> Bool {
+  self is :invited(guest, _) and guest.address == address and guest.session == id
+}
+
+// Whether every speaker's stream was made from this music.
+spec fn House.follows<Address: Plain>(self, music: [Sample]) -> Bool {
+  every room: Text {
+    if @seat(room) is :taken(_, session) { session.follows(music) }
+  }
+}
+
+// Whether the letter goes to a room's speaker, under its session. Music has to be from its own
+// stream.
+spec fn House.may_send<Address: Plain>(self, letter: Letter<Address>) -> Bool {
+  any room: Text {
+    @seat(room) is :taken(address, session)
+      and identical(letter.to, address)
+      and match letter.message {
+        :audio(id, packet) => id == session.id and session.gave(packet)
+        :ask(ask) => ask.session == session.id
+        :bye(id, _) => id == session.id
+        :welcome(_) | :refused(_) => false
+      }
+  }
+}
 
 pub fn House.new<Address: Plain + Equal>(names: [RoomName], program: Program) -> House<Address> {
+  claim every room: Text { result.seat(room) is :vacant }
+
   var rooms = Map<Text, Seat<Address>>()
   for name in names { rooms[name] = :vacant }
   House { program, rooms }
@@ -56,6 +121,34 @@ pub fn House.join<Address: Plain + Equal>(
   new_session: u64,
   now: Duration,
 ) -> FromServer? {
+  spec was = (old self).seat(join.room)
+
+  // No join changes another room, or one that has a speaker.
+  claim identical(self, House { ..old self, rooms: @rooms, notices: @notices })
+  claim every room: Text {
+    room == join.room or identical(@seat(room), (old self).seat(room))
+  }
+
+  claim if was is :taken(_, _) { identical(@seat(join.room), was) }
+
+  // A caller gets a room when it echoes the session that was offered to its own address. Otherwise
+  // the most that it gets is an offer.
+  claim if was.is_offered_to(address, join.session) {
+    @seat(join.room).is_held_by(address, join.session)
+  } else {
+    identical(@seat(join.room), was) or @seat(join.room).is_offered_to(address, new_session)
+  }
+
+  // A session is told only to the caller that it's offered to, and a reply is never music.
+  claim match result {
+    some(:welcome(welcome)) => @seat(join.room).is_offered_to(address, welcome.session)
+    some(:refused(_)) | none => true
+    else => false
+  }
+
+  // A vacant room is never refused.
+  claim if old @rooms.get(join.room) is some(:vacant) { result is some(:welcome(_)) }
+
   rate = @program.rate
   edit seat = @rooms.get(join.room) else return :refused(:unknown_room)
   match seat {
@@ -82,6 +175,13 @@ pub fn House.hear<Address: Plain + Equal>(
   report: Report,
   now: Duration,
 ) {
+  // A report touches only the room whose speaker has both that address and that session.
+  claim identical(self, House { ..old self, rooms: @rooms })
+  claim every room: Text {
+    (old self).seat(room).is_held_by(sender, report.session)
+      or identical(@seat(room), (old self).seat(room))
+  }
+
   for _, edit seat in @rooms {
     if edit seat is :taken(address, session)
         and address == sender
@@ -97,6 +197,23 @@ pub fn House.play<Address: Plain, E>(
   now: Duration,
   read: fn(Size, Size) -> List<Sample> fails E,
 ) -> List<Letter<Address>> fails E {
+  claim if succeeds {
+    every letter in result {
+      if letter.message is :bye(_, _) { (old self).may_send(letter) } else { @may_send(letter) }
+    }
+  }
+
+  claim every music: List<Sample> {
+    if (old self).follows(music) and feed.reads_are_of(music) { @follows(music) }
+  }
+
+  // A speaker loses its room only by its own silence, or its own reports.
+  claim every room: Text {
+    if (old self).seat(room) is :taken(_, session) and session.ending(now) is none {
+      @seat(room) is :taken(_, _)
+    }
+  }
+
   var letters = @end_sessions(session => session.ending(now))
   @start_if_ready(now)
   :playing(timeline) = @phase else return letters
@@ -113,6 +230,8 @@ pub fn House.play<Address: Plain, E>(
 
 // This is apart from `play` so that reading and sending music isn't counted in a round trip.
 pub fn House.ask<Address: Plain>(edit self, now: Duration) -> List<Letter<Address>> {
+  claim every letter in result { letter.message is :ask(_) and @may_send(letter) }
+
   var letters = List<Letter<Address>>()
   for _, edit seat in @rooms {
     if edit seat is :taken(address, session) and session.ask(now) is some(ask) {
@@ -167,6 +286,8 @@ pub fn House.status<Address: Plain>(self, now: Duration) -> Status {
 
 // Says goodbye to every speaker.
 pub fn House.close<Address: Plain>(edit self, reason: Ending) -> List<Letter<Address>> {
+  claim every letter in result { letter.message is :bye(_, _) and (old self).may_send(letter) }
+
   @end_sessions(_ => reason)
 }
 
@@ -174,6 +295,13 @@ fn House.end_sessions<Address: Plain>(
   edit self,
   ending: fn(Session) -> Ending?,
 ) -> List<Letter<Address>> {
+  claim every letter in result { letter.message is :bye(_, _) and (old self).may_send(letter) }
+  claim every room: Text {
+    if (old self).seat(room) is :taken(_, session) and ending(session) is none {
+      @seat(room) is :taken(_, _)
+    }
+  }
+
   var letters = List<Letter<Address>>()
   for name, edit seat in @rooms {
     :taken(address, session) = seat else continue
