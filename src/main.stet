@@ -12,6 +12,34 @@ import ./stream { AllowedRate }
 
 const goodbye_copies = 8
 
+// The house decides all that's sent, and to whom. A reply to a join goes back to its sender.
+claim never uses Udp except [net.listen_udp, Udp.receive, Server.send]
+
+claim before Server.send(_, letters) {
+  House<net.Peer>.play returned letters
+    or House<net.Peer>.ask returned letters
+    or House<net.Peer>.close returned letters
+    or last House<net.Peer>.join(_, sender, _, _, _) returned some(reply)
+      and letters == [Letter { to: sender, message: reply }]
+}
+
+// The house is told who really sent each message, and each session that it offers is newly drawn.
+claim before House<net.Peer>.hear(_, sender, _, _) {
+  last Udp.receive returned :ok(_, from) and from == sender
+}
+
+claim before House<net.Peer>.join(_, sender, _, new_session, _) {
+  (last Udp.receive returned :ok(_, from) and from == sender)
+    and (last Random.bytes returned drawn and drawn.be64(0) == new_session)
+}
+
+// Each block that a feed reads is what the playlist gave for that same part of the music.
+claim before stream.Stream.extend(_, block, _) {
+  last feed.read_block(start, count, _) returned block
+    and last Playlist.read(_, from, size) returned block
+    and (from, size) == (start, count)
+}
+
 // Plays recordings through one speaker in each room, and keeps the rooms together.
 data Options {
   listen: net.Address,           // where speakers send their datagrams
@@ -39,6 +67,11 @@ fn Server.now(self) -> Duration { Clock.monotonic() - @started }
 
 // A datagram that can't be sent is as good as lost, and the protocol recovers from that.
 fn Server.send(self, letters: [Letter<net.Peer>]) {
+  claim never uses Udp except [Udp.reply]
+  claim before Udp.reply(_, to, bytes) {
+    any letter in letters { to == letter.to and bytes == letter.message.encode() }
+  }
+
   for letter in letters { _ = Udp.reply(@socket, letter.to, letter.message.encode()) }
 }
 
