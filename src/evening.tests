@@ -246,6 +246,15 @@ test "on a steady network, rooms stay within about a millisecond at any sample r
   expect evening.resent == 0
 }
 
+test "losses are repaired at the ends of the ranges of sample rates and allowed rates" {
+  set_time_limit(120s)
+  rate = each(8000, 44_100, 192_000)
+  var evening = Evening.new(rate, 30s, [20, -20], bad_wifi, allowed_rate: each(50, 5000))
+  _ = evening.run_until(forever)
+  evening.expect_all_was_heard()
+  expect evening.resent > 0
+}
+
 test "nothing is missed when the network is down for half a second" {
   var evening = Evening.new(48_000, 20s, [100, -100], Network { outage: (10s, 10.5s) })
   _ = evening.run_until(forever)

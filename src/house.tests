@@ -81,3 +81,13 @@ test "an invitation is no use from another address, or without its session" {
     == :welcome(Welcome { session: 101, rate: 8000 })
   expect run(edit house, 0s, 5s).is_empty() and house.ask(5s).is_empty()
 }
+
+test "a speaker that repeats its join, because its first ask was lost, plays on undisturbed" {
+  var house = House.new<u8>(["a"], program)
+  seat_speaker(edit house, 1, "a", 0s)
+  _ = run(edit house, 0s, 5s)
+  var undisturbed = copy house
+  expect house.join(1, Join { session: 101, room: "a" }, 102, 5s) is none
+  letters = run(edit house, 5s, 6s)
+  expect not letters.is_empty() and letters == run(edit undisturbed, 5s, 6s)
+}

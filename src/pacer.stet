@@ -11,6 +11,7 @@ pub type Pacer {
   pub readonly repairs: List<Size> = [],
 }
   claim every number in @repairs { number < @next }
+  claim @repairs.is_sorted()
 
 pub fn Pacer.new(packets_per_tick: Size) -> Pacer { Pacer { packets_per_tick } }
 
@@ -37,6 +38,15 @@ pub fn Pacer.release(edit self, first: Size, end: Size) -> List<Size> {
   claim every number in old @repairs {
     if number >= first { result.has(number) or @repairs.has(number) }
   }
+
+  // Nor is it put off. A repair waits only behind a full share of repairs that are due no later,
+  // and a new packet only behind a full share of new ones.
+  claim every waiting in @repairs {
+    result.size >= 2 * @packets_per_tick
+      and every i in 0..2 * @packets_per_tick { result[i] <= waiting }
+  }
+
+  claim @next >= min(end, max(first, old @next) + 4 * @packets_per_tick)
 
   var numbers = @repairs.filter(number => number >= first)
   @repairs = numbers.split_off(min(repair_speed * @packets_per_tick, numbers.size))
