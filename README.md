@@ -62,19 +62,38 @@ limits:
   If they're in opposite directions, that can push the room about 10 ms further by default.
 
 ## What's proved
+Each line says where its proof stops, and what's beyond that is only tested.
+
+**The music**
 - The samples stored for a speaker's packets are as many as the source samples used, plus those
   inserted, minus those dropped.
-- A stream's corrections never exceed its allowed rate, whatever its speaker reports. A stream is made
-  in blocks (2,001 samples by default) with at most one correction each, so none can be saved up.
+- They're the music, in order, from the place where the speaker came in. No block is skipped or read
+  twice, and a stream isn't finished before the music is. This takes it that the playlist gives the part
+  of the music that it's asked for. Reading the files, and working out that place from the time, aren't proved.
 - Each block is the source as it was, or with one sample repeated or left out. That sample is the
   middle of the quietest 33 in a row in the block.
-- Those packets hold the music, in order, from the place where the speaker came in. No block is skipped or
-  read twice, and a stream isn't finished before the music is. This takes it that a read gives the part
-  of the music that was asked for. Reading it from the files is only tested.
+- A stream's corrections never exceed its allowed rate, whatever its speaker reports. A stream is made
+  in blocks (2,001 samples by default) with at most one correction each, so none can be saved up. That
+  this rate is the one given by `--max-ppm` isn't proved.
 - A correction is never against the error that was measured, and a whole block always gets one if
-  that error is over half a millisecond. The measuring is only tested.
-- Every packet that a stream gives out under one number has the same samples, the first time and any
-  later time. Addressing it and turning it into bytes are only tested.
+  that error is over half a millisecond. The measuring isn't proved.
+
+**The packets**
+- Within a session, every packet under one number has the same samples and the same count to play at,
+  the first time and any later time. Turning it into bytes isn't proved.
+- Of the packets that are waiting to be resent, none that's still in time is passed over. One waits only
+  while a tick's full share of more urgent ones goes out. Handing on a report's list of missing packets,
+  and working out which are in time, aren't proved.
+
+**The rooms**
+- A caller gets a room only by echoing a random session that was offered to its own address, and told to
+  no other. A vacant room is always offered, and the right echo is always accepted.
+- Music goes only to a speaker that has a room, and is from that speaker's own stream. Apart from replies
+  to joins, the server sends no datagram to anyone else.
+- No join changes a room that has a speaker, and nor does a report that lacks its address or its session.
+  On a tick, it loses its room only for its own silence or its own lateness.
+- These don't cover someone who can read the traffic and forge an address, or who floods the network.
+  Speakers in other rooms do have a say in when the music starts.
 
 ## What's only tested
 - That the rooms stay together on a bad network, which has 5 ms of jitter each way, 5% loss and 1% wild
@@ -85,18 +104,22 @@ limits:
   - No sample is missed, and the reported gap is within its margin.
   - One evening is left out, because wild reports outvoted a speaker's first few and it had to start again.
 
-  These are odds, and not limits. By hand, the widest gap in 4,000 evenings was 4.75 ms. Roughly one packet
-  in 100 million is lost on every try, and is heard as a moment of silence.
+  These are odds, and not limits. By hand, the widest gap in 4,000 evenings was 4.75 ms in the first minute
+  and 2.4 ms after it. Roughly one packet in 100 million is lost on every try, and is heard as silence.
 - That hiccups are made up. On a quiet network, after a jump of 1 to 49 ms from 20 seconds after joining,
   no sample is missed, the room doesn't go more than 1 ms past its neighbor, and its drift stays within
   10 ppm. From 20 seconds after the jump, the reported gap is within its margin and half a millisecond.
   A change of speed is still followed, and one wild report changes nothing.
 - The same on the bad network, for jumps of 12, 20 and 48 ms, 130 seconds after joining. There the room
-  doesn't go more than 2 ms past its neighbor, and its drift stays within 25 ppm. A jump of 25 ms or more
-  is believed in time even if four seconds in ten are congested, and one that lasts ten seconds isn't.
-- That packets go out on time, and that lost ones are repaired before they're due.
-- That music goes only to a speaker that asked for it, and that other senders can't take its room or
-  report for it.
+  doesn't go more than 2 ms past its neighbor, and its drift stays within 25 ppm. With its jitter but no
+  loss, a jump of 25 to 500 ms is believed in time even if four seconds in ten are congested, and one that's
+  undone after ten seconds is ignored.
+- That packets go out on time, and that lost ones are repaired before they're due, at sample rates
+  from 8,000 to 192,000.
+- That a reply to a join is smaller than the join, and that an offer which isn't taken up soon lapses.
 - Reading WAV files, the messages' bytes, the options and the printed reports.
+
+The server isn't proved never to panic. Arithmetic and indexes that the compiler can't show to be safe
+are checked at run time, and a failed check ends it.
 
 By hand, 64 stand-ins at 48,000 samples a second took a tenth of a core and 35 MB in the server.

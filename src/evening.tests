@@ -205,7 +205,7 @@ fn Evening.expect_all_was_heard(edit self) {
 test "rooms stay together for three hours on a bad network, and miss nothing" {
   set_time_limit(300s)
   var evening = Evening.new(8000, 3h, [180, -120, 15], bad_wifi)
-  expect evening.run_until(2m) <= 3ms
+  expect evening.run_until(1m) <= 3ms
   expect evening.run_until(forever) <= 2ms
   evening.expect_all_was_heard()
   expect evening.resent > 40_000
