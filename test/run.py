@@ -34,11 +34,12 @@ def start_speaker(room, *options):
 
 
 # Sample n of the music is the number n + 1, and anything after `numbered` samples is silence.
+# The header's sizes wrap around at 4 GB, as they do in a recorder that doesn't check.
 def write_wav(name, length, numbered):
     with open(name, "wb") as file:
-        file.write(struct.pack("<4sI4s", b"RIFF", 36 + 4 * length, b"WAVE"))
+        file.write(struct.pack("<4sI4s", b"RIFF", (36 + 4 * length) % 2**32, b"WAVE"))
         file.write(struct.pack("<4sIHHIIHH", b"fmt ", 16, 1, 2, RATE, 4 * RATE, 4, 16))
-        file.write(struct.pack("<4sI", b"data", 4 * length))
+        file.write(struct.pack("<4sI", b"data", 4 * length % 2**32))
         file.write(array.array("I", range(1, numbered + 1)).tobytes())
         file.truncate(44 + 4 * length)
 
@@ -85,7 +86,16 @@ def the_longest_recording_plays_through_a_stream_of_junk():
     assert server.wait(timeout=10) == 0
 
 
+def a_recording_that_outgrew_its_header_is_refused():
+    write_wav("outgrown.wav", 2**30 + 2 * RATE, RATE)
+    command = [os.environ["PROGRAM"], "--listen", ADDRESS, "--room", "hall", "outgrown.wav"]
+    server = start(command, subprocess.PIPE)
+    assert server.stdout.readline() == "", "it would play two seconds of six hours"
+    assert server.wait(timeout=10) == 1
+
+
 try:
+    a_recording_that_outgrew_its_header_is_refused()
     rooms_play_all_of_the_music()
     the_longest_recording_plays_through_a_stream_of_junk()
 finally:
