@@ -66,16 +66,28 @@ fn find_sound(file: io.File) -> (Format, Int, Size) {
       format = parse_format(fields else fail Problem.cut_off)
     } else if chunk.starts_with("data") {
       found = format else fail Problem.not_wav
-      rest_of_file = file.size() - offset
-      data_size = if size == unknown_size { rest_of_file } else { Int(size) }
-      if data_size > rest_of_file { fail Problem.cut_off }
-      length = data_size / found.channels.bytes_per_sample
+      length = sound_size(size, file.size() - offset) / found.channels.bytes_per_sample
       if length <= 0 { fail Problem.no_sound }
       return (found, offset, length)
     }
 
     offset += Int(size).round_up(2)
   }
+}
+
+// Returns how many of the bytes that are left are sound, given the size that the header states.
+fn sound_size(stated: u32, rest_of_file: Int) -> Int fails Problem {
+  // Whatever the header says, all that's played is there, and little that's there is left out.
+  claim if succeeds { 0 <= rest_of_file - result <= 32_000_000 }
+
+  // A header that's right is believed.
+  claim if stated != unknown_size and 0 <= rest_of_file - stated <= 32_000_000 {
+    succeeds and result == stated
+  }
+
+  size = if stated == unknown_size { rest_of_file } else { Int(stated) }
+  if size > rest_of_file { fail :cut_off }
+  size
 }
 
 fn parse_format(fields: [u8]) -> Format fails Problem {
