@@ -49,5 +49,7 @@
 - A packet that's still missing when it's due is heard as silence, and the music keeps its place.
 - The report gives each room's error in the block that it's playing. Its counts of samples are for the
   whole stream so far, which runs a second ahead.
+- A file's header says where its sound ends. A file that goes on for more than 32 MB after that is
+  refused, since the header is probably wrong. A size of 0xFFFFFFFF means the rest of the file.
 - A file that can't be played stops the server from starting, and one that can't be read later stops
   it then. Both exit with 1, and a bad option with 2. SIGTERM says goodbye and exits with 0.

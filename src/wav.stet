@@ -9,12 +9,16 @@ const longest_format_chunk = 40
 // A program that wrote to a pipe couldn't go back and fill in the size.
 const unknown_size: u32 = 0xFFFF_FFFF
 
+// Tags and pictures may follow the sound. More than this is taken for sound that wasn't counted.
+const most_bytes_after_sound = 32_000_000
+
 pub table Problem | message: Literal {
   not_wav         | "it isn't a WAV file"
   not_pcm         | "only 16-bit PCM, in mono or stereo, can be played"
   bad_rate        | "its sample rate isn't from 8,000 to 192,000"
   no_sound        | "it has no sound"
   cut_off         | "it ends too soon"
+  outgrown        | "it's much longer than its header says, as can happen over 4 GB"
   other_rate      | "its sample rate isn't that of the first file"
 }
 
@@ -87,8 +91,13 @@ fn sound_size(stated: u32, rest_of_file: Int) -> Int fails Problem {
 
   size = if stated == unknown_size { rest_of_file } else { Int(stated) }
   if size > rest_of_file { fail :cut_off }
+  if rest_of_file - size > most_bytes_after_sound { fail :outgrown }
   size
 }
+
+expect sound_size(unknown_size, 5_000_000_000) == 5_000_000_000
+expect sound_size(u32.wrap(5_000_000_000), 5_000_000_000) fails :outgrown
+expect sound_size(0x7FFF_F000, 3_000_000_000) fails :outgrown  // a placeholder for the size
 
 fn parse_format(fields: [u8]) -> Format fails Problem {
   tag = if fields.le16(0) == extensible_tag { fields.le16(24) } else { fields.le16(0) }
