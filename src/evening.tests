@@ -22,11 +22,15 @@ const bad_wifi = Network { jitter: 5ms, loss: 0.05, copies: 0.01, wild_counts: 0
 
 type Mishap = stall(Duration) | skip(Duration) | speed_up(ppm: Int)
 
+// Extra delay on the way to one room and back, for a while.
+data Queue { from: Duration, until: Duration, out: Duration = 0s, back: Duration = 0s }
+
 type Room {
   drift_ppm: Int,
   player: Player,
   wander_ppm: F64 = 10.0,  // A crystal wanders every hour or so, as its room warms and cools.
   mishaps: List<(Duration, Mishap)> = [],  // each with the time when it happens
+  queue: Queue? = none,
   next_report_short_by: Duration = 0s,
   recent_packets: Map<Int, Packet> = Map(),
   position: Int? = none,  // of the last sample that was heard
@@ -114,9 +118,14 @@ fn Evening.new(
 
 fn Evening.post(edit self, sent: Duration, room: Size, datagram: Datagram) {
   if @rng.float() < @network.loss or @network.outage.0 <= sent < @network.outage.1 { return }
+  var delay = @network.delay
+  if @rooms[room].queue is some(queue) and queue.from <= sent < queue.until {
+    delay += if datagram is :to_speaker(_) { queue.out } else { queue.back }
+  }
+
   for _ in 0..(if @rng.float() < @network.copies { 2 } else { 1 }) {
     jitter = -@network.jitter.float_seconds() * (1.0 - @rng.float()).ln()
-    arrives = sent + @network.delay + (Duration.from_float_seconds(jitter) else panic("infinite"))
+    arrives = sent + delay + (Duration.from_float_seconds(jitter) else panic("infinite"))
     @in_flight.push(InFlight { arrives, room, datagram }, is_sooner)
   }
 }
@@ -466,4 +475,22 @@ test "one report that's 20 ms short changes nothing" {
   evening.expect_all_was_heard()
   expect_together(glances, 1ms)
   expect_drift(glances, -80, tolerance: 5.0)
+}
+
+test "a long stall isn't overlooked because the network has become a little slower" {
+  var evening = chapel_and_lounge([(135s, :stall(300ms))])
+  evening.rooms[lounge].queue = Queue { from: 130s, until: forever, back: 2ms }
+  _ = evening.watch_until(155s)
+  expect evening.house.take_notices() == [:music_started, :left("1", :out_of_step)]
+}
+
+test "a room is still followed if its network slows just before its drift would be known" {
+  var evening = Evening.new(16_000, 1m, [150, -250], quiet_network)
+  evening.rooms[lounge].queue = Queue { from: 9s, until: forever, back: 2ms }
+  glances = evening.watch_until(forever)
+  evening.expect_all_was_heard()
+  expect_true_reports(glances)
+
+  // The queue can hide its own 2 ms, and a line without drift can lag by as much again.
+  expect_together(glances, 4ms)
 }
