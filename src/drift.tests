@@ -133,10 +133,18 @@ type Tenths = Int where 0 <= it <= 600
 data Hiccup { after: Tenths, ms: i8 }
 type Hiccups = List<Hiccup> where it.size <= 6
 
-// A speaker on a quiet network, and the meter that hears its reports.
+// Extra delay each way, in so many seconds of every ten, from one second until another.
+data Congestion { from: Int, until: Int, seconds_in_ten: Int, out: Duration, back: Duration = 0s }
+
+fn Congestion.is_on(self, second: Int) -> Bool {
+  @from <= second < @until and second % 10 < @seconds_in_ten
+}
+
+// A speaker on a network that's quiet unless it's congested, and the meter that hears its reports.
 type Trial {
   rng: Rng,
   drift_ppm: Int,
+  congestion: Congestion? = none,
   meter: DriftMeter = DriftMeter.new(rate),
   now: Duration = 0s,
   gained: F64 = 0.0,  // in seconds, by everything but a drift of `drift_ppm` since the start
@@ -148,8 +156,12 @@ fn Trial.count_at(self, time: Duration) -> F64 {
 
 fn Trial.run(edit self, tenths: Int) {
   for _ in 0..tenths {
-    out = 1us * (50 + @rng.below(200))
-    back = 1us * (50 + @rng.below(200))
+    var out = 1us * (50 + @rng.below(200)), back = 1us * (50 + @rng.below(200))
+    if @congestion is some(queue) and queue.is_on(@now.seconds()) {
+      out += queue.out
+      back += queue.back
+    }
+
     played = @count_at(@now + out).to_int(0, 1 << 48) else panic("out of range")
     @meter.add(Reading { asked_at: @now, answered_at: @now + out + back, played })
     @now += 100ms
@@ -279,4 +291,14 @@ test "ten seconds of wild reports that agree with each other aren't believed" (
 ) {
   ms = if is_stall { -size } else { size }
   for shift in shifts_after_jump(ms, lasts: 10s, slow_seconds: 0, seed) { expect shift.abs() < 3.0 }
+}
+
+test "neither the start of a queue that lasts for minutes nor its end passes for drift" {
+  congestion = Congestion { from: each(30, 49, 130), until: 300, seconds_in_ten: 10, out: 13ms }
+  var trial = Trial { rng: random.new(1), drift_ppm: 100, congestion }
+  trial.run(300)
+  for _ in 0..420 {
+    trial.run(10)
+    expect trial.drift_error_in_ppm() <= 10.0
+  }
 }
