@@ -302,3 +302,34 @@ test "neither the start of a queue that lasts for minutes nor its end passes for
     expect trial.drift_error_in_ppm() <= 10.0
   }
 }
+
+// Returns a number below `2^bits`, with small ones about as likely as large ones.
+fn any_size(edit rng: Rng, bits: Int) -> Int { rng.below(2 << rng.below(bits)) }
+
+fn any_congestion(edit rng: Rng) -> Congestion {
+  from = any_size(edit rng, 8)
+  Congestion {
+    from,
+    until: from + rng.below(200),
+    seconds_in_ten: min(1 + rng.below(20), 10),
+    out: 1ms * any_size(edit rng, 8) * rng.below(2),
+    back: 1ms * any_size(edit rng, 8) * rng.below(2),
+  }
+}
+
+test "whatever the congestion, the line is as close as it says, from 20 seconds after any jump" {
+  set_time_limit(120s)
+  var rng = random.new(u64(each(0..500)))
+  congestion = any_congestion(edit rng)
+  jump_at = congestion.from + rng.below(100) - 20
+  jump_ms = any_size(edit rng, 9) * (rng.below(3) - 1)
+  drift_ppm = rng.below(501) - 250  // as much as `unmeasured_drift` allows for
+  var trial = Trial { rng, drift_ppm, congestion }
+  for second in 0..congestion.until + 130 {
+    if second == jump_at { trial.gained += F64(jump_ms) / 1000.0 }
+    trial.run(10)
+    if jump_ms != 0 and jump_at <= second < jump_at + 19 { continue }
+    estimate = trial.meter.estimate else continue
+    expect trial.error_in_ms() <= estimate.uncertainty.float_seconds() * 1000.0 + 0.25
+  }
+}
