@@ -1,9 +1,9 @@
 // Works out a speaker's clock from its reports, separating steady drift from network jitter.
 //
 // The speaker read its counter at some time between the question and the answer, so a quick round
-// trip pins the time down, and a slow one says little. Only the quickest are used, and they're
-// chosen without looking at the count, so a wild count has no better chance than an honest one.
-// Every figure then comes from medians, which one wild count can't drag.
+// trip pins the time down, and a slow one only sets bounds on it. The line is drawn through the
+// quickest, and they're chosen without looking at the count, so a wild count has no better chance
+// than an honest one. Every figure then comes from medians, which one wild count can't drag.
 //
 // A speaker can also hiccup: its count jumps, and then goes on at its old speed. So drift is
 // measured between jumps and never across one, and a jump moves the line without tilting it.
@@ -65,7 +65,7 @@ pub fn Estimate.time_until(self, count: Size, time: Duration) -> Duration {
 
 pub type DriftMeter {
   rate: SampleRate,
-  points: Deque<Point> = Deque(),
+  points: List<Point> = [],
   period_start: Duration = 0s,
   quickest: Point? = none,  // in the current period
   pub readonly estimate: Estimate? = none,
@@ -99,45 +99,62 @@ pub fn DriftMeter.add(edit self, reading: Reading) {
 }
 
 fn DriftMeter.keep(edit self, point: Point) {
-  @points.push_back(point)
-  if @points.size > max_points { @points.pop_front() }
+  @points.push(point)
+  if @points.size > max_points { _ = @points.remove(0) }
   if @points.size < points_for_estimate { return }
   quick = uncongested(@points)
   drift = steady_drift(quick) else @estimate?.drift
-  recent = quick.last_items(if drift is none { points_for_level_offset } else { points_for_offset })
-  line = fit_line(recent, drift, @rate)
-  @estimate = if drift is not none and since_jump(line, @points, recent) is some(newer) {
-    fit_line(newer, drift, @rate)
-  } else {
-    line
-  }
+  @estimate = current_line(@points, quick, drift, @rate)
 }
 
-// A median moves when most of its points have, and those are only the quick ones, which could take
-// any time to come. But even a slow point shows that a line is wrong, if it's further from it than
-// its round trip can explain. Once most of the latest points are, this returns the quick ones from
-// their newer half.
-fn since_jump(line: Estimate, points: Deque<Point>, quick: [Point]) -> List<Point>? {
-  start = max(points.size - points_for_offset, 0)
-  latest = List.filled_by(points.size - start, i => points[start + i])
-  if 2 * latest.count(point => line.is_ruled_out_by(point)) <= latest.size { return none }
-  newer = quick.filter(point => point.time >= latest[latest.size / 2].time)
-  if newer.size >= points_for_estimate { newer } else { none }
+fn current_line(points: [Point], quick: [Point], drift: F64?, rate: SampleRate) -> Estimate {
+  count = if drift is none { points_for_level_offset } else { points_for_offset }
+  var latest = points.last_items(count)
+  var line = fit_line(quick.last_items(count), drift, rate)
+
+  // A median moves when most of its points have, and those are only the quick ones, which could
+  // take any time to come. But even a slow point shows that a line is wrong, if it's further from
+  // it than its round trip can explain. Once most of the latest are, only their newer half counts.
+  if drift is not none and 2 * latest.count(point => line.is_ruled_out_by(point)) > latest.size {
+    latest = latest[latest.size / 2..]
+    newer = quick.filter(point => point.time >= latest[0].time)
+    if newer.size >= points_for_estimate { line = fit_line(newer, drift, rate) }
+  }
+
+  line.bounded_by(latest)
+}
+
+fn Estimate.miss(self, point: Point) -> F64 {
+  point.offset - @offset_at_zero - (@drift else 0.0) * point.time
 }
 
 fn Estimate.is_ruled_out_by(self, point: Point) -> Bool {
-  miss = point.offset - @offset_at_zero - (@drift else 0.0) * point.time
-  miss.abs() > point.round_trip / 2.0 + smallest_jump.float_seconds()
+  @miss(point).abs() > point.round_trip / 2.0 + smallest_jump.float_seconds()
+}
+
+// The quick points may all be old. The latest ones, however slow, put the speaker within a band as
+// wide as their round trips. So this moves the line into that band, and no further, since a queue
+// could explain the rest. It may then be off by as much as it is from the band's far side.
+fn Estimate.bounded_by(self, latest: [Point]) -> Estimate {
+  low = median(latest.map(point => @miss(point) - point.round_trip / 2.0))
+  high = median(latest.map(point => @miss(point) + point.round_trip / 2.0))
+  shift = max(low, min(0.0, high))
+  lag = if @drift is none { unmeasured_drift } else { 0s }
+  Estimate {
+    ..self,
+    offset_at_zero: @offset_at_zero + shift,
+    uncertainty: max(@uncertainty, to_duration(max(shift - low, high - shift)) + lag),
+  }
 }
 
 // Leaves out the periods in which even the quickest round trip was slow. A queue usually builds up
 // in one direction only, which would look like a change in the speaker's clock.
-fn uncongested(points: Deque<Point>) -> List<Point> {
+fn uncongested(points: [Point]) -> List<Point> {
   var round_trips = points.map(point => point.round_trip)
   round_trips.sort_by(seconds => seconds)
   good_round_trip = round_trips[max(points.size / 4, points_for_estimate - 1)]
   limit = max(2.0 * good_round_trip, quick_round_trip.float_seconds())
-  points.filter(point => point.round_trip <= limit).into_list()
+  points.filter(point => point.round_trip <= limit)
 }
 
 fn fit_line(recent: [Point], drift: F64?, rate: SampleRate) -> Estimate {

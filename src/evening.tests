@@ -494,3 +494,17 @@ test "a room is still followed if its network slows just before its drift would 
   // The queue can hide its own 2 ms, and a line without drift can lag by as much again.
   expect_together(glances, 4ms)
 }
+
+test "a hiccup during congestion is made up, and the queue doesn't push the room past the others" {
+  set_time_limit(120s)
+  hiccup = each(Mishap.stall(20ms), Mishap.skip(20ms))
+  queue = each(5ms, 80ms)
+  (out, back) = each((queue, 0s), (0s, queue))
+  var evening = chapel_and_lounge([(140s, hiccup)])
+  evening.rooms[lounge].queue = Queue { from: 130s, until: 200s, out, back }
+  glances = since(evening.watch_until(forever), 140s)
+  evening.expect_all_was_heard()
+  expect_no_overshoot(glances, hiccup, 1ms)
+  expect_true_reports(since(glances, 160s))
+  expect_together(since(glances, 270s), 1ms)
+}
