@@ -103,7 +103,7 @@ fn DriftMeter.keep(edit self, point: Point) {
   if @points.size > max_points { _ = @points.remove(0) }
   if @points.size < points_for_estimate { return }
   quick = uncongested(@points)
-  drift = steady_drift(quick) else @estimate?.drift
+  drift = steady_drift(alike(quick)) else @estimate?.drift
   @estimate = current_line(@points, quick, drift, @rate)
 }
 
@@ -150,11 +150,29 @@ fn Estimate.bounded_by(self, latest: [Point]) -> Estimate {
 // Leaves out the periods in which even the quickest round trip was slow. A queue usually builds up
 // in one direction only, which would look like a change in the speaker's clock.
 fn uncongested(points: [Point]) -> List<Point> {
-  var round_trips = points.map(point => point.round_trip)
-  round_trips.sort_by(seconds => seconds)
-  good_round_trip = round_trips[max(points.size / 4, points_for_estimate - 1)]
-  limit = max(2.0 * good_round_trip, quick_round_trip.float_seconds())
-  points.filter(point => point.round_trip <= limit)
+  good_round_trip = sorted_round_trips(points)[max(points.size / 4, points_for_estimate - 1)]
+  points.filter(point => point.round_trip <= congested_beyond(good_round_trip))
+}
+
+// A queue that lasts becomes the usual thing, and its points are no longer left out. Then this
+// leaves out the few that escaped it, since the step between the two kinds isn't drift. It takes a
+// clear gap between their round trips, or the best points of a jittery network would go too.
+fn alike(points: [Point]) -> List<Point> {
+  round_trips = sorted_round_trips(points)
+  var least = 0.0
+  for i in 0..points.size / 2 {
+    if round_trips[i + 1] > congested_beyond(round_trips[i]) { least = round_trips[i + 1] }
+  }
+
+  points.filter(point => point.round_trip >= least)
+}
+
+fn sorted_round_trips(points: [Point]) -> List<F64> {
+  points.map(point => point.round_trip).sorted_by(seconds => seconds)
+}
+
+fn congested_beyond(round_trip: F64) -> F64 {
+  max(2.0 * round_trip, quick_round_trip.float_seconds())
 }
 
 fn fit_line(recent: [Point], drift: F64?, rate: SampleRate) -> Estimate {
