@@ -49,7 +49,7 @@ pub type Estimate {
   // If the network is slower one way than the other, no report shows it. This is how far off that
   // could put the line, and it's more while the line is new.
   pub readonly uncertainty: Duration,
-}
+} where uncertainty >= 0s
 
 // Returns how many samples the speaker will have played by `time`.
 pub fn Estimate.played_at(self, time: Duration) -> F64 {

@@ -152,6 +152,23 @@ pub fn Feed.tick<E>(
     every packet in result { @gave(packet) }
   }
 
+  // A repair that's still in time is among them, unless it's left waiting for the next tick.
+  claim if succeeds {
+    every number in old @pacer.repairs {
+      if number >= @first_packet_at(now) {
+        result.any(packet => packet.number == number) or @pacer.repairs.has(number)
+      }
+    }
+  }
+
+  // They include a full share of repairs if any is left waiting, and none of those is due later.
+  claim if succeeds {
+    every waiting in @pacer.repairs {
+      result.size >= 2 * @pacer.packets_per_tick
+        and every i in 0..2 * @pacer.packets_per_tick { result[i].number <= waiting }
+    }
+  }
+
   // The tape goes on with the music from just where it had got to, whatever the estimate is.
   claim every music: List<Sample> {
     if (old self).follows(music) and reads_are_of(music) { @follows(music) }

@@ -6,7 +6,7 @@ const catch_up_speed = 4
 const repair_speed = 2
 
 pub type Pacer {
-  packets_per_tick: Size,
+  pub readonly packets_per_tick: Size,
   pub readonly next: Size = 0,  // no packet from here on has been sent
   pub readonly repairs: List<Size> = [],
 }

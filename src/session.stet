@@ -114,6 +114,14 @@ pub fn Session.activity(self) -> Activity {
 
 // Returns why the session has to end, if it does.
 pub fn Session.ending(self, now: Duration) -> Ending? {
+  // The house's claims lean on this answer, so they'd hold even if every session ended at once.
+  claim match result {
+    some(:silent) => now - @last_heard > 3s
+    some(:out_of_step) => @lateness() is some(lateness) and lateness.abs() > 50ms
+    some(_) => false
+    none => now - @last_heard <= 3s
+  }
+
   if now - @last_heard > longest_silence { return :silent }
   tolerance = max_lateness + (try @meter.estimate).uncertainty
   if (try @lateness()).abs() > tolerance { :out_of_step } else { none }
