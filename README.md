@@ -15,8 +15,9 @@ ones again while there's time. [PROTOCOL.md](PROTOCOL.md) says what a speaker ha
     tmp/main --listen 0.0.0.0:7400 --room chapel --room lounge prelude.wav hymns.wav
 
 The files are 16-bit PCM WAV, in mono or stereo, all at one rate from 8,000 to 192,000. They're read
-as they play, so they can be hours long. The server exits when the last one ends. Use a network that
-you trust, since there are no passwords.
+as they play, so they can be hours long. A WAV header only counts to 4 GB, so split a longer recording
+into several files, which play without a gap. The server exits when the last one ends. Use a network
+that you trust, since there are no passwords.
 
 | Option | Default | Meaning |
 |-|-|-|
@@ -35,9 +36,23 @@ The server's reports look like this:
       chapel: 0.14 ms early, drift +80.3 ppm, 1606937 samples = 1606803 used + 134 inserted - 0 dropped, 299 resent
       lounge: 0.15 ms late, drift -120.0 ppm, 1606602 samples = 1606803 used + 0 inserted - 201 dropped, 0 resent
 
-"Give or take" is what a network that's slower in one direction could hide. It's 2 ms more for each
-room whose drift isn't known yet, which takes ten seconds, or up to about twice that with heavy jitter.
-Its jitter is then added, until there's about half a minute of reports to go on.
+"Give or take" is what a network that's slower in one direction could hide. That's about half of a
+room's round trip, or up to all of it during congestion. It's 2 ms more for each room whose drift isn't
+known yet, which takes ten seconds, or up to twenty with heavy jitter, or forty if congestion begins
+by then. Its jitter is then added, until there's about half a minute of reports to go on.
+
+The reported gap can be wrong by more than that:
+- until a jump is believed (see "Hiccups");
+- for a minute and a half after a sharp change of speed;
+- in the first ten seconds of a clock that's more than about 400 ppm out;
+- now and then, by a millisecond or two, with heavy jitter while a speaker is new.
+
+## Congestion
+While a room's round trips are over twice as slow as usual, it goes on at its last known drift, and is
+moved only as far as the slow reports prove it wrong. But after a minute and a half the slow network
+counts as usual, or sooner in a speaker's first half minute. **If the delay is in one direction, the room
+is then steered off by half of it,** which shows only in "give or take". So a lasting queue of 80 ms puts a
+room 40 ms out, and one of 200 ms can make it start again when the queue clears.
 
 ## Hiccups
 A speaker's count may jump, either way, and then go on at its old speed. The server believes a jump
@@ -56,13 +71,14 @@ limits:
   after two minutes, pushed the room 4 ms past its neighbor, and taken a minute to show in the report.
 - **Too early.** In a speaker's first 20 seconds its drift may be more than 10 ppm out, and a jump then
   keeps it so for longer. With that jitter, it can be hundreds out then, and 30 after a minute.
-- **During congestion.** A jump isn't believed while nearly every second's round trips are twice as slow
-  as usual, since a queue in one direction looks just like one.
+- **During congestion.** A queue in one direction looks just like a jump of up to its own length. So that
+  much of a jump may not be made up until the queue clears.
 - **Too soon after another.** Until a jump is believed, the server goes on making up the one before.
   If they're in opposite directions, that can push the room about 10 ms further by default.
 
 ## What's proved
-Each line says where its proof stops, and what's beyond that is only tested.
+Each line says where its proof stops, and what's beyond that is only tested. The proofs limit what may be
+sent. That music, repairs and replies really do go out is only tested.
 
 **The music**
 - The samples stored for a speaker's packets are as many as the source samples used, plus those
@@ -70,6 +86,8 @@ Each line says where its proof stops, and what's beyond that is only tested.
 - They're the music, in order, from the place where the speaker came in. No block is skipped or read
   twice, and a stream isn't finished before the music is. This takes it that the playlist gives the part
   of the music that it's asked for. Reading the files, and working out that place from the time, aren't proved.
+- Whatever size a file's header gives for its sound, at most 32 MB at the file's end is left unplayed, or
+  else the file is refused. Finding that size in the header isn't proved.
 - Each block is the source as it was, or with one sample repeated or left out. That sample is the
   middle of the quietest 33 in a row in the block.
 - A stream's corrections never exceed its allowed rate, whatever its speaker reports. A stream is made
@@ -81,9 +99,9 @@ Each line says where its proof stops, and what's beyond that is only tested.
 **The packets**
 - Within a session, every packet under one number has the same samples and the same count to play at,
   the first time and any later time. Turning it into bytes isn't proved.
-- Of the packets that are waiting to be resent, none that's still in time is passed over. One waits only
-  while a tick's full share of more urgent ones goes out. Handing on a report's list of missing packets,
-  and working out which are in time, aren't proved.
+- Of the packets that are waiting to be resent, none that's still in time is passed over when a tick's
+  packets are chosen. One waits only behind a full share of others that are due no later. Handing on a
+  report's list of missing packets, and working out which are in time, aren't proved.
 
 **The rooms**
 - A caller gets a room only by echoing a random session that was offered to its own address, and told to
@@ -91,7 +109,8 @@ Each line says where its proof stops, and what's beyond that is only tested.
 - Music goes only to a speaker that has a room, and is from that speaker's own stream. Apart from replies
   to joins, the server sends no datagram to anyone else.
 - No join changes a room that has a speaker, and nor does a report that lacks its address or its session.
-  On a tick, it loses its room only for its own silence or its own lateness.
+  On a tick, it loses its room only if it's been silent for three seconds, or is measured as more
+  than 50 ms off.
 - These don't cover someone who can read the traffic and forge an address, or who floods the network.
   Speakers in other rooms do have a say in when the music starts.
 
@@ -114,6 +133,9 @@ Each line says where its proof stops, and what's beyond that is only tested.
   doesn't go more than 2 ms past its neighbor, and its drift stays within 25 ppm. With its jitter but no
   loss, a jump of 25 to 500 ms is believed in time even if four seconds in ten are congested, and one that's
   undone after ten seconds is ignored.
+- That the margin is honest during congestion on an otherwise quiet network, with queues of up to 255 ms
+  each way that last up to 200 seconds, and clocks within 250 ppm. From 20 seconds after any jump, a
+  speaker is where the server thinks, to within its margin and a quarter of a millisecond.
 - That packets go out on time, and that lost ones are repaired before they're due, at sample rates
   from 8,000 to 192,000.
 - That a reply to a join is smaller than the join, and that an offer which isn't taken up soon lapses.
