@@ -294,8 +294,12 @@ const lounge = 1
 const quiet_network = Network { delay: 50us, jitter: 50us }
 
 // Both speakers join at time 0, and only the lounge misbehaves.
-fn chapel_and_lounge(mishaps: [(Duration, Mishap)], allowed_rate: AllowedRate = 500) -> Evening {
-  var evening = Evening.new(16_000, 6m, [50, -80], quiet_network, allowed_rate)
+fn chapel_and_lounge(
+  mishaps: [(Duration, Mishap)],
+  allowed_rate: AllowedRate = 500,
+  length: Duration = 6m,
+) -> Evening {
+  var evening = Evening.new(16_000, length, [50, -80], quiet_network, allowed_rate)
   for edit room in evening.rooms { room.wander_ppm = 0.0 }
   evening.rooms[lounge].mishaps = mishaps
   evening
@@ -438,19 +442,22 @@ test "a jump that's only just over 50 ms still starts a new stream" {
   expect evening.house.take_notices() == [:music_started, :left("1", :out_of_step)]
 }
 
+fn Evening.rejoin_lounge(edit self) {
+  for _ in 0..2 {
+    _ = @house.join(lounge, Join { session: 9, room: "1" }, 9, @now)
+  }
+
+  edit room = @rooms[lounge]
+  room.player = Player.new(Welcome { session: 9, rate: @program.rate })
+  room.recent_packets.clear()
+  room.position = none
+}
+
 test "a speaker that stalls for 300 ms is started again, where the music has got to" {
   var evening = chapel_and_lounge([(130s, :stall(300ms))])
   _ = evening.watch_until(150s)
   expect evening.house.take_notices() == [:music_started, :left("1", :out_of_step)]
-
-  for _ in 0..2 {
-    _ = evening.house.join(lounge, Join { session: 9, room: "1" }, 9, evening.now)
-  }
-
-  edit room = evening.rooms[lounge]
-  room.player = Player.new(Welcome { session: 9, rate: 16_000 })
-  room.recent_packets.clear()
-  room.position = none
+  evening.rejoin_lounge()
   glances = evening.watch_until(forever)
   expect glances[0].time < 155s
   expect_together(glances, 2ms)
@@ -507,4 +514,52 @@ test "a hiccup during congestion is made up, and the queue doesn't push the room
   expect_no_overshoot(glances, hiccup, 1ms)
   expect_true_reports(since(glances, 160s))
   expect_together(since(glances, 270s), 1ms)
+}
+
+test "a queue that lasts for twenty minutes doesn't move a room" {
+  set_time_limit(120s)
+  delay = each(80ms, 200ms)
+  (out, back) = each((0s, delay), (delay, 0s))
+  var evening = chapel_and_lounge([], length: 130s + 23m)
+  evening.rooms[lounge].queue = Queue { from: 130s, until: 130s + 20m, out, back }
+  glances = since(evening.watch_until(forever), 60s)
+  expect_together(glances, 2ms)
+  expect_true_reports(glances)
+  evening.expect_all_was_heard()
+}
+
+test "nor does a network that's slower both ways for good" {
+  set_time_limit(120s)
+  var evening = chapel_and_lounge([], length: 130s + 20m)
+  evening.rooms[lounge].queue = Queue { from: 130s, until: forever, out: 20ms, back: 20ms }
+  glances = since(evening.watch_until(forever), 60s)
+  expect_together(glances, 2ms)
+  expect_true_reports(glances)
+  evening.expect_all_was_heard()
+}
+
+test "a speaker that stalls for 300 ms during a long queue is started again, once" {
+  set_time_limit(120s)
+  (out, back) = each((0s, 80ms), (80ms, 0s))
+  var evening = chapel_and_lounge([(280s, :stall(300ms))], length: 130s + 24m)
+  evening.rooms[lounge].queue = Queue { from: 130s, until: 130s + 20m, out, back }
+  _ = evening.watch_until(280s)
+  expect evening.house.take_notices() == [:music_started]
+  _ = evening.watch_until(300s)
+  expect evening.house.take_notices() == [:left("1", :out_of_step)]
+  evening.rejoin_lounge()
+  glances = evening.watch_until(forever)
+  expect evening.house.take_notices() == [:joined("1")]
+  expect_true_reports(glances)
+  expect_together(since(glances, 130s + 23m), 1ms)
+}
+
+test "a speaker that joins during a queue is off by half of it, until it clears" {
+  var evening = chapel_and_lounge([])
+  evening.rooms[lounge].queue = Queue { from: 0s, until: 130s, back: 40ms }
+  glances = evening.watch_until(forever)
+  evening.expect_all_was_heard()
+  expect_true_reports(glances)
+  expect_together(glances, 21ms)
+  expect_together(since(glances, 240s), 1ms)
 }
