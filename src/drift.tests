@@ -333,3 +333,84 @@ test "whatever the congestion, the line is as close as it says, from 20 seconds 
     expect trial.error_in_ms() <= estimate.uncertainty.float_seconds() * 1000.0 + 0.25
   }
 }
+
+// How a queue's length varies, up to its longest.
+type Shape = steady | growing | in_stages | filling_and_emptying | at_random
+
+fn Shape.share(self, second: Int, seconds: Int, edit rng: Rng) -> F64 {
+  match self {
+    :steady => 1.0
+    :growing => F64(second) / F64(seconds)
+    :in_stages => F64(1 + second / 100 % 4) / 4.0
+    :filling_and_emptying => F64(1 + second % 47) / 47.0
+    :at_random => 0.2 + 0.8 * rng.float()
+  }
+}
+
+fn Trial.run_slowed(edit self, tenths: Int, out: Duration, back: Duration) {
+  @congestion = Congestion { from: 0, until: 1_000_000, seconds_in_ten: 10, out, back }
+  @run(tenths)
+}
+
+fn Trial.margin_in_ms(self) -> F64 {
+  (@meter.estimate else panic("no estimate")).uncertainty.float_seconds() * 1000.0
+}
+
+fn scaled(time: Duration, share: F64) -> Duration {
+  Duration.from_float_seconds(time.float_seconds() * share) else panic("out of range")
+}
+
+test "however a network slows, and for however long, the line stays with a steady clock" {
+  set_time_limit(120s)
+  shape = each(Shape.all)
+  var rng = random.new(u64(each(0..40)))
+  usual = 1ms * any_size(edit rng, 5) * rng.below(2)
+  (some_delay, other_delay) = (2ms + 1ms * any_size(edit rng, 8), 1ms * any_size(edit rng, 8))
+  (out, back) = [(some_delay, 0s), (0s, some_delay), (some_delay, other_delay)][rng.below(3)]
+  seconds = 60 + rng.below(1200)
+  var trial = Trial { rng: random.new(u64(rng.below(1 << 30))), drift_ppm: rng.below(501) - 250 }
+  trial.run_slowed(1200 + rng.below(1200), usual, usual)
+  for second in 0..seconds + 150 {
+    share = if second < seconds { shape.share(second, seconds, edit rng) } else { 0.0 }
+    trial.run_slowed(10, usual + scaled(out, share), usual + scaled(back, share))
+    expect trial.error_in_ms() <= 1.5
+    expect trial.error_in_ms() <= trial.margin_in_ms() + 0.25
+  }
+}
+
+test "a steady queue doesn't move the line either if it begins before the drift is well known" {
+  set_time_limit(120s)
+  second = each(4, 7, 9, 12, 20, 40)
+  (out, back) = each((80ms, 0s), (0s, 80ms), (20ms, 20ms), (0s, 3ms))
+  var trial = Trial { rng: random.new(u64(second)), drift_ppm: each(-250, 80) }
+  trial.run(10 * second)
+
+  // The line is level until there are enough reports for a drift.
+  trial.run_slowed(300, out, back)
+  for _ in 0..1200 {
+    trial.run(10)
+    expect trial.error_in_ms() <= 1.0
+  }
+}
+
+test "what slow reports have proved isn't forgotten when they get slower still" {
+  var trial = Trial { rng: random.new(1), drift_ppm: 100 }
+  trial.run(1300)
+  trial.gained -= 0.03
+  trial.run_slowed(10 * each(35, 200), 0s, 10ms)
+  for second in 0..260 {
+    expect trial.error_in_ms() <= 0.5
+    trial.run_slowed(10, 0s, if second < 20 or 25 <= second < 200 { 200ms } else { 0s })
+  }
+}
+
+test "a few seconds of quicker reports are trusted, and remembered when the queue comes back" {
+  var trial = Trial { rng: random.new(1), drift_ppm: 100 }
+  trial.run_slowed(1300, 0s, 40ms)
+  expect trial.error_in_ms() > 19.0
+  trial.run_slowed(60, 0s, 0s)
+  for _ in 0..400 {
+    expect trial.error_in_ms() <= 0.5
+    trial.run_slowed(10, 0s, 40ms)
+  }
+}
