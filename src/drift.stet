@@ -7,6 +7,10 @@
 //
 // A speaker can also hiccup: its count jumps, and then goes on at its old speed. So drift is
 // measured between jumps and never across one, and a jump moves the line without tilting it.
+//
+// And a network can get slower, perhaps in one direction only. So the meter remembers how quick it
+// has been. While it's slower than that, the line goes on at its drift, and moves only as far as
+// the slow reports prove it wrong.
 import sorted
 import /share/sound { SampleRate }
 
@@ -29,8 +33,14 @@ const shortest_stretch = 7s
 // How far a poor crystal, off by 250 in a million, can stray while its drift is still unknown.
 const unmeasured_drift = 2ms
 
+// A slope that could be out by more than this is no better than taking the crystal to be right.
+const useless_doubt = 500e-6
+
 // A round trip this short isn't congested, however much shorter the others were.
 const quick_round_trip = 1ms
+
+// This many reports, or about three seconds of them, show what a typical round trip is.
+const reports_for_round_trip = 30
 
 // Rounding a count to a whole sample can't make a step this large, even at the lowest rate.
 const smallest_jump = 300us
@@ -44,6 +54,7 @@ data Point { time: F64, offset: F64, round_trip: F64 }
 pub type Estimate {
   rate: SampleRate,
   offset_at_zero: F64,
+  placed_at: F64,            // the time of the points that last said where the line is
   pub readonly drift: F64?,  // 0.0001 if the speaker is fast by 100 in a million, once it's known
 
   // If the network is slower one way than the other, no report shows it. This is how far off that
@@ -67,7 +78,10 @@ pub type DriftMeter {
   rate: SampleRate,
   points: List<Point> = [],
   period_start: Duration = 0s,
-  quickest: Point? = none,  // in the current period
+  quickest: Point? = none,            // in the current period
+  round_trips: List<F64> = [],        // of all the latest reports, and not just the quickest
+  slow_beyond: F64 = F64.infinity(),  // a round trip, which only ever falls
+  least_doubt: F64 = F64.infinity(),  // of any slope so far
   pub readonly estimate: Estimate? = none,
 }
 
@@ -84,6 +98,9 @@ pub fn DriftMeter.add(edit self, reading: Reading) {
     offset: F64(reading.played) / F64(@rate) - time.float_seconds(),
     round_trip: round_trip.float_seconds(),
   }
+
+  @round_trips.push(point.round_trip)
+  if @round_trips.size > reports_for_round_trip { _ = @round_trips.remove(0) }
 
   if @quickest is some(quickest) {
     if time < @period_start + period {
@@ -102,15 +119,62 @@ fn DriftMeter.keep(edit self, point: Point) {
   @points.push(point)
   if @points.size > max_points { _ = @points.remove(0) }
   if @points.size < points_for_estimate { return }
-  quick = uncongested(@points)
-  drift = steady_drift(alike(quick)) else @estimate?.drift
-  @estimate = current_line(@points, quick, drift, @rate)
+  @slow_beyond = min(@slow_beyond, @typical_round_trip() + quick_round_trip.float_seconds())
+  drift = @measure_drift()
+  @estimate = @current_line(drift)
 }
 
-fn current_line(points: [Point], quick: [Point], drift: F64?, rate: SampleRate) -> Estimate {
+// The quickest report of a period is hardly ever slower than this, unless the network is.
+fn DriftMeter.typical_round_trip(self) -> F64 {
+  typical = median(@round_trips)
+  if @points.size < points_for_drift { return typical }
+
+  // A queue that comes in bursts can hold up most reports, and yet spare one in each period.
+  min(typical, congested_beyond(median(@points.map(point => point.round_trip))))
+}
+
+fn DriftMeter.is_slow(self, point: Point) -> Bool { point.round_trip > @slow_beyond }
+
+fn DriftMeter.measure_drift(edit self) -> F64? {
+  known = @estimate?.drift
+
+  // Once the network has stayed slow for long enough, there's no need to cross the step into it.
+  slow_from = (@points.find_last_where(point => not @is_slow(point)) else -1) + 1
+  is_slow_now = @points.size - slow_from >= points_for_drift
+  points = alike(uncongested(@points[if is_slow_now { slow_from } else { 0 }..]))
+  Slope { drift, doubt } = steady_slope(points, 1.0 / F64(@rate)) else return known
+  if is_slow_now and doubt > useless_doubt { return known }
+
+  // Only the best slope so far is taken as it is. Another changes the drift as far as it proves it
+  // wrong, and one that's nearly as good need only allow for a queue that's growing or shrinking.
+  leeway = if doubt <= @least_doubt {
+    0.0
+  } else if doubt <= 2.0 * @least_doubt {
+    median_slope(points, point => point.round_trip).abs()
+  } else {
+    doubt
+  }
+
+  @least_doubt = min(@least_doubt, doubt)
+  (known else drift).clamp(drift - leeway, drift + leeway)
+}
+
+fn DriftMeter.current_line(self, drift: F64?) -> Estimate {
   count = if drift is none { points_for_level_offset } else { points_for_offset }
-  var latest = points.last_items(count)
-  var line = fit_line(quick.last_items(count), drift, rate)
+  var latest = @points.last_items(count)
+  previous = @estimate else return fit_line(latest, drift, @rate).bounded_by(latest)
+
+  // Older points stand in for congested ones, unless the line has had to leave them behind.
+  trusted = @points.filter(point => {
+    not @is_slow(point) and (point.time >= latest[0].time or not previous.is_ruled_out_by(point))
+  })
+
+  quick = uncongested(trusted)
+  var line = if latest.count(point => not @is_slow(point)) >= points_for_estimate {
+    fit_line(quick.last_items(count), drift, @rate)
+  } else {
+    previous.continued(drift, measured_at: middle_time(@points))
+  }
 
   // A median moves when most of its points have, and those are only the quick ones, which could
   // take any time to come. But even a slow point shows that a line is wrong, if it's further from
@@ -118,10 +182,18 @@ fn current_line(points: [Point], quick: [Point], drift: F64?, rate: SampleRate) 
   if drift is not none and 2 * latest.count(point => line.is_ruled_out_by(point)) > latest.size {
     latest = latest[latest.size / 2..]
     newer = quick.filter(point => point.time >= latest[0].time)
-    if newer.size >= points_for_estimate { line = fit_line(newer, drift, rate) }
+    if newer.size >= points_for_estimate { line = fit_line(newer, drift, @rate) }
   }
 
   line.bounded_by(latest)
+}
+
+// Returns this line, going on at a newer drift. It turns no earlier than that was measured, or
+// after hours of slow reports, the least change of drift would swing it by milliseconds.
+fn Estimate.continued(self, drift: F64?, measured_at: F64) -> Estimate {
+  turn = (drift else 0.0) - (@drift else 0.0)
+  offset_at_zero = @offset_at_zero - turn * max(@placed_at, measured_at)
+  Estimate { ..self, offset_at_zero, drift, uncertainty: 0s }
 }
 
 fn Estimate.miss(self, point: Point) -> F64 {
@@ -143,6 +215,7 @@ fn Estimate.bounded_by(self, latest: [Point]) -> Estimate {
   Estimate {
     ..self,
     offset_at_zero: @offset_at_zero + shift,
+    placed_at: if shift == 0.0 { @placed_at } else { middle_time(latest) },
     uncertainty: max(@uncertainty, to_duration(max(shift - low, high - shift)) + lag),
   }
 }
@@ -150,6 +223,7 @@ fn Estimate.bounded_by(self, latest: [Point]) -> Estimate {
 // Leaves out the periods in which even the quickest round trip was slow. A queue usually builds up
 // in one direction only, which would look like a change in the speaker's clock.
 fn uncongested(points: [Point]) -> List<Point> {
+  if points.size < points_for_estimate { return points }
   good_round_trip = sorted_round_trips(points)[max(points.size / 4, points_for_estimate - 1)]
   points.filter(point => point.round_trip <= congested_beyond(good_round_trip))
 }
@@ -192,20 +266,26 @@ fn fit_line(recent: [Point], drift: F64?, rate: SampleRate) -> Estimate {
   Estimate {
     rate,
     offset_at_zero: median(recent.map(point => point.offset - (drift else 0.0) * point.time)),
+    placed_at: middle_time(recent),
     drift,
     uncertainty: to_duration(round_trip) / 2 + roughness,
   }
 }
 
+fn middle_time(points: [Point]) -> F64 { points[points.size / 2].time }
+
 fn to_duration(seconds: F64) -> Duration {
   Duration.from_float_seconds(seconds) else panic("each round trip was a Duration")
 }
 
-// Returns none if these points don't show it.
-fn steady_drift(points: [Point]) -> F64? {
+// `doubt` is how far out the drift could be, because of uneven round trips and rounded counts.
+data Slope { drift: F64, doubt: F64 }
+
+// Returns none if these points don't show it. A count may be short by up to `rounding` seconds.
+fn steady_slope(points: [Point], rounding: F64) -> Slope? {
   if points.size < points_for_drift { return none }
   var usual = UsualStep {
-    drift: median(List.filled_by(points.size - 1, i => slope(points[i], points[i + 1]))),
+    drift: median(slopes(points, 1, point => point.offset)),
     round_trip: points.map(point => point.round_trip).min() else panic("there are points"),
   }
 
@@ -213,19 +293,24 @@ fn steady_drift(points: [Point]) -> F64? {
   // in two. So the points are split again, with a better drift and without the wild ones.
   stretches = usual.split_at_jumps(points)
   usual.drift = average_slope(stretches) else usual.drift
-  average_slope(usual.split_at_jumps(stretches.join([])))
+  steady = usual.split_at_jumps(stretches.join([]))
+  drift = try average_slope(steady)
+
+  // A slope is taken between two points, which are half a stretch apart.
+  jitter = points.sum(point => point.round_trip - usual.round_trip) / F64(points.size)
+  Slope { drift, doubt: (4.0 * jitter + rounding) / steady.sum(weight).cbrt() }
+}
+
+// A slope's variance falls with the cube of the time that it's measured over.
+fn weight(stretch: List<Point>) -> F64 {
+  (stretch[stretch.size - 1].time - stretch[0].time).powi(3)
 }
 
 fn average_slope(stretches: [List<Point>]) -> F64? {
-  var sum = 0.0, total_weight = 0.0
-  for stretch in stretches {
-    // A slope's variance falls with the cube of the time that it's measured over.
-    weight = (stretch[stretch.size - 1].time - stretch[0].time).powi(3)
-    sum += weight * median_slope(stretch)
-    total_weight += weight
-  }
-
-  if total_weight < shortest_stretch.float_seconds().powi(3) { none } else { sum / total_weight }
+  total_weight = stretches.sum(weight)
+  if total_weight < shortest_stretch.float_seconds().powi(3) { return none }
+  sum = stretches.sum(stretch => weight(stretch) * median_slope(stretch, point => point.offset))
+  sum / total_weight
 }
 
 // What to expect from one point to the next: the drift, and a round trip with no jitter in it.
@@ -251,12 +336,16 @@ fn UsualStep.split_at_jumps(self, points: [Point]) -> List<List<Point>> {
 }
 
 // Theil's method: each point in the older half is paired with one in the newer half.
-fn median_slope(points: [Point]) -> F64 {
-  gap = points.size.ceil_div(2)
-  median(List.filled_by(points.size - gap, i => slope(points[i], points[i + gap])))
+fn median_slope(points: [Point], height: fn(Point) -> F64) -> F64 {
+  median(slopes(points, points.size.ceil_div(2), height))
 }
 
-fn slope(from: Point, to: Point) -> F64 { (to.offset - from.offset) / (to.time - from.time) }
+// Returns the slope from each point to the one that's `gap` points later.
+fn slopes(points: [Point], gap: Size, height: fn(Point) -> F64) -> List<F64> {
+  List.filled_by(points.size - gap, i => {
+    (height(points[i + gap]) - height(points[i])) / (points[i + gap].time - points[i].time)
+  })
+}
 
 fn median(values: [F64]) -> F64 {
   middle = sorted.quantiles(values, [0.5]) else panic("there are values, and none is NaN")

@@ -563,3 +563,16 @@ test "a speaker that joins during a queue is off by half of it, until it clears"
   expect_together(glances, 21ms)
   expect_together(since(glances, 240s), 1ms)
 }
+
+test "on a bad network too, a queue that lasts doesn't move a room" {
+  set_time_limit(300s)
+  delay = each(12ms, 80ms)
+  (out, back) = each((0s, delay), (delay, 0s))
+  var evening = Evening.new(8000, 130s + 23m, [50, -80], bad_wifi)
+  evening.rng = random.new(u64(each(0..3)))
+  evening.rooms[lounge].queue = Queue { from: 130s, until: 130s + 20m, out, back }
+  glances = since(evening.watch_until(forever), 60s)
+  evening.expect_all_was_heard()
+  expect_together(glances, 3ms)
+  expect_true_reports(glances)
+}
