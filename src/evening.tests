@@ -576,3 +576,12 @@ test "on a bad network too, a queue that lasts doesn't move a room" {
   expect_together(glances, 3ms)
   expect_true_reports(glances)
 }
+
+test "a room plays on when its reports take longer than a repair could wait" {
+  var evening = chapel_and_lounge([])
+  evening.rooms[lounge].queue = Queue { from: 130s, until: 300s, back: each(1.2s, 2.8s) }
+  glances = since(evening.watch_until(forever), 60s)
+  evening.expect_all_was_heard()
+  expect_together(glances, 2ms)
+  expect_true_reports(glances)
+}
