@@ -51,3 +51,20 @@ test "a speaker whose count jumps is corrected, or started again if it jumps too
     expect session.lateness() is some(lateness) and lateness.abs() < 1ms
   }
 }
+
+// Any longer, and the wait for the first late answer would be a silence of over three seconds.
+type AnswerDelayMs = Int where 0 <= it <= 2900
+
+test "a speaker that's heard from every three seconds isn't silent, however late its answers" (
+  delay_ms: AnswerDelayMs,
+) {
+  var session = Session.new(7, 8000, 0s)
+  _ = session.run(0s, 6s)
+  for number in 60..200 {
+    now = 100ms * number
+    expect session.ending(now) is none
+    _ = session.ask(now)
+    answered = (now - 1ms * delay_ms) / 100ms
+    if answered >= 60 { session.hear(report(answered, 800 * answered), now) }
+  }
+}
