@@ -8,8 +8,10 @@ import ./stream { AllowedRate }
 import ./timeline { Timeline }
 
 const ask_interval = 100ms
-const max_open_asks = 10  // An answer that takes longer than these could repair nothing.
 const longest_silence = 3s
+
+// An answer that's too late to repair anything still shows that the speaker is there.
+const max_open_asks = longest_silence / ask_interval
 
 // Further off than this, a room is heard as an echo, and single samples would take minutes to help.
 const max_lateness = 50ms
