@@ -31,6 +31,7 @@ type Room {
   wander_ppm: F64 = 10.0,  // A crystal wanders every hour or so, as its room warms and cools.
   mishaps: List<(Duration, Mishap)> = [],  // each with the time when it happens
   queue: Queue? = none,
+  step: Int = 1,  // It rounds its count down to a multiple of this.
   next_report_short_by: Duration = 0s,
   recent_packets: Map<Int, Packet> = Map(),
   position: Int? = none,  // of the last sample that was heard
@@ -138,6 +139,7 @@ fn Evening.deliver(edit self, flight: InFlight) {
     :to_speaker(:audio(_, packet)) => room.player.store(packet)
     :to_speaker(:ask(ask)) => {
       var report = room.player.answer(ask)
+      report.played -= report.played % room.step
       report.played -= replace(edit room.next_report_short_by, 0s).ms() * @program.rate / 1000
       if @rng.float() < @network.wild_counts { report.played = @rng.below(1 << @rng.below(49)) }
       @post(flight.arrives, flight.room, :to_server(report))
@@ -584,4 +586,34 @@ test "a room plays on when its reports take longer than a repair could wait" {
   evening.expect_all_was_heard()
   expect_together(glances, 2ms)
   expect_true_reports(glances)
+}
+
+// The lounge rounds its count down to a whole buffer.
+fn coarse_lounge(step: Int, rate: SampleRate = 48_000) -> Evening {
+  var evening = Evening.new(rate, 5m, [50, -80], quiet_network)
+  for edit room in evening.rooms { room.wander_ppm = 0.0 }
+  evening.rooms[lounge].step = step
+  evening
+}
+
+test "a count that moves in steps spoils neither the drift nor the report" {
+  set_time_limit(120s)
+  (step, tolerance, limit) = each((64, 23.0, 2.4ms), (256, 89.0, 6.4ms), (1024, 356.0, 22.4ms))
+  var evening = coarse_lounge(step)
+  glances = since(evening.watch_until(forever), 120s)
+  expect_drift(glances, -80, tolerance)
+  expect_together(glances, limit)
+  expect_true_reports(glances)
+  evening.expect_all_was_heard()
+}
+
+test "a stall is still a hiccup when the count moves in steps" {
+  set_time_limit(120s)
+  var evening = coarse_lounge(256)
+  evening.rooms[lounge].mishaps = [(130s, :stall(30ms))]
+  glances = evening.watch_until(forever)
+  expect_true_reports(since(glances, 150s))
+  expect_together(since(glances, 250s), 6.4ms)
+  expect_drift(since(glances, 120s), -80, tolerance: 89.0)
+  evening.expect_all_was_heard()
 }
