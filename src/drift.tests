@@ -145,6 +145,7 @@ type Trial {
   rng: Rng,
   drift_ppm: Int,
   congestion: Congestion? = none,
+  step: Int = 1,  // It rounds its count down to a multiple of this.
   meter: DriftMeter = DriftMeter.new(rate),
   now: Duration = 0s,
   gained: F64 = 0.0,  // in seconds, by everything but a drift of `drift_ppm` since the start
@@ -162,7 +163,8 @@ fn Trial.run(edit self, tenths: Int) {
       back += queue.back
     }
 
-    played = @count_at(@now + out).to_int(0, 1 << 48) else panic("out of range")
+    count = @count_at(@now + out).to_int(0, 1 << 48) else panic("out of range")
+    played = count - count % @step
     @meter.add(Reading { asked_at: @now, answered_at: @now + out + back, played })
     @now += 100ms
   }
@@ -412,5 +414,63 @@ test "a few seconds of quicker reports are trusted, and remembered when the queu
   for _ in 0..400 {
     expect trial.error_in_ms() <= 0.5
     trial.run_slowed(10, 0s, 40ms)
+  }
+}
+
+// Half of these fit the time between two asks exactly, so the count can keep step with the asks for
+// minutes, just as a perfect clock's would.
+fn any_coarse_trial(seed: Int) -> Trial {
+  var rng = random.new(u64(seed))
+  fitting = [32, 64, 96, 240, 480, 800, 960, 1200]
+  step = if rng.below(2) == 0 { fitting[rng.below(fitting.size)] } else { 2 + rng.below(1199) }
+  drift_ppm = any_size(edit rng, 8) * (2 * rng.below(2) - 1)
+  gained = rng.float()
+  Trial { rng, drift_ppm, step, gained }
+}
+
+fn Trial.step_in_ms(self) -> F64 { F64(@step) * 1000.0 / F64(rate) }
+
+// The other rooms and the wait for a lull may take up the ticket's extra millisecond.
+fn Trial.expect_within_a_step(self) {
+  expect @error_in_ms() <= min(@step_in_ms(), @margin_in_ms()) + 0.25
+}
+
+fn Trial.expect_drift_within_a_step_a_minute(self) {
+  expect @drift_error_in_ppm() <= max(@step_in_ms() * 1000.0 / 60.0, 2.0)
+}
+
+test "whatever its steps, a count gives the drift to a step a minute, and the line to a step" {
+  set_time_limit(120s)
+  var trial = any_coarse_trial(each(0..300))
+  trial.run(1200)
+  for _ in 0..400 {
+    trial.expect_drift_within_a_step_a_minute()
+    trial.expect_within_a_step()
+    trial.run(10)
+  }
+}
+
+test "whatever its steps and the congestion, the margin covers what they hide from the start" {
+  set_time_limit(120s)
+  var trial = any_coarse_trial(each(300..500))
+  congestion = any_congestion(edit trial.rng)
+  trial.congestion = congestion
+  trial.run(40)
+  for _ in 0..congestion.until + 130 {
+    expect trial.error_in_ms() <= trial.margin_in_ms() + 0.25
+    trial.run(10)
+  }
+}
+
+test "a jump of more than two steps is believed within 20 seconds, and isn't taken for drift" {
+  set_time_limit(120s)
+  var trial = any_coarse_trial(each(500..700))
+  trial.run(1200 + trial.rng.below(1200))
+  jump_ms = max(trial.step_in_ms(), 0.5) * (2.01 + F64(any_size(edit trial.rng, 8)) / 16.0)
+  trial.gained += jump_ms / 1000.0 * F64(2 * trial.rng.below(2) - 1)
+  for second in 1..150 {
+    trial.run(10)
+    trial.expect_drift_within_a_step_a_minute()
+    if second >= 20 { trial.expect_within_a_step() }
   }
 }
