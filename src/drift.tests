@@ -474,3 +474,44 @@ test "a jump of more than two steps is believed within 20 seconds, and isn't tak
     if second >= 20 { trial.expect_within_a_step() }
   }
 }
+
+test "a steady queue doesn't take the line far from a coarse count either" {
+  set_time_limit(120s)
+  step = each(64, 256, 480, 1024)
+  (out, back) = each((80ms, 0s), (0s, 80ms), (20ms, 20ms))
+  var trial = Trial { rng: random.new(1), drift_ppm: -80, step }
+  trial.run(1300)
+  for _ in 0..1200 {
+    trial.run_slowed(10, out, back)
+    expect trial.error_in_ms() <= min(2.0 * trial.step_in_ms(), trial.margin_in_ms())
+  }
+}
+
+test "an exact count isn't taken for a coarse one, even if its clock is perfect" (seed: u64) {
+  var trial = Trial { rng: random.new(seed), drift_ppm: 0 }
+  trial.run(40)
+  expect trial.margin_in_ms() < 2.3
+  trial.run(700)
+  expect trial.margin_in_ms() < 0.3 and trial.error_in_ms() < 0.1
+}
+
+test "a count that keeps perfect time for a minute may be coarse, however even the network is" {
+  var meter = DriftMeter.new(rate)
+  for i in 0..650 {
+    meter.add(Reading { asked_at: 100ms * i, answered_at: 100ms * i + 1ms, played: 4800 * i })
+  }
+
+  expect meter.estimate is some(estimate) and estimate.uncertainty >= 25ms
+}
+
+test "ten seconds of wild reports aren't believed from a coarse count either" {
+  var trial = any_coarse_trial(each(700..740))
+  trial.run(1300)
+  trial.gained -= 0.5
+  trial.run(100)
+  trial.gained += 0.5
+  for _ in 0..40 {
+    trial.expect_within_a_step()
+    trial.run(10)
+  }
+}

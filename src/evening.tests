@@ -617,3 +617,27 @@ test "a stall is still a hiccup when the count moves in steps" {
   expect_drift(since(glances, 120s), -80, tolerance: 89.0)
   evening.expect_all_was_heard()
 }
+
+// At this rate, 80 and 200 samples fit the time between asks, and 171 doesn't.
+test "two rooms whose counts both move in steps are within one step of each other" {
+  set_time_limit(120s)
+  var evening = Evening.new(8000, 10m, each([50, -80], [80, -89], [-190, 7]), quiet_network)
+  step = each(80, 171, 200)
+  for edit room in evening.rooms { room.step = step }
+  glances = since(evening.watch_until(forever), 120s)
+  expect_together(glances, 1s * step / 8000 + 1ms)
+  expect_true_reports(glances)
+  evening.expect_all_was_heard()
+}
+
+test "steps are still allowed for on a bad network, or if they're up to 85 ms" {
+  set_time_limit(120s)
+  (step, network) =
+    each((43, bad_wifi), (200, bad_wifi), (341, quiet_network), (683, quiet_network))
+  var evening = coarse_lounge(step, rate: 8000)
+  evening.network = network
+  glances = since(evening.watch_until(forever), 120s)
+  expect_together(glances, 1s * step / 8000 + 1ms)
+  expect_true_reports(glances)
+  evening.expect_all_was_heard()
+}

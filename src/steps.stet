@@ -22,10 +22,7 @@ pub fn StepFinder.add(edit self, count: Size) {
 
   // Any one of them may be wild, so each is left out in turn.
   var clue = 0
-  for wild in 0..@counts.size {
-    clue = max(clue, common_step(@counts[..wild] + @counts[wild + 1..]))
-  }
-
+  for wild in 0..@counts.size { clue = max(clue, common_step(@counts, without: wild)) }
   if not (0 < clue <= largest_step.ms() * @rate / 1000) { return }
   @clues.push(clue)
   if @clues.size > max_clues { _ = @clues.remove(0) }
@@ -51,8 +48,13 @@ pub fn StepFinder.step(self) -> Int? {
 // A count that has slipped only once may have hiccuped instead, by several smaller steps.
 pub fn StepFinder.is_sure(self) -> Bool { @clues.size >= 2 * clues_per_slip }
 
-fn common_step(counts: [Size]) -> Int {
+fn common_step(counts: [Size], without: Size) -> Int {
+  first = counts[if without == 0 { 1 } else { 0 }]
   var step = 0
-  for count in counts { step = step.gcd(count - counts[0]) }
+  for i, count in counts {
+    if i != without { step = step.gcd(count - first) }
+    if step == 1 { break }
+  }
+
   step
 }
