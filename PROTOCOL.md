@@ -29,8 +29,11 @@ A speaker needs no clock but its own converter. Once it's welcomed it plays with
 its *count* is the number of samples that it has played, silence included. The count may start
 anywhere, but has to stay below 2^48, and other numbers apart from the session below 2^56.
 
-Ten times a second the server sends an `ask`. The speaker answers at once, with its exact count, and
+Ten times a second the server sends an `ask`. The speaker answers at once, with its count, and
 with the lowest packet numbers that it lacks from the first packet up to, but not including, the end.
+
+The count in a report is either exact, or rounded down so that it moves in equal steps of up to 25 ms,
+such as a whole buffer. The server finds the step by itself. Packets are still played at their exact counts.
 
 After three seconds of answers the server knows the speaker's clock, and can start sending `audio`.
 Packets are numbered from 0, and all but the last have 256 samples. Each is sent about a second before

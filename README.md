@@ -2,7 +2,7 @@
 
 A UDP server that plays long recordings through several speakers whose clocks run at slightly
 different speeds, and keeps the rooms within a millisecond or two of each other once it has measured
-them.
+them, if their speakers count exactly.
 
 Ten times a second it asks each speaker how many samples it has played. From the quickest round trips
 it works out the speaker's steady drift, and makes up for it by repeating or dropping single samples
@@ -16,8 +16,9 @@ ones again while there's time. [PROTOCOL.md](PROTOCOL.md) says what a speaker ha
 
 The files are 16-bit PCM WAV, in mono or stereo, all at one rate from 8,000 to 192,000. They're read
 as they play, so they can be hours long. A WAV header only counts to 4 GB, so split a longer recording
-into several files, which play without a gap. The server exits when the last one ends. Use a network
-that you trust, since there are no passwords.
+into several files, which play without a gap. A file with over 32 MB after its sound is refused. The
+server exits when the last one ends. Use a network that you trust, since there are no passwords, and
+nothing is encrypted.
 
 | Option | Default | Meaning |
 |-|-|-|
@@ -38,27 +39,65 @@ The server's reports look like this:
 
 "Give or take" is what a network that's slower in one direction could hide. That's about half of a
 room's round trip, or up to all of it during congestion. It's 2 ms more for each room whose drift isn't
-known yet, which takes ten seconds, or up to twenty with heavy jitter, or forty if congestion begins
-by then. Its jitter is then added, until there's about half a minute of reports to go on.
+known yet, which takes ten seconds, or up to twenty with heavy jitter, or longer if congestion begins
+by then. Its jitter is then added, until there's about half a minute of reports to go on. A count that
+moves in steps adds about a step and a quarter, or two steps at first.
 
 The reported gap can be wrong by more than that:
 - until a jump is believed (see "Hiccups");
 - for a minute and a half after a sharp change of speed;
 - in the first ten seconds of a clock that's more than about 400 ppm out;
-- now and then, by a millisecond or two, with heavy jitter while a speaker is new.
+- now and then, by a millisecond or two, with heavy jitter while a speaker is new;
+- with some steps of over 25 ms (see "Counts that move in steps").
+
+## How close the rooms are
+- A correction waits for a lull until its room is 0.5 ms off. So in music with no lulls, a fast room and a
+  slow one can be just over 1 ms apart.
+- The music starts after three seconds of measuring, before the drift is known. In the first minute, clocks
+  300 ppm apart part by about 2.6 ms, or by 4 ms or more now and then with heavy jitter. Clocks at +1000 and
+  -1000 ppm part by 11 ms.
+- Two wild reports in those first seconds can outvote the rest. That room then starts again, and misses a few
+  seconds of the music. With 1% wild reports, that's one or two evenings in 1,000.
 
 ## Congestion
-While a room's round trips are over twice as slow as usual, it goes on at its last known drift, and is
-moved only as far as the slow reports prove it wrong. But after a minute and a half the slow network
-counts as usual, or sooner in a speaker's first half minute. **If the delay is in one direction, the room
-is then steered off by half of it,** which shows only in "give or take". So a lasting queue of 80 ms puts a
-room 40 ms out, and one of 200 ms can make it start again when the queue clears.
+The server remembers how quick each speaker's network has been. While it's slower than that, for however
+long, the room goes on at its drift, and is moved only as far as the slow reports prove it wrong. They still
+refine the drift while their round trips hold steady. About three seconds of quicker reports are trusted
+at once. The limits are:
+- **A change of speed during a long queue may go uncorrected,** within "give or take". So may any error in
+  the drift, if the queue keeps changing. That matters most for a speaker that's new, or counts in steps.
+- **A speaker that joins during a queue may be off by half of it,** until it clears. So may one that starts
+  again during it. If that's over 50 ms, it starts again when the queue clears.
+- **A short queue passes for jitter,** and can move a room by half its length. That's a queue of up to 1 ms
+  on a quiet network, or 6 ms with 5 ms of jitter each way.
+- A queue that moves gradually from one direction to the other, with no change in the round trip, looks
+  just like a change of speed, and is followed.
+- Music is sent only a second ahead. So the longer a round trip is, the fewer tries a lost packet gets, and
+  music that takes over a second to arrive is too late to play. If the network suddenly gets three seconds
+  slower, the speaker counts as silent.
+
+## Counts that move in steps
+A speaker may round its count down to a whole buffer. The server finds the step from its reports, so there's
+nothing to set. For steps of up to 25 ms on a quiet network, from two minutes after joining, the drift is
+out by no more than a step a minute, and the room is within a step and 1 ms of the others. At 48,000 samples
+a second, steps of 256 give 89 ppm and 6.4 ms. The limits are:
+- The drift takes longer to be known: about two seconds for each millisecond of the step.
+- A step that fits exactly into a tenth of a second, such as 10 ms, may not show until the clock has drifted
+  by a whole step. Until then it's taken to be 25 ms, in "give or take" and in the limit for starting again.
+- A jump of more than two steps is a hiccup. A smaller one may count as drift for two minutes. By hand, about
+  one larger jump in 1,000 still put the drift out by up to one and a half steps a minute, and most of those
+  were only just over two steps.
+- **Larger steps** of up to 90 ms are found and allowed for in the same way, but the room can be far enough
+  off to echo, and beyond about 60 ms its drift is never known. One that fits into a tenth of a second, such
+  as 50 ms, can hide more than "give or take" says until it shows. Steps of over 90 ms aren't found, so the
+  report can't be trusted, and the speaker may be told to start again and again.
 
 ## Hiccups
 A speaker's count may jump, either way, and then go on at its old speed. The server believes a jump
 within 20 seconds, if it's larger than the network's round trips and most reports get through. If it
 leaves the room under 50 ms off, it's made up by single samples, at about half a millisecond a second by
-default. Otherwise the speaker starts a new stream.
+default. Otherwise the speaker starts a new stream. That goes by how far off the room is when the jump is
+believed.
 
 Drift is measured between jumps, so a hiccup doesn't disturb it. The rule is that the count has jumped
 if the quickest reports of two neighboring seconds disagree by more than 0.3 ms, and by more than their
@@ -74,7 +113,8 @@ limits:
 - **During congestion.** A queue in one direction looks just like a jump of up to its own length. So that
   much of a jump may not be made up until the queue clears.
 - **Too soon after another.** Until a jump is believed, the server goes on making up the one before.
-  If they're in opposite directions, that can push the room about 10 ms further by default.
+  If they're in opposite directions, that can push the room about 10 ms further by default. So a stall of
+  40 ms, and a skip of 84 ms twenty seconds later, can make a speaker start again.
 
 ## What's proved
 Each line says where its proof stops, and what's beyond that is only tested. The proofs limit what may be
@@ -123,8 +163,8 @@ sent. That music, repairs and replies really do go out is only tested.
   - No sample is missed, and the reported gap is within its margin.
   - One evening is left out, because wild reports outvoted a speaker's first few and it had to start again.
 
-  These are odds, and not limits. By hand, the widest gap in 4,000 evenings was 4.75 ms in the first minute
-  and 2.4 ms after it. Roughly one packet in 100 million is lost on every try, and is heard as silence.
+  These are odds, and not limits. By hand, the widest gap in 4,000 evenings was 4.4 ms in the first minute
+  and 2.2 ms after it. Roughly one packet in 100 million is lost on every try, and is heard as silence.
 - That hiccups are made up. On a quiet network, after a jump of 1 to 49 ms from 20 seconds after joining,
   no sample is missed, the room doesn't go more than 1 ms past its neighbor, and its drift stays within
   10 ppm. From 20 seconds after the jump, the reported gap is within its margin and half a millisecond.
@@ -136,6 +176,12 @@ sent. That music, repairs and replies really do go out is only tested.
 - That the margin is honest during congestion on an otherwise quiet network, with queues of up to 255 ms
   each way that last up to 200 seconds, and clocks within 250 ppm. From 20 seconds after any jump, a
   speaker is where the server thinks, to within its margin and a quarter of a millisecond.
+- That a slower network doesn't move a room. Through twenty minutes of a queue of 80 or 200 ms in either
+  direction, or 20 ms in both, rooms with steady clocks are within 2 ms and miss nothing. On the bad network
+  it's 3 ms, for queues of 12 and 80 ms. In 200 slowdowns that are steady, grow or keep changing, a speaker is
+  within 1.5 ms of where the server thinks. A room plays on when its reports are 2.8 seconds late.
+- What's said above of steps of up to 25 ms, for 700 speakers with clocks within 255 ppm, and for two such
+  rooms together. Of larger steps, only 43 and 85 ms are tested, and the rest was tried by hand.
 - That packets go out on time, and that lost ones are repaired before they're due, at sample rates
   from 8,000 to 192,000.
 - That a reply to a join is smaller than the join, and that an offer which isn't taken up soon lapses.
