@@ -1,24 +1,20 @@
 # Notes
 
 ## Open questions
-- Is it enough that a queue no longer than the network's jitter passes for jitter? It can move a room by
-  half its length: 0.5 ms on a quiet network, and 3 to 4 ms with 5 ms of jitter each way. A stricter test
-  would often stop trusting a network that's only jittery.
-- How long may a coarse count go on at its drift? That's only known to a step a minute, and a queue that
-  keeps changing can't refine it. In twenty minutes of one, a room usually strays by a step or two, and
-  has strayed by eight. "Give or take" covers it.
-- Should music be sent more than a second ahead? A queue that long on the way to a speaker silences it,
-  despite rule 5, and a shorter one leaves less time for repairs. Speakers would need larger buffers.
-- May a count that keeps perfect time be given a margin of 25 ms or more? Steps of 10, 20 or 25 ms look just
-  like that for minutes, so it is. An exact count is only mistaken for one if neither its clock nor its
-  network varies by a sample, as in a simulation.
+- Should a command wait for the rooms again, once they've all gone away? It waits only the first time. So
+  if the speakers are switched off overnight, a `play` in their first four seconds starts without them.
+- Should commands that were waiting for the rooms be heard to fade? They aren't, since there's no earlier
+  sound to fade from. A volume is in place from the first sample, and `play` and then `pause` make no sound.
+- What should a fade do if the music stops first, at the end of the last file or of an `only`? It's cut
+  short there, and the next file isn't heard. A file that was chosen then starts at once.
 
 ## Rules that must always hold
 1. No music goes missing or appears from nowhere. Each speaker's stream is as long as the source
-   samples used, plus those inserted, minus those dropped.
+   samples used, plus those inserted, minus those dropped. A pause's silence counts as source samples.
 2. Corrections never exceed the allowed rate, however wild a report is.
 3. A resent packet contains exactly the same samples as the original.
-4. A correction is a single sample, at the quietest place nearby. All other samples are untouched.
+4. A correction is a single sample, at the quietest place nearby. All other samples are untouched, except
+   by a fade or a volume under 100.
 5. The rooms stay together for hours, and neither jitter nor one wild report pulls them apart. A network
    that gets slower doesn't pull apart rooms whose clocks are steady, or silence one, however long it lasts.
    README.md gives the limits.
@@ -30,13 +26,18 @@
    margin's limits.
 10. On a quiet network, from two minutes after joining, a count that moves in equal steps of up to 25 ms has
     a drift that's known to a step a minute, and a room within a step and 1 ms of the others.
+11. Every room obeys a command at the same sample, and a pause neither loses nor repeats any music.
+12. Once paused, or at volume 0, a room hears only silence, whatever its speaker or network does.
+13. Whatever the commands, rules 1, 2, 3 and 5 still hold.
+14. Only a datagram sent to the control address is a command, and one that gets an error changes nothing.
 
 ## Other rules
 - A sample is one instant of sound. Both channels are inserted or dropped together, and mono plays
   in both.
 - The server's clock sets the pace, and every room is steered toward it.
 - A speaker is ready three seconds after it joins. The music starts a second after every room is
-  ready, or eleven seconds after the first is. Once started it goes on, even with no speakers.
+  ready, or eleven seconds after the first is. Once started it goes on, even with no speakers. With
+  `--control`, that's when the silence starts, and when any commands that were waiting take effect.
 - A speaker that joins later comes in where the music has got to.
 - A room has one speaker. Another is refused until the first has been silent for three seconds, or for
   one second if the first never finished joining.
@@ -58,3 +59,12 @@
   refused, since the header is probably wrong. A size of 0xFFFFFFFF means the rest of the file.
 - A file that can't be played stops the server from starting, and one that can't be read later stops
   it then. Both exit with 1, and a bad option with 2. SIGTERM says goodbye and exits with 0.
+- A command acts on the music as it will be when it takes effect. So a `play` in the last second of an
+  `only` starts the next file.
+- An `only` that's replaced before its file starts is forgotten. Once its file has started, it lasts until
+  that file ends or another is started.
+- A volume goes on sliding during a pause.
+- A repeated command doesn't restart the two seconds, and nor does an error. `play 3` and `play 03` are
+  the same command.
+- A command's words are separated by single spaces. Its newline may be LF or CR LF, and a reply ends in LF.
+- With `--control`, the time at the start of a report is how long the rooms have been running, pauses included.

@@ -69,11 +69,11 @@ at once. The limits are:
 - **A speaker that joins during a queue may be off by half of it,** until it clears. So may one that starts
   again during it. If that's over 50 ms, it starts again when the queue clears.
 - **A short queue passes for jitter,** and can move a room by half its length. That's a queue of up to 1 ms
-  on a quiet network, or 6 ms with 5 ms of jitter each way.
+  on a quiet network, or 6 to 8 ms with 5 ms of jitter each way.
 - A queue that moves gradually from one direction to the other, with no change in the round trip, looks
   just like a change of speed, and is followed.
 - Music is sent only a second ahead. So the longer a round trip is, the fewer tries a lost packet gets, and
-  music that takes over a second to arrive is too late to play. If the network suddenly gets three seconds
+  a queue of a second on the way to a speaker silences it. If the network suddenly gets three seconds
   slower, the speaker counts as silent.
 
 ## Counts that move in steps
@@ -84,6 +84,9 @@ a second, steps of 256 give 89 ppm and 6.4 ms. The limits are:
 - The drift takes longer to be known: about two seconds for each millisecond of the step.
 - A step that fits exactly into a tenth of a second, such as 10 ms, may not show until the clock has drifted
   by a whole step. Until then it's taken to be 25 ms, in "give or take" and in the limit for starting again.
+  So is an exact count if neither its clock nor its network varies by a sample, as in a simulation.
+- A queue that keeps changing can't refine the drift. In twenty minutes of one, a room usually strays by a
+  step or two, and has strayed by eight. "Give or take" covers it.
 - A jump of more than two steps is a hiccup. A smaller one may count as drift for two minutes. By hand, about
   one larger jump in 1,000 still put the drift out by up to one and a half steps a minute, and most of those
   were only just over two steps.
