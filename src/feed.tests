@@ -2,10 +2,11 @@ import ./drift { DriftMeter, Reading }
 import ./recordings { numbered_samples }
 
 const rate = 8000
-const music = Timeline { start: 21s, rate, length: 10 * rate + 7 }
+const music_length = 10 * rate + 7
+const music = Timeline { start: 21s, rate, length: music_length }
 
 fn read_music(start: Size, count: Size) -> List<Sample> {
-  numbered_samples(start, min(count, max(music.length - start, 0)))
+  numbered_samples(start, min(count, max(music_length - start, 0)))
 }
 
 // A speaker whose count was `at_zero` when the server started.
@@ -35,7 +36,7 @@ test "a perfect speaker gets exactly the music, each packet a second before it's
     }
   }
 
-  expect heard == read_music(0, music.length)
+  expect heard == read_music(0, music_length)
 }
 
 test "a fast speaker gets extra samples, and a slow one fewer" {
@@ -48,10 +49,10 @@ test "a fast speaker gets extra samples, and a slow one fewer" {
     }
   }
 
-  expect length == music.length + feed.stream.inserted - feed.stream.dropped
+  expect length == music_length + feed.stream.inserted - feed.stream.dropped
   expect feed.stream.inserted == 0 or feed.stream.dropped == 0
   expect feed.lateness(estimate).abs() <= 625us  // the urgent limit, and one sample
-  expect (length - music.length - extra).abs() <= 5
+  expect (length - music_length - extra).abs() <= 5
 }
 
 test "a speaker that joins late starts where the music has got to" {
