@@ -13,6 +13,12 @@ pub const tick_length = 10ms
 // How long before it's due a packet is sent, which is all the time there is to repair it.
 pub const lead = 1s
 
+// No feed reads further than this many samples beyond the lead, since it stops at the first block
+// that completes a packet there.
+pub fn overrun(allowed_rate: AllowedRate) -> Size {
+  packet_size + Stream.new(allowed_rate).block_size()
+}
+
 // The speaker plays the music's sample at `position` when it reaches `count`.
 data Mark { position: Size, count: Size }
 

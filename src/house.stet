@@ -3,6 +3,7 @@
 import /share/sound { Sample, SampleRate }
 import /share/wire { Ending, FromServer, Join, Report, RoomName, Welcome }
 import ./feed
+import ./mixer { Command, Mixer, Progress }
 import ./session { Session }
 import ./status { RoomStatus, Status }
 import ./stream { AllowedRate }
@@ -23,7 +24,11 @@ pub data Program { rate: SampleRate, length: Size, allowed_rate: AllowedRate }
 pub data Letter<Address> { to: Address, message: FromServer }
 
 // Something that the operator should know.
-pub type Notice = joined(room: Text) | left(room: Text, reason: Ending) | music_started
+pub type Notice =
+  | joined(room: Text)
+  | left(room: Text, reason: Ending)
+  | music_started
+  | rooms_ready
 
 data Caller<Address> { address: Address, session: u64 }
 
@@ -38,6 +43,7 @@ type Phase = nobody_ready | some_ready(since: Duration) | playing(Timeline)
 pub type House<Address> {
   program: Program,
   rooms: Map<Text, Seat<Address>>,
+  mixer: Mixer?,  // Without one, the music is played once, as it is.
   phase: Phase = :nobody_ready,
   notices: List<Notice> = [],
 }
@@ -105,12 +111,16 @@ spec fn House.may_send<Address: Plain>(self, letter: Letter<Address>) -> Bool {
   }
 }
 
-pub fn House.new<Address: Plain + Equal>(names: [RoomName], program: Program) -> House<Address> {
+pub fn House.new<Address: Plain + Equal>(
+  names: [RoomName],
+  program: Program,
+  take mixer: Mixer? = none,
+) -> House<Address> {
   claim every room: Text { result.seat(room) is :vacant }
 
   var rooms = Map<Text, Seat<Address>>()
   for name in names { rooms[name] = :vacant }
-  House { program, rooms }
+  House { program, rooms, mixer }
 }
 
 // Returns the reply, if there is one. Nobody else may be able to guess `new_session`.
@@ -217,15 +227,48 @@ pub fn House.play<Address: Plain, E>(
   var letters = @end_sessions(session => session.ending(now))
   @start_if_ready(now)
   :playing(timeline) = @phase else return letters
-  for _, edit seat in @rooms {
+  for name, edit seat in @rooms {
     if edit seat is :taken(address, session) {
-      for packet in take session.play(timeline, @program.allowed_rate, now, read) {
+      packets = session.play(timeline, @program.allowed_rate, now, (start, count) => {
+        if edit @mixer is some(mixer) {
+          mixer.read(name, start, count, read)
+        } else {
+          read(start, count)
+        }
+      })
+
+      for packet in take packets {
         letters.push(Letter { to: address, message: :audio(session.id, packet) })
       }
     }
   }
 
+  // This comes last, since after a long wait the feeds may have had to catch up.
+  if edit @mixer is some(mixer) { mixer.forget_before(max(timeline.position_at(now), 0)) }
   letters
+}
+
+// The command takes effect just beyond what any room can have read, or else when the rooms start.
+pub fn House.obey<Address: Plain>(edit self, command: Command, now: Duration) {
+  position = match @phase {
+    :playing(timeline) =>
+      timeline.position_at(now + feed.lead) + feed.overrun(@program.allowed_rate)
+    :nobody_ready | :some_ready(_) => 0
+  }
+
+  edit mixer = @mixer else panic("only a house with a mixer is given commands")
+  mixer.obey(command, position)
+}
+
+// Returns what's being heard, if there's a mixer.
+pub fn House.progress<Address: Plain>(self, now: Duration) -> Progress? {
+  position: Size? = if @phase is :playing(timeline) {
+    Size.of(timeline.position_at(now))
+  } else {
+    none
+  }
+
+  (try @mixer).progress(position)
 }
 
 // This is apart from `play` so that reading and sending music isn't counted in a round trip.
@@ -255,9 +298,9 @@ fn House.start_if_ready<Address: Plain>(edit self, now: Duration) {
   } else if ready < @rooms.size and now < since + wait_for_rooms {
     @phase = :some_ready(since)
   } else {
-    @phase =
-      :playing(Timeline { start: now + feed.lead, rate: @program.rate, length: @program.length })
-    @notices.push(:music_started)
+    length: Size? = if @mixer is none { @program.length } else { none }
+    @phase = :playing(Timeline { start: now + feed.lead, rate: @program.rate, length })
+    @notices.push(if @mixer is none { :music_started } else { :rooms_ready })
   }
 }
 
@@ -281,7 +324,7 @@ pub fn House.status<Address: Plain>(self, now: Duration) -> Status {
     RoomStatus { name, activity }
   })
 
-  Status { elapsed, rooms }
+  Status { elapsed, rooms, progress: @progress(now) }
 }
 
 // Says goodbye to every speaker.

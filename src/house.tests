@@ -1,4 +1,4 @@
-import ./recordings { numbered_samples }
+import ./recordings { number_of, numbered_samples }
 
 const program = Program { rate: 8000, length: 80_000, allowed_rate: 500 }
 
@@ -20,7 +20,7 @@ fn run(edit house: House<u8>, from: Duration, end: Duration) -> List<Letter<u8>>
       report = Report {
         session: ask.session,
         number: ask.number,
-        played: now.ms() * 8,
+        played: now.ms() * house.program.rate / 1000,
         missing: [],
       }
 
@@ -90,4 +90,70 @@ test "a speaker that repeats its join, because its first ask was lost, plays on 
   expect house.join(1, Join { session: 101, room: "a" }, 102, 5s) is none
   letters = run(edit house, 5s, 6s)
   expect not letters.is_empty() and letters == run(edit undisturbed, 5s, 6s)
+}
+
+fn house_with_mixer(rate: SampleRate = 8000, allowed_rate: AllowedRate = 500) -> House<u8> {
+  mixer = Mixer.new(rate, [10 * rate, 10 * rate], ["a", "b"])
+  House.new<u8>(["a", "b"], Program { rate, length: 20 * rate, allowed_rate }, mixer)
+}
+
+// Returns the count at which a speaker's silence ends, and the place in the music that it then
+// plays.
+fn first_music(letters: [Letter<u8>], address: u8) -> (Int, Int)? {
+  for letter in letters {
+    if letter.to == address and letter.message is :audio(_, packet) {
+      for i, sample in packet.samples {
+        if number_of(sample) is some(place) { return (packet.play_at + i, place) }
+      }
+    }
+  }
+
+  none
+}
+
+test "commands wait for the rooms, and a volume is then in place from the first sample" {
+  var house = house_with_mixer()
+  house.obey(:volume(0, "b"), 0s)
+  house.obey(:play_from(2), 0s)
+  expect run(edit house, 0s, 60s).is_empty()
+  expect house.progress(60s) == Progress { is_paused: true, file: 1, seconds: 0 }
+  seat_speaker(edit house, 1, "a", 60s)
+  seat_speaker(edit house, 2, "b", 60s)
+  letters = run(edit house, 60s, 70s)
+  expect first_music(letters, 1) == (512_080, 80_000) and first_music(letters, 2) is none
+  expect house.progress(70s) == Progress { is_paused: false, file: 2, seconds: 5 }
+  expect house.take_notices() == [:joined("a"), :joined("b"), :rooms_ready]
+  expect not house.is_over(1000h)
+}
+
+test "a command's wait is the one in README.md, in rooms whose blocks don't line up" {
+  (rate, allowed_rate, wait) = each(
+    (48_000, 500, 1.05s),
+    (8000, 500, 1.29s),
+    (192_000, 5000, 1.01s),
+    (44_100, 50, 1.46s),
+    (8000, 275, 1.49s),
+    (8000, 50, 3.54s),
+  )
+  var house = house_with_mixer(rate, allowed_rate)
+  seat_speaker(edit house, 1, "a", 0s)
+  now = 18s + 130ms * each(0..20)
+  _ = run(edit house, 0s, 14s)
+  seat_speaker(edit house, 2, "b", 14s)
+  _ = run(edit house, 14s, now + feed.tick_length)
+  house.obey(:play, now)
+  letters = run(edit house, now + feed.tick_length, now + 4s)
+  (count, place) = first_music(letters, 1) else panic("no music")
+  expect place == 0 and first_music(letters, 2) == (count, 0)
+  expect wait - 10ms < 1s * count / rate - now <= wait
+}
+
+test "a server that was held up catches up through the commands that it had taken" {
+  var house = house_with_mixer()
+  seat_speaker(edit house, 1, "a", 0s)
+  seat_speaker(edit house, 2, "b", 0s)
+  _ = run(edit house, 0s, 6s)
+  house.obey(:play, 6s)
+  expect first_music(run(edit house, 8.5s, 9s), 1) is some((count, place))
+    and count - place == 58_257
 }

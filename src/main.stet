@@ -108,6 +108,7 @@ fn log_notice(notice: Notice) {
     :joined(room) => Log.line("{room} joined")
     :left(room, reason) => Log.line("{room} left: {reason}")
     :music_started => Log.line("the music is starting")
+    :rooms_ready => Log.line("the rooms are ready")
   }
 }
 

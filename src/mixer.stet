@@ -131,10 +131,10 @@ fn Cue.read_run<E>(
   })
 }
 
-// A position is negative before the timeline starts.
-pub fn Mixer.progress(self, position: Int) -> Progress {
-  if position < 0 { return Progress { is_paused: true, file: 1, seconds: 0 } }
-  deck = @cues[@cue_index(position)].deck_at(position)
+// There's no position until the timeline starts.
+pub fn Mixer.progress(self, position: Size?) -> Progress {
+  at = position else return Progress { is_paused: true, file: 1, seconds: 0 }
+  deck = @cues[@cue_index(at)].deck_at(at)
   file = @files.count(file => file.start <= deck.place)
   Progress {
     is_paused: deck.is_paused(),

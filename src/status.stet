@@ -1,13 +1,15 @@
 // Tells the operator how far apart the rooms are.
 import ./drift { Estimate }
+import ./mixer { Progress }
 import ./stream { Stream }
 
 pub data Playing { lateness: Duration, estimate: Estimate, stream: Stream, resent: Size }
 pub type Activity = no_speaker | measuring | ready | playing(Playing)
 pub data RoomStatus { name: Text, activity: Activity }
 
-// `elapsed` is how much of the music has been played, or none if it hasn't started.
-pub data Status { elapsed: Duration?, rooms: List<RoomStatus> }
+// `elapsed` is how much of the timeline has been played, or none if it hasn't started. There's only
+// `progress` if the server takes commands.
+pub data Status { elapsed: Duration?, rooms: List<RoomStatus>, progress: Progress? = none }
 
 fn Status.playing(self) -> List<Playing> {
   @rooms.filter_map(room => if room.activity is :playing(playing) { playing } else { none })
@@ -31,12 +33,21 @@ pub fn Status.uncertainty(self) -> Duration {
 }
 
 pub fn Status.lines(self) -> List<Text> {
-  [@headline()] + @rooms.map(room => "  {room.name}: {describe(room.activity)}")
+  var lines = [@headline()] + @rooms.map(room => "  {room.name}: {describe(room.activity)}")
+  if @progress is some(progress) { lines.push(progress_line(progress)) }
+  lines
+}
+
+pub fn progress_line(progress: Progress) -> Text {
+  "{if progress.is_paused { "paused" } else { "playing" }} {progress.file} {on_a_clock(progress.seconds)}"
+}
+
+fn on_a_clock(seconds: Int) -> Text {
+  "{seconds / 3600}:{(seconds / 60 % 60).zero_pad(2)}:{(seconds % 60).zero_pad(2)}"
 }
 
 fn Status.headline(self) -> Text {
-  seconds = (@elapsed else return "waiting for speakers").seconds()
-  clock = "{seconds / 3600}:{(seconds / 60 % 60).zero_pad(2)}:{(seconds % 60).zero_pad(2)}"
+  clock = on_a_clock((@elapsed else return "waiting for speakers").seconds())
   spread = @spread() else return "{clock} fewer than two rooms are playing"
   "{clock} the rooms are {in_ms(spread)} apart, give or take {in_ms(@uncertainty())}"
 }

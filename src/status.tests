@@ -35,3 +35,11 @@ test "there's no gap to report until two rooms play" {
   expect Status { elapsed: 0s, rooms: [room("a", 0s, 0s)] }.headline()
     == "0:00:00 fewer than two rooms are playing"
 }
+
+test "a report ends with what's heard, if the server takes commands" {
+  progress = Progress { is_paused: true, file: 2, seconds: 67 }
+  expect Status { elapsed: none, rooms: [], progress }.lines()
+    == ["waiting for speakers", "paused 2 0:01:07"]
+  expect progress_line(Progress { is_paused: false, file: 1, seconds: 36_000 })
+    == "playing 1 10:00:00"
+}
