@@ -43,7 +43,7 @@ type Phase = nobody_ready | some_ready(since: Duration) | playing(Timeline)
 pub type House<Address> {
   program: Program,
   rooms: Map<Text, Seat<Address>>,
-  mixer: Mixer?,  // Without one, the music is played once, as it is.
+  pub readonly mixer: Mixer?,  // Without one, the music is played once, as it is.
   phase: Phase = :nobody_ready,
   notices: List<Notice> = [],
 }

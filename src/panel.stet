@@ -1,0 +1,80 @@
+// Answers a wall panel: each datagram is one command, and gets one line back.
+import ./house { House }
+import ./mixer { Command, Unknown }
+import ./status
+import ./volume { Percent }
+
+// Buttons get pressed twice, so the same command within this time is taken for one press.
+const double_press = 2s
+
+type Request = status | command(Command)
+
+// No reason quotes the datagram, so a reply is always one short line.
+table Refusal   | reason: Literal {
+  not_a_command | "that isn't a command"
+  bad_volume    | "a volume is a whole number from 0 to 100"
+  no_such_file  | "there's no such file"
+  no_such_room  | "there's no such room"
+}
+
+data Press { command: Command, at: Duration }
+
+pub type Panel { last_accepted: Press? = none }
+
+pub fn Panel.new() -> Panel { Panel {} }
+
+// The house has to have a mixer.
+pub fn Panel.answer<Address: Plain>(
+  edit self,
+  edit house: House<Address>,
+  datagram: [u8],
+  now: Duration,
+) -> Text {
+  line = @carry_out(edit house, datagram, now) catch refusal { "error: {refusal.reason}" }
+  "{line}\n"
+}
+
+fn Panel.carry_out<Address: Plain>(
+  edit self,
+  edit house: House<Address>,
+  datagram: [u8],
+  now: Duration,
+) -> Text fails Refusal {
+  :command(command) = parse(datagram)
+    else return status.progress_line(house.progress(now) else panic("the house has no mixer"))
+  if @last_accepted is some(last) and last.command == command and now - last.at <= double_press {
+    return "ok"
+  }
+
+  house.obey(command, now) catch unknown {
+    fail match unknown {
+      :no_such_file => Refusal.no_such_file
+      :no_such_room => Refusal.no_such_room
+    }
+  }
+
+  @last_accepted = Press { command, at: now }
+  "ok"
+}
+
+fn parse(datagram: [u8]) -> Request fails Refusal {
+  text = datagram.utf8() else fail :not_a_command
+  line = text.strip_suffix("\r\n") else text.trim_suffix("\n")
+  match line.cut(' ') {
+    ("status", none) => :status
+    ("pause", none) => :command(:pause)
+    ("play", none) => :command(:play)
+    ("play", some(file)) => :command(:play_from(parse_file(file)))
+    ("only", some(file)) => :command(:only(parse_file(file)))
+    ("volume", some(rest)) => {
+      (number, room) = rest.cut(' ')
+      percent = Percent.of(number.to_u64() else fail :bad_volume) else fail :bad_volume
+      :command(:volume(percent, room else fail :no_such_room))
+    }
+    else => fail :not_a_command
+  }
+}
+
+fn parse_file(number: Str) -> Size fails Refusal {
+  Size.of(number.to_u64() else fail :no_such_file) else fail :no_such_file
+}

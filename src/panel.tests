@@ -1,0 +1,85 @@
+import /share/wire { RoomName }
+import ./house { Program }
+import ./mixer { Mixer }
+
+fn new_house() -> House<u8> {
+  rooms: List<RoomName> = ["lounge", "family room"]
+  program = Program { rate: 8000, length: 60, allowed_rate: 500 }
+  House.new<u8>(rooms, program, Mixer.new(8000, [10, 20, 30], rooms))
+}
+
+test "each command is read, with or without a newline" {
+  (text, request) = each(
+    ("status", Request.status),
+    ("pause", Request.command(:pause)),
+    ("play", Request.command(:play)),
+    ("play 3", Request.command(:play_from(3))),
+    ("only 02", Request.command(:only(2))),
+    ("volume 0 lounge", Request.command(:volume(0, "lounge"))),
+    ("volume 100 family room", Request.command(:volume(100, "family room"))),
+  )
+  datagram = text + each("", "\n", "\r\n")
+  expect parse(datagram) == request
+
+  var panel = Panel.new(), house = new_house()
+  expect panel.answer(edit house, datagram, 0s)
+    == if text == "status" { "paused 1 0:00:00\n" } else { "ok\n" }
+}
+
+fn expect_errors(reason: Str, texts: [Str]) {
+  var panel = Panel.new(), house = new_house()
+  _ = panel.answer(edit house, "play 2", 0s)
+  (panel_before, mixer_before) = (copy panel, copy house.mixer)
+  for text in texts {
+    expect panel.answer(edit house, text, 1s) == "error: {reason}\n"
+  }
+
+  expect panel == panel_before and house.mixer == mixer_before
+}
+
+test "an error gives its reason, and changes nothing" {
+  expect_errors("that isn't a command", [
+    "", "\n", "PAUSE", " pause", "pause ", "pause 1", "pause\n\n", "pause\nplay", "only",
+  ])
+  expect_errors("there's no such file", [
+    "play 0",
+    "only 4",
+    "play -1",
+    "play +1",
+    "play 1 2",
+    "play ",
+    "play 18446744073709551615",
+  ])
+  expect_errors("a volume is a whole number from 0 to 100", [
+    "volume 101 lounge", "volume -0 lounge", "volume 4.5 lounge", "volume lounge",
+  ])
+  expect_errors("there's no such room", [
+    "volume 40 attic", "volume 40", "volume 40 family", "volume 40  lounge",
+  ])
+}
+
+test "any datagram gets one line back" (start: u8, rest: List<u8>) {
+  var panel = Panel.new(), house = new_house()
+  datagram = concat([["", "play ", "only ", "volume ", "volume 40 "][start % 5], rest])
+  reply = panel.answer(edit house, datagram, 0s)
+  expect reply.ends_with("\n") and reply.count("\n") == 1 and reply.size <= 50
+}
+
+// Returns when each command that was obeyed was sent.
+fn obeyed(presses: [(Duration, Str)]) -> List<Duration> {
+  var panel = Panel.new(), house = new_house(), times = List<Duration>()
+  for (now, text) in presses {
+    _ = panel.answer(edit house, text, now)
+    if panel.last_accepted?.at == now { times.push(now) }
+  }
+
+  times
+}
+
+test "a command that repeats the last accepted one within two seconds does nothing" {
+  expect obeyed([(0s, "play 3"), (1.5s, "play 03\n"), (2s, "play 3"), (2.01s, "play 3")])
+    == [0s, 2.01s]
+  expect obeyed([(0s, "play 3"), (1s, "status"), (1.1s, "play 9"), (1.2s, "play 3")]) == [0s]
+  expect obeyed([(0s, "play 3"), (1s, "only 3"), (1.1s, "play 3")]) == [0s, 1s, 1.1s]
+  expect obeyed([(0s, "volume 4 lounge"), (1s, "volume 4 family room")]) == [0s, 1s]
+}
