@@ -7,13 +7,21 @@ import tasks
 import /share/wire { FromSpeaker, RoomName }
 import ./feed { tick_length }
 import ./house { House, Letter, Notice, Program }
+import ./mixer { Mixer }
+import ./panel { Panel }
 import ./playlist { Playlist }
 import ./stream { AllowedRate }
 
 const goodbye_copies = 8
 
+// No UDP datagram is larger, so even one that's too long for a command gets its error.
+const largest_datagram = 65_535
+
+// Any more wait for the next tick, so that a flood of them can't hold up the music.
+const commands_per_tick = 200
+
 // The house decides all that's sent, and to whom. A reply to a join goes back to its sender.
-claim never uses Udp except [net.listen_udp, Udp.receive, Server.send]
+claim never uses Udp except [net.listen_udp, Udp.receive, Server.send, Server.answer_panel]
 
 claim before Server.send(_, letters) {
   House<net.Peer>.play returned letters
@@ -43,6 +51,7 @@ claim before stream.Stream.extend(_, block, _) {
 // Plays recordings through one speaker in each room, and keeps the rooms together.
 data Options {
   listen: net.Address,           // where speakers send their datagrams
+  control: net.Address? = none,  // where a panel sends commands; the server then starts paused
   rooms: List<RoomName>,         // a room that has a speaker; give one for each
   max_ppm: AllowedRate = 500,    // the most samples in a million to insert or drop
   report_every: Duration = 10s,  // how often to print how far apart the rooms are
@@ -55,7 +64,14 @@ data Options {
 
 Options is cli.Cli { rooms as "--room NAME", files as "FILE" }
 
-type Server { socket: net.Socket, music: Playlist, house: House<net.Peer>, started: MonotonicTime }
+type Server {
+  socket: net.Socket,
+  control_socket: net.Socket?,
+  music: Playlist,
+  house: House<net.Peer>,
+  panel: Panel = Panel.new(),
+  started: MonotonicTime,
+}
 
 type SocketFailed {}
 
@@ -103,6 +119,21 @@ fn Server.receive_until(edit self, deadline: Duration) {
   }
 }
 
+// Answers the commands that have arrived since the last tick.
+fn Server.answer_panel(edit self) {
+  some(socket) = @control_socket else return
+  now = @now()
+  for _ in 0..commands_per_tick {
+    var bytes = List<u8>()
+    match Udp.receive_now(socket, edit bytes, largest_datagram) {
+      :ok(_, sender) => _ = Udp.reply(socket, sender, @panel.answer(edit @house, bytes, now))
+      :refused => {}
+      :empty => return
+      :closed => fail SocketFailed {}
+    }
+  }
+}
+
 fn log_notice(notice: Notice) {
   match notice {
     :joined(room) => Log.line("{room} joined")
@@ -121,6 +152,7 @@ fn Server.run(edit self, report_every: Duration) {
   var next_report = report_every
   while not @house.is_over(@now()) and not tasks.is_canceled() {
     @send(@house.play(@now(), (start, count) => @music.read(start, count)))
+    @answer_panel()
     for notice in @house.take_notices() { log_notice(notice) }
     if @now() >= next_report {
       @print_status()
@@ -146,12 +178,14 @@ fn main() -> u8 {
   options = cli.read<Options>("nodrift") catch e { return cli.report(e) }
   music = playlist.open(options.files.map(file => file.path()))
   program = Program { rate: music.rate, length: music.length(), allowed_rate: options.max_ppm }
-  house = House.new<net.Peer>(options.rooms, program)
+  mixer = options.control.map(_ => Mixer.new(music.rate, music.file_lengths(), options.rooms))
+  house = House.new<net.Peer>(options.rooms, program, mixer)
 
   _serving = serving.begin()
   socket = net.listen_udp(options.listen.host, options.listen.port)
+  control_socket = options.control.map(address => net.listen_udp(address.host, address.port))
   Console.line("listening on {options.listen}")
-  var server = Server { socket, music, house, started: Clock.monotonic() }
+  var server = Server { socket, control_socket, music, house, started: Clock.monotonic() }
   exit_code = tasks.cancel_when(
     () => {
       // A shutdown can interrupt a read, which isn't the file's fault.

@@ -14,10 +14,12 @@ const server_arguments = "--listen 127.0.0.1:8090 --room chapel --room lounge a.
 const rate = 8000
 const music_length = 20 * rate + 100
 
-fn with_server(scene: fn()) {
+fn with_server(scene: fn()) { with_arguments(server_arguments, scene) }
+
+fn with_arguments(arguments: Str, scene: fn()) {
   scenarios.run(
     main,
-    settings: server_arguments.words().list(),
+    settings: arguments.words().list(),
     files: [
       ("a.wav", wav_file(rate, numbered_samples(0, 1000))),
       ("b.wav", wav_file(rate, numbered_samples(1000, music_length - 1000))),
@@ -226,5 +228,88 @@ test "a recording that's cut short while it plays ends the server, with the reas
     main_host().edit_disk(disk => { disk.files["b.wav"] = [] })
     wait(1s)
     expect since.exit_codes() == [1] and since.was_logged("it ends too soon")
+  })
+}
+
+const control_arguments = "--control 127.0.0.1:8091 {server_arguments}"
+
+fn press(datagram: [u8], client: Str = "panel") -> Text {
+  udp_connect_to(client, 8091)
+  write_bytes(client, datagram, 50ms).bytes().utf8_lossy()
+}
+
+// Stops a speaker, and returns each sample that it played that wasn't silence.
+fn music_from(process: HostProcess) -> List<sound.Sample> {
+  process.signal(:kill)
+  sound.from_stereo_pcm(process.stdout_bytes())
+    .filter(sample => sample.left != 0 or sample.right != 0)
+}
+
+test "with --control, the server starts paused, and waits at the start again after the last file" {
+  with_arguments(control_arguments, () => {
+    since = checkpoint()
+    chapel = start_speaker("--room chapel")
+    lounge = start_speaker("--room lounge")
+    wait(10s)
+    expect press("status") == "paused 1 0:00:00\n" and since.was_logged("the rooms are ready")
+    expect press("volume 0 lounge") == "ok\n"
+    wait(2s)
+    expect press("play\n") == "ok\n" and press("status") == "paused 1 0:00:00\n"
+    wait(6.5s)
+    expect press("status") == "playing 2 0:00:05\n"
+    wait(30s)
+    expect press("status") == "paused 1 0:00:00\n" and since.exit_codes() == []
+    expect music_from(chapel) == numbered_samples(0, music_length) and music_from(lounge) == []
+  })
+}
+
+test "with --control, each report ends with the status" {
+  with_server(() => {
+    kill()
+    server = start_command(control_arguments)
+    wait(11s)
+    for room in ["chapel", "lounge"] { _ = start_speaker("--room {room}") }
+    _ = press("only 2")
+    wait(10.5s)
+    server.signal(:term)
+    expect server.wait_for_exit(1s) == 0
+    lines = copy server.stdout().lines()[1..]
+    expect lines.size == 12 and lines[0] == "waiting for speakers"
+    expect [lines[3], lines[7], lines[11]]
+      == ["paused 1 0:00:00", "playing 2 0:00:04", "playing 2 0:00:06"]
+  })
+}
+
+test "only the control address takes commands, and it takes nothing else" {
+  with_arguments(control_arguments, () => {
+    for room in ["chapel", "lounge"] { _ = start_speaker("--room {room}") }
+    _ = press("play")
+    wait(6s)
+    expect send("a", "pause") is none
+
+    // A scene can't send an empty datagram, so test/service.py does.
+    join_message = FromSpeaker.join(Join { session: 0, room: "chapel" }).encode()
+    expect press(each(join_message, List.filled(5000, u8(1)))).starts_with("error: ")
+    wait(5s)
+    expect press("status").starts_with("playing 2 ") and press("pause\n") == "ok\n"
+    wait(3.5s)
+    expect press("status").starts_with("paused 2 ")
+  })
+}
+
+test "panels that press at once each get their own answer" {
+  with_arguments(control_arguments, () => {
+    replies = simulate(only: [], () => {
+      tasks.map(["play 2", "play 2\n", "play 3", "status"], text => press(text, client: text))
+    })
+
+    expect replies == ["ok\n", "ok\n", "error: there's no such file\n", "paused 1 0:00:00\n"]
+  })
+}
+
+test "a control address that can't be opened stops the server from starting" {
+  with_server(() => {
+    result = run_command("--listen 127.0.0.1:8092 --control 127.0.0.1:8090 --room a a.wav")
+    expect result.exit_code == 1 and result.stdout == "" and result.stderr.contains("8090")
   })
 }

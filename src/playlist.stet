@@ -19,6 +19,8 @@ pub fn open(paths: [Path]) -> Playlist {
 
 pub fn Playlist.length(self) -> Size { @recordings.sum(recording => Int(recording.length)) }
 
+pub fn Playlist.file_lengths(self) -> List<Size> { @recordings.map(recording => recording.length) }
+
 // Returns fewer than `count` samples only where the music ends.
 pub fn Playlist.read(self, start: Size, count: Size) -> List<Sample> {
   var samples = List<Sample>(), recording_start = 0
