@@ -9,7 +9,7 @@ import ./recordings { number_of, numbered_samples }
 import ./speaker/player { Player }
 import ./stream { AllowedRate }
 
-data Network {
+pub data Network {
   delay: Duration = 500us,  // at least, each way
   jitter: Duration = 0s,    // on average, each way
   loss: F64 = 0.0,
@@ -18,14 +18,14 @@ data Network {
   outage: (Duration, Duration) = (0s, 0s),
 }
 
-const bad_wifi = Network { jitter: 5ms, loss: 0.05, copies: 0.01, wild_counts: 0.01 }
+pub const bad_wifi = Network { jitter: 5ms, loss: 0.05, copies: 0.01, wild_counts: 0.01 }
 
-type Mishap = stall(Duration) | skip(Duration) | speed_up(ppm: Int)
+pub type Mishap = stall(Duration) | skip(Duration) | speed_up(ppm: Int)
 
 // Extra delay on the way to one room and back, for a while.
-data Queue { from: Duration, until: Duration, out: Duration = 0s, back: Duration = 0s }
+pub data Queue { from: Duration, until: Duration, out: Duration = 0s, back: Duration = 0s }
 
-type Room {
+pub data Room {
   drift_ppm: Int,
   player: Player,
   wander_ppm: F64 = 10.0,  // A crystal wanders every hour or so, as its room warms and cools.
@@ -39,6 +39,9 @@ type Room {
   silences: Int = 0,
   inserted: Int = 0,
   dropped: Int = 0,
+
+  // Faded music can't be judged by its numbers. So if there's a list here, what's heard goes in it.
+  unjudged: List<Sample>? = none,
 }
 
 // Returns how much more the speaker has played, in seconds, than it would have without the mishap.
@@ -60,7 +63,9 @@ fn Room.count_at(self, time: Duration) -> Count {
 }
 
 fn Room.listen_until(edit self, time: Duration, program: Program) {
-  for sample in @player.play_until(@count_at(time)) {
+  samples = @player.play_until(@count_at(time))
+  if edit @unjudged is some(unjudged) { return unjudged.append(samples) }
+  for sample in samples {
     position = number_of(sample) else {
       if @position is some(last) and last < program.length - 1 { @silences += 1 }
       continue
@@ -79,12 +84,12 @@ fn Room.listen_until(edit self, time: Duration, program: Program) {
   }
 }
 
-type Datagram = to_speaker(FromServer) | to_server(Report)
-data InFlight { arrives: Duration, room: Size, datagram: Datagram }
+pub type Datagram = to_speaker(FromServer) | to_server(Report)
+pub data InFlight { arrives: Duration, room: Size, datagram: Datagram }
 
 fn is_sooner(a: InFlight, b: InFlight) -> Bool { a.arrives < b.arrives }
 
-type Evening {
+pub data Evening {
   program: Program,
   network: Network,
   house: House<Size>,
@@ -148,7 +153,7 @@ fn Evening.deliver(edit self, flight: InFlight) {
   }
 }
 
-fn Evening.tick(edit self) {
+pub fn Evening.tick(edit self) {
   length = @program.length
   letters = @house.play(@now, (start, count) => {
     numbered_samples(start, min(count, max(length - start, 0)))
@@ -293,7 +298,7 @@ test "a speaker that drifts faster than the allowed rate is started again before
 const chapel = 0
 const lounge = 1
 
-const quiet_network = Network { delay: 50us, jitter: 50us }
+pub const quiet_network = Network { delay: 50us, jitter: 50us }
 
 // Both speakers join at time 0, and only the lounge misbehaves.
 fn chapel_and_lounge(
