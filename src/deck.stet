@@ -73,6 +73,22 @@ pub fn Deck.level_after(self, count: Size) -> Size {
 
 // Returns the deck as it will be that much later, if it's left alone.
 pub fn Deck.after(self, count: Size) -> Deck {
+  claim result.full == @full
+  claim if count == 0 or @is_paused() { result == self }
+
+  // A run is the music in order, at the levels that were promised.
+  claim if count < @run_length() {
+    not result.is_paused()
+      and result.place == @place + count
+      and result.level_after(0) == @level_after(count)
+  }
+
+  // A pause waits at the sample after the last one that was played, unless the music stopped first.
+  claim if @motion is :fading_out(none) and count >= @level {
+    result.is_paused()
+      and if @place + @level < @stop { result.place == @place + @level and result.stop == @stop }
+  }
+
   first = min(count, @run_length())
   deck = @after_playing(first)
 
@@ -100,4 +116,10 @@ fn Deck.after_playing(self, count: Size) -> Deck {
   }
 
   deck
+}
+
+// It makes no difference where the time is cut, and so where a room's blocks begin.
+pub proof fn waits_add_up(deck: Deck, first: Size, second: Size, total: Size) {
+  require total == first + second
+  claim deck.after(first).after(second) == deck.after(total)
 }

@@ -217,6 +217,9 @@ pub fn House.play<Address: Plain, E>(
     if (old self).follows(music) and feed.reads_are_of(music) { @follows(music) }
   }
 
+  // Only a house that takes commands has its music mixed.
+  claim if old @mixer is none { Mixer.read never called }
+
   // A speaker loses its room only by its own silence, or its own reports.
   claim every room: Text {
     if (old self).seat(room) is :taken(_, session) and session.ending(now) is none {
@@ -250,6 +253,10 @@ pub fn House.play<Address: Plain, E>(
 
 // The command takes effect just beyond what any room can have read, or else when the rooms start.
 pub fn House.obey<Address: Plain>(edit self, command: Command, now: Duration) {
+  // A command disturbs no speaker, and one that's refused changes nothing.
+  claim identical(self, House { ..old self, mixer: @mixer })
+  claim if fails { identical(self, old self) }
+
   position = match @phase {
     :playing(timeline) =>
       timeline.position_at(now + feed.lead) + feed.overrun(@program.allowed_rate)

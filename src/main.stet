@@ -11,6 +11,7 @@ import ./mixer { Mixer }
 import ./panel { Panel }
 import ./playlist { Playlist }
 import ./stream { AllowedRate }
+import ./volume
 
 const goodbye_copies = 8
 
@@ -41,12 +42,22 @@ claim before House<net.Peer>.join(_, sender, _, new_session, _) {
     and (last Random.bytes returned drawn and drawn.be64(0) == new_session)
 }
 
-// Each block that a feed reads is what the playlist gave for that same part of the music.
+// Each block that a feed reads is what the playlist or the mixer gave for that same part.
 claim before stream.Stream.extend(_, block, _) {
   last feed.read_block(start, count, _) returned block
-    and last Playlist.read(_, from, size) returned block
+    and ((last Playlist.read(_, from, size) returned block and (from, size) == (start, count))
+      or (last Mixer.read(_, _, from, size, _) returned block and (from, size) == (start, count)))
+}
+
+// What the mixer scales is what the playlist gave for the part of the music that it asked for.
+claim before volume.scaled(_, _, _) {
+  last mixer.read_music(start, count, _) returned part
+    and last Playlist.read(_, from, size) returned part
     and (from, size) == (start, count)
 }
+
+// Nothing that's sent to the speakers' socket is a command.
+claim never uses Mixer.obey except [Server.answer_panel]
 
 // Plays recordings through one speaker in each room, and keeps the rooms together.
 data Options {
@@ -121,6 +132,15 @@ fn Server.receive_until(edit self, deadline: Duration) {
 
 // Answers the commands that have arrived since the last tick.
 fn Server.answer_panel(edit self) {
+  // It uses only the control socket, and all that it sends is an answer to whoever has just asked.
+  claim never uses Udp except [Udp.receive_now, Udp.reply]
+  claim before Udp.receive_now(socket, _, _) { identical(old @control_socket, some(socket)) }
+  claim before Udp.reply(socket, to, bytes) {
+    identical(old @control_socket, some(socket))
+      and (last Udp.receive_now returned :ok(_, from) and from == to)
+      and (last Panel.answer<net.Peer> returned line and bytes == line.bytes)
+  }
+
   some(socket) = @control_socket else return
   now = @now()
   for _ in 0..commands_per_tick {

@@ -32,6 +32,59 @@ pub type Mixer {
   cues: List<Cue>,
   pub readonly fixed_until: Size = 0,  // No command can change the sound before this position.
 }
+  claim not @cues.is_empty() and every cue in @cues { cue.at <= @fixed_until }
+  claim every i in 0..@cues.size, j in i + 1..@cues.size { @cues[i].at < @cues[j].at }
+  claim every cue in @cues {
+    cue.deck.full == 2 * @rate and every _, level in cue.volumes { level.rate == @rate }
+  }
+
+  // What one room has been given can't be changed for another.
+  claim every method {
+    @fixed_until >= old @fixed_until and every position in @cues[0].at..old @fixed_until {
+      identical(@cue_at(position), (old self).cue_at(position))
+    }
+  }
+
+spec fn Mixer.cue_at(self, position: Int) -> Cue? { @cues.last_where(cue => cue.at <= position) }
+
+// Whether the music is paused there, or the room's volume is 0.
+spec fn Cue.is_silent(self, room: Str, position: Int) -> Bool {
+  Size.of(position) is some(at)
+    and at >= @at
+    and (@deck_at(at).is_paused()
+      or (@volumes.get(room) is some(level) and level.level_at(at) == 0))
+}
+
+// Whether it's the music from the deck's place, times the fade and the room's volume.
+spec fn Cue.gives(self, room: Str, position: Int, music: [Sample], sample: Sample) -> Bool {
+  at = Size.of(position) else return false
+  if at < @at { return false }
+  deck = @deck_at(at)
+  if deck.is_paused() { return sample == silence }
+  level = @volumes.get(room) else return false
+  source = music.get(deck.place) else return false
+  gain = deck.level_after(0) * level.level_at(at)
+  full = deck.full * level.full()
+  full > 0
+    and sample.left == source.left * gain / full
+    and sample.right == source.right * gain / full
+}
+
+// Whether each read so far gave the part of this music that it was asked for.
+spec fn reads_are_of(music: [Sample]) -> Bool {
+  every read_music(start, count, _) returned part {
+    start + count <= music.size and part == music[start..start + count]
+  }
+}
+
+// A claim can't name a callback's calls, so they all go through here.
+fn read_music<E>(
+  start: Size,
+  count: Size,
+  read: fn(Size, Size) -> List<Sample> fails E,
+) -> List<Sample> fails E {
+  read(start, count)
+}
 
 pub fn Mixer.new(rate: SampleRate, file_lengths: [Size], rooms: [RoomName]) -> Mixer {
   require not file_lengths.is_empty(), file_lengths.all(length => length > 0)
@@ -60,6 +113,29 @@ fn Mixer.file(self, number: Size) -> Passage {
 
 // The command takes effect at `position`, or as soon after as the sound can still be changed.
 pub fn Mixer.obey(edit self, command: Command, position: Size) {
+  claim if fails { identical(self, old self) }
+  claim if succeeds { @fixed_until == max(position, old @fixed_until) }
+
+  // Only choosing a file moves the music, and no command makes its level jump.
+  claim if succeeds and command is :pause | :play | :volume(_, _) {
+    @cue_at(@fixed_until) is some(cue)
+      and (old self).cue_at(@fixed_until) is some(earlier)
+      and cue.at == @fixed_until
+      and cue.deck.place == earlier.deck_at(@fixed_until).place
+      and cue.deck.stop == earlier.deck_at(@fixed_until).stop
+      and cue.deck.level == earlier.deck_at(@fixed_until).level
+  }
+
+  // Two seconds after `pause` or `volume 0`, there's silence until another command.
+  claim if succeeds and @cue_at(@fixed_until) is some(cue) {
+    every later: Size, room: Text {
+      if later >= cue.at + 2 * @rate
+          and (command is :pause or (command is :volume(0, named) and named == room)) {
+        cue.is_silent(room, later)
+      }
+    }
+  }
+
   at = max(position, @fixed_until)
   latest = @cues[@cues.size - 1]
   var deck = latest.deck_at(at), volumes = copy latest.volumes
@@ -91,9 +167,44 @@ pub fn Mixer.read<E>(
   count: Size,
   read: fn(Size, Size) -> List<Sample> fails E,
 ) -> List<Sample> fails E {
+  claim identical(@cues, old @cues) and @fixed_until >= start + count
+  claim if succeeds { result.size == count }
+
+  // A pause or a volume of 0 is silent, whatever `read` gives.
+  claim if succeeds {
+    every i in 0..count {
+      if @cue_at(start + i) is some(cue) and cue.is_silent(room, start + i) { result[i] == silence }
+    }
+  }
+
+  claim if succeeds {
+    every music: List<Sample> {
+      if reads_are_of(music) {
+        every i in 0..count {
+          @cue_at(start + i) is some(cue) and cue.gives(room, start + i, music, result[i])
+        }
+      }
+    }
+  }
+
   @fixed_until = max(@fixed_until, start + count)
   var samples = List<Sample>()
   while samples.size < count {
+    invariant samples.size <= count
+    invariant every i in 0..samples.size {
+      if @cue_at(start + i) is some(cue) and cue.is_silent(room, start + i) {
+        samples[i] == silence
+      }
+    }
+
+    invariant every music: List<Sample> {
+      if reads_are_of(music) {
+        every i in 0..samples.size {
+          @cue_at(start + i) is some(cue) and cue.gives(room, start + i, music, samples[i])
+        }
+      }
+    }
+
     position = start + samples.size
     index = @cue_index(position)
     end = if @cues.get(index + 1) is some(next) {
@@ -102,26 +213,42 @@ pub fn Mixer.read<E>(
       start + count
     }
 
-    samples.append(@cues[index].read_run(room, position, end - position, read))
+    samples.append(@cues[index].read_run(room, position, end, read))
   }
 
   samples
 }
 
-// Returns up to `count` samples. It stops early where the deck pauses or starts another passage.
+// Returns the sound up to `end`, or less if the deck pauses or starts another passage before then.
 fn Cue.read_run<E>(
   self,
   room: Str,
   position: Size,
-  count: Size,
+  end: Size,
   read: fn(Size, Size) -> List<Sample> fails E,
 ) -> List<Sample> fails E {
+  require @at <= position <= end
+  claim if succeeds { position + result.size <= end }
+  claim if succeeds {
+    every i in 0..result.size {
+      if @is_silent(room, position + i) { result[i] == silence }
+    }
+  }
+
+  claim if succeeds {
+    every music: List<Sample> {
+      if reads_are_of(music) {
+        every i in 0..result.size { @gives(room, position + i, music, result[i]) }
+      }
+    }
+  }
+
   deck = @deck_at(position)
-  if deck.is_paused() { return List.filled(count, silence) }
+  if deck.is_paused() { return List.filled(end - position, silence) }
 
   level = @volumes.get(room) else panic("every room has a volume")
-  length = min(count, deck.run_length())
-  music = read(deck.place, length)
+  length = min(end - position, deck.run_length())
+  music = read_music(deck.place, length, read)
   List.filled_by(length, i => {
     volume.scaled(
       music[i],

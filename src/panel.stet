@@ -40,6 +40,8 @@ fn Panel.carry_out<Address: Plain>(
   datagram: [u8],
   now: Duration,
 ) -> Text fails Refusal {
+  claim if fails { identical(self, old self) and identical(house, old house) }
+
   :command(command) = parse(datagram)
     else return status.progress_line(house.progress(now) else panic("the house has no mixer"))
   if @last_accepted is some(last) and last.command == command and now - last.at <= double_press {

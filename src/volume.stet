@@ -44,6 +44,7 @@ pub fn Volume.slide_to(edit self, percent: Percent, position: Size) {
 // Multiplies the sample by `level / full`.
 pub fn scaled(sample: Sample, level: Size, full: Size) -> Sample {
   require level <= full, full > 0
+  claim result.left == sample.left * level / full and result.right == sample.right * level / full
   claim if level == 0 { result == Sample { left: 0, right: 0 } }
   claim if level == full { result == sample }
 
