@@ -1,5 +1,7 @@
 # The protocol
 
+This is what the server and its speakers say to each other. README.md has a wall panel's commands.
+
 Each datagram holds one message: the four bytes `HMD1`, one byte for its kind, and then its fields.
 Numbers are unsigned and big-endian, and take 8 bytes unless a size is given. A datagram that isn't
 exactly one of these messages is ignored.
@@ -38,7 +40,8 @@ such as a whole buffer. The server finds the step by itself. Packets are still p
 After three seconds of answers the server knows the speaker's clock, and can start sending `audio`.
 Packets are numbered from 0, and all but the last have 256 samples. Each is sent about a second before
 it's due, and again whenever it's reported missing, until it's due. The speaker plays it when its
-count reaches the one in the packet, and plays silence where it has no packet.
+count reaches the one in the packet, and plays silence where it has no packet. Packets go on
+through a pause, and already have any fade or volume in them.
 
 ## Leaving
 The server sends `bye` when the music is over, when it shuts down, when it has had no answer for

@@ -17,11 +17,12 @@ ones again while there's time. [PROTOCOL.md](PROTOCOL.md) says what a speaker ha
 The files are 16-bit PCM WAV, in mono or stereo, all at one rate from 8,000 to 192,000. They're read
 as they play, so they can be hours long. A WAV header only counts to 4 GB, so split a longer recording
 into several files, which play without a gap. A file with over 32 MB after its sound is refused. The
-server exits when the last one ends. Use a network that you trust, since there are no passwords, and
-nothing is encrypted.
+server exits when the last one ends, unless it has `--control`. Use a network that you trust, since there
+are no passwords, and nothing is encrypted.
 
 | Option | Default | Meaning |
 |-|-|-|
+| `--control HOST:PORT` | none | A second UDP address, for a wall panel (see "Running a service") |
 | `--max-ppm N` | 500 | The allowed rate: the most corrections in a million samples, from 50 to 5000 |
 | `--report-every TIME` | 10s | How often to print how far apart the rooms are |
 
@@ -49,6 +50,74 @@ The reported gap can be wrong by more than that:
 - in the first ten seconds of a clock that's more than about 400 ppm out;
 - now and then, by a millisecond or two, with heavy jitter while a speaker is new;
 - with some steps of over 25 ms (see "Counts that move in steps").
+
+## Running a service
+With `--control`, the server starts paused at the start of file 1, and returns there after the last file.
+**Anyone who can reach the control address has control,** so choose one that only the panel can reach.
+Nothing sent to the speakers' address is a command. If the address can't be opened, the server exits with 1.
+
+Each datagram is one command, perhaps ending in a newline. It gets one line back: `ok`, a status, or
+`error: ` and the reason. An error changes nothing.
+
+| Command | Meaning |
+|-|-|
+| `pause` | Fade out, and wait at the next sample of the music. |
+| `play` | Go on from there, fading in. |
+| `play N` | Fade out any music, start file N, and go on through the list. Files count from 1. |
+| `only N` | As `play N`, but pause exactly at that file's end, even if it's paused and played on the way. |
+| `volume V ROOM` | Play that room at V percent, from 0 to 100. It starts at 100, and outlasts the room's speaker. |
+| `status` | Say what's heard now, such as `paused 2 0:01:07`. A fade counts as playing. Each report ends with this. |
+
+This short service runs in bash, after the build above. Three tones stand in for the music, and each comment
+begins with the reply.
+
+```bash
+python3 -c '
+import array, math, wave
+for name, pitch, seconds in ("prelude", 262, 20), ("hymn", 330, 3), ("postlude", 392, 20):
+    with wave.open(f"tmp/{name}.wav", "wb") as file:
+        file.setparams((1, 2, 48000, 0, "NONE", ""))
+        angles = (math.tau * pitch * i / 48000 for i in range(seconds * 48000))
+        file.writeframes(array.array("h", (int(10000 * math.sin(angle)) for angle in angles)))
+'
+tmp/main --listen 127.0.0.1:7400 --control 127.0.0.1:7401 --room chapel --room "family room" \
+  tmp/prelude.wav tmp/hymn.wav tmp/postlude.wav > tmp/reports.txt & server=$!
+tmp/speaker --server 127.0.0.1:7400 --room chapel > tmp/chapel.pcm & chapel=$!
+tmp/speaker --server 127.0.0.1:7400 --room "family room" > tmp/family.pcm & family=$!
+panel() { (exec 3<>/dev/udp/127.0.0.1/7401; echo "$*" >&3; head -n 1 <&3); }
+
+sleep 6
+panel volume 40 family room  # ok
+sleep 2; panel play          # ok, and the prelude starts
+sleep 4.5; panel pause       # ok, and it fades for the eulogy
+sleep 5; panel only 2        # ok, and the hymn starts
+sleep 6; panel status        # paused 3 0:00:00
+panel play                   # ok, and the postlude starts
+sleep 3; kill $server $chapel $family
+```
+
+- A fade takes two seconds from full level to silence or back, and a volume slides at the same slope. Music that
+  starts at a file's first sample has no fade-in.
+- A `pause`, `play` or `only` replaces one whose fade hasn't ended, and goes on from the level that was reached.
+- A command that repeats the last accepted one within two seconds gets `ok`, and does nothing. So a panel can
+  safely send one again if no reply comes within a second.
+- A command that's given before the rooms are first ready waits for them.
+- Speakers play silence through a pause, and stay in step. A room that's out of step, after a hiccup or in a
+  queue, hears a command as early or late as it hears the music.
+- The server takes up to 20,000 commands a second. In a flood of more, some are lost, and get no reply.
+
+### How long a command takes
+A second of music is always on its way, and so is part of the next block. So a command takes effect after one
+second and 1,000,000 / `--max-ppm` + 257 samples, and up to 10 ms more to be read. Until then, `status` gives
+what's still being heard. It's always under 1.5 seconds at 44,100 samples a second or more, or if `--max-ppm` is
+275 or more.
+
+| Samples a second | `--max-ppm 500` | `--max-ppm 100` | `--max-ppm 50` |
+|-|-|-|-|
+| 48,000 | 1.05 s | 1.21 s | 1.42 s |
+| 44,100 | 1.05 s | 1.23 s | 1.46 s |
+| 16,000 | 1.14 s | 1.64 s | 2.27 s |
+| 8,000 | 1.28 s | 2.28 s | 3.53 s |
 
 ## How close the rooms are
 - A correction waits for a lull until its room is 0.5 ms off. So in music with no lulls, a fast room and a
@@ -126,7 +195,7 @@ sent. That music, repairs and replies really do go out is only tested.
 **The music**
 - The samples stored for a speaker's packets are as many as the source samples used, plus those
   inserted, minus those dropped.
-- They're the music, in order, from the place where the speaker came in. No block is skipped or read
+- Without `--control`, they're the music, in order, from the place where the speaker came in. No block is skipped or read
   twice, and a stream isn't finished before the music is. This takes it that the playlist gives the part
   of the music that it's asked for. Reading the files, and working out that place from the time, aren't proved.
 - Whatever size a file's header gives for its sound, at most 32 MB at the file's end is left unplayed, or
@@ -139,6 +208,21 @@ sent. That music, repairs and replies really do go out is only tested.
 - A correction is never against the error that was measured, and a whole block always gets one if
   that error is over half a millisecond. The measuring isn't proved.
 
+**A service**
+- Each block of a room's source is what the mixer gave for that part of the timeline. Each of its samples is
+  silence in a pause, or else the music at the place that's been reached, times the fade and the volume. That
+  the volume is the right room's, and that a fade or a slide is a straight line, aren't proved.
+- A command never changes a sample that any room has been given, so it takes effect at the same sample in all
+  of them. How soon that is, isn't proved.
+- From two seconds after `pause` or `volume 0` takes effect, until the next command, the mixer gives only
+  silence. Nothing that a speaker sends can change that. What a speaker does with it isn't proved.
+- `pause`, `play` and `volume` don't move the music, and a pause waits at the sample after the last one that was
+  played, unless the music stopped first. Where `play N`, `only N` and the end of the music lead isn't proved.
+- A command that gets an error changes nothing. Commands come only from the control socket, and each reply goes
+  only to its sender. Reading a command's words, and telling a double press, aren't proved.
+
+The other lines here hold with `--control` too, where the source is the mixer's sound, silence included.
+
 **The packets**
 - Within a session, every packet under one number has the same samples and the same count to play at,
   the first time and any later time. Turning it into bytes isn't proved.
@@ -150,7 +234,7 @@ sent. That music, repairs and replies really do go out is only tested.
 - A caller gets a room only by echoing a random session that was offered to its own address, and told to
   no other. A vacant room is always offered, and the right echo is always accepted.
 - Music goes only to a speaker that has a room, and is from that speaker's own stream. Apart from replies
-  to joins, the server sends no datagram to anyone else.
+  to joins and commands, the server sends no datagram to anyone else.
 - No join changes a room that has a speaker, and nor does a report that lacks its address or its session.
   On a tick, it loses its room only if it's been silent for three seconds, or is measured as more
   than 50 ms off.
@@ -185,6 +269,10 @@ sent. That music, repairs and replies really do go out is only tested.
   within 1.5 ms of where the server thinks. A room plays on when its reports are 2.8 seconds late.
 - What's said above of steps of up to 25 ms, for 700 speakers with clocks within 255 ppm, and for two such
   rooms together. Of larger steps, only 43 and 85 ms are tested, and the rest was tried by hand.
+- That commands do what "Running a service" says. Sixty runs of random commands are checked against a plain
+  model, a sample at a time. In eight services, every sample that two drifting speakers play is checked
+  too. After a pause of twenty minutes they're within 1 ms, and through five minutes of
+  commands on the bad network they're within 3 ms. The service above is run as it's written, on other ports.
 - That packets go out on time, and that lost ones are repaired before they're due, at sample rates
   from 8,000 to 192,000.
 - That a reply to a join is smaller than the join, and that an offer which isn't taken up soon lapses.
