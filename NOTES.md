@@ -2,7 +2,7 @@
 
 ## Open questions
 - Should a command wait for the rooms again, once they've all gone away? It waits only the first time. So
-  if the speakers are switched off overnight, a `play` in their first four seconds starts without them.
+  if the speakers are switched off overnight, a `play` in their first three seconds starts without them.
 - Should commands that were waiting for the rooms be heard to fade? They aren't, since there's no earlier
   sound to fade from. A volume is in place from the first sample, and `play` and then `pause` make no sound.
 - What should a fade do if the music stops first, at the end of the last file or of an `only`? It's cut

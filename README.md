@@ -281,4 +281,6 @@ The other lines here hold with `--control` too, where the source is the mixer's 
 The server isn't proved never to panic. Arithmetic and indexes that the compiler can't show to be safe
 are checked at run time, and a failed check ends it.
 
-By hand, 64 stand-ins at 48,000 samples a second took a tenth of a core and 35 MB in the server.
+By hand, 64 stand-ins at 48,000 samples a second took a tenth of a core and 35 MB in the server. That's about
+the same with `--control`, and a fifth of a core in a flood of commands. After a simulated pause of three days on
+the bad network, two rooms came in within 2 ms.
