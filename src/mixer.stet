@@ -116,7 +116,8 @@ pub fn Mixer.obey(edit self, command: Command, position: Size) {
   claim if fails { identical(self, old self) }
   claim if succeeds { @fixed_until == max(position, old @fixed_until) }
 
-  // Only choosing a file moves the music, and no command makes its level jump.
+  // Unless it chooses a file, a command leaves the music's place, its stop and its level as they
+  // were.
   claim if succeeds and command is :pause | :play | :volume(_, _) {
     @cue_at(@fixed_until) is some(cue)
       and (old self).cue_at(@fixed_until) is some(earlier)
