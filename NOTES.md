@@ -1,12 +1,11 @@
 # Notes
 
 ## Open questions
-- Should a command wait for the rooms again, once they've all gone away? It waits only the first time. So
-  if the speakers are switched off overnight, a `play` in their first three seconds starts without them.
-- Should commands that were waiting for the rooms be heard to fade? They aren't, since there's no earlier
-  sound to fade from. A volume is in place from the first sample, and `play` and then `pause` make no sound.
-- What should a fade do if the music stops first, at the end of the last file or of an `only`? It's cut
-  short there, and the next file isn't heard. A file that was chosen then starts at once.
+- What should a `delay` do while music is playing? A jump would lose music or put a gap in it, against rules 1,
+  2 and 4. So the room slides there by single samples, which takes about a minute for 30 ms by default, and the
+  next pause makes up whatever is left.
+- Should the report show a room that's still sliding as a gap? It does, since that echo can still be heard. The
+  room is measured against the delay that was asked for.
 
 ## Rules that must always hold
 1. No music goes missing or appears from nowhere. Each speaker's stream is as long as the source
@@ -26,10 +25,14 @@
    margin's limits.
 10. On a quiet network, from two minutes after joining, a count that moves in equal steps of up to 25 ms has
     a drift that's known to a step a minute, and a room within a step and 1 ms of the others.
-11. Every room obeys a command at the same sample, and a pause neither loses nor repeats any music.
+11. Every room obeys a command at the same sample of the music, and a pause neither loses nor repeats any.
 12. Once paused, or at volume 0, a room hears only silence, whatever its speaker or network does.
 13. Whatever the commands, rules 1, 2, 3 and 5 still hold.
 14. Only a datagram sent to the control address is a command, and one that gets an error changes nothing.
+15. A delayed room stays that far behind for hours, as closely as other rooms stay together. In rules 5, 8, 9
+    and 10, a room is measured against its own delayed time.
+16. One room's delay changes nothing that another room hears.
+17. A change of delay loses and repeats no music, except by corrections, and never makes a speaker start again.
 
 ## Other rules
 - A sample is one instant of sound. Both channels are inserted or dropped together, and mono plays
@@ -43,7 +46,7 @@
   one second if the first never finished joining.
 - An error under 0.15 ms is left alone. One under 0.5 ms waits for a block that's quieter than usual.
 - A speaker that's more than 50 ms off, beyond the margin, is told to start again, and is silent for
-  about four seconds.
+  about four seconds. If it's sliding to a new delay, that goes by the part of the delay that it has reached.
 - A jump in a speaker's count takes 16 to 19 seconds to be believed, or less in its first half minute or
   just after another jump, or if it's no more than a step of a coarse count. README.md says when it takes
   longer.
@@ -64,7 +67,11 @@
 - An `only` that's replaced before its file starts is forgotten. Once its file has started, it lasts until
   that file ends or another is started.
 - A volume goes on sliding during a pause.
+- A delay is rounded down to a whole sample. The silence that it adds to a pause, or before the first sample,
+  counts as used and not as inserted.
+- Only a pause lets a delay change at once. A fade, volume 0 and a silence in a recording all count as music.
+- A report's line gives a new delay as soon as it's accepted, though it's a second before it can be heard.
 - A repeated command doesn't restart the two seconds, and nor does an error. `play 3` and `play 03` are
-  the same command.
+  the same command. Any other that's accepted in between, even a `delay`, makes the repeat a new command.
 - A command's words are separated by single spaces. Its newline may be LF or CR LF, and a reply ends in LF.
 - With `--control`, the time at the start of a report is how long the rooms have been running, pauses included.

@@ -101,7 +101,12 @@ sleep 3; kill $server $chapel $family
 - A `pause`, `play` or `only` replaces one whose fade hasn't ended, and goes on from the level that was reached.
 - A command that repeats the last accepted one within two seconds gets `ok`, and does nothing. So a panel can
   safely send one again if no reply comes within a second.
-- A command that's given before the rooms are first ready waits for them.
+- A fade is cut short if the music stops first, at the end of the last file or of an `only`. The next file isn't
+  heard, and one that was chosen starts at once.
+- A command that's given before the rooms are first ready waits for them, and isn't heard to fade. So a volume is
+  in place from the first sample, and `play` and then `pause` make no sound.
+- Commands wait only that once. If the speakers are switched off overnight, a `play` in their first three seconds
+  starts without them.
 - Speakers play silence through a pause, and stay in step. A room that's out of step, after a hiccup or in a
   queue, hears a command as early or late as it hears the music.
 - The server takes up to 20,000 commands a second. In a flood of more, some are lost, and get no reply.
