@@ -9,7 +9,7 @@ const million = 1_000_000
 const close_enough = 150us
 
 // A room that's closer than this can wait for a lull in the music.
-const urgent = 500us
+pub const urgent = 500us
 
 // About this many blocks make up the usual loudness.
 const loudness_memory = 32
