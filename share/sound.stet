@@ -3,6 +3,8 @@
 // One instant of sound. Both channels are always inserted or dropped together.
 pub data Sample { left: i16, right: i16 }
 
+pub const silence = Sample { left: 0, right: 0 }
+
 pub type SampleRate = Int where 8_000 <= it <= 192_000
 
 pub const bytes_per_sample = 4

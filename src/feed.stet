@@ -1,9 +1,10 @@
 // Plays the music through one speaker: it corrects the stream a block at a time, and sends each
 // packet a little before it's due.
-import /share/sound { Sample }
+import /share/sound { Sample, silence }
 import /share/wire { Count, Packet, packet_size }
 import ./drift { Estimate }
 import ./pacer { Pacer }
+import ./playhead { Playhead }
 import ./stream { AllowedRate, Stream }
 import ./tape { Tape }
 import ./timeline { Timeline }
@@ -19,12 +20,14 @@ pub fn overrun(allowed_rate: AllowedRate) -> Size {
   packet_size + Stream.new(allowed_rate).block_size()
 }
 
-// The speaker plays the music's sample at `position` when it reaches `count`.
-data Mark { position: Size, count: Size }
+// The speaker should reach `count` at `position` on the timeline. If its delay had finished
+// sliding, that would be at `goal`.
+data Mark { position: Size, goal: Size, count: Size }
 
 pub type Feed {
   timeline: Timeline,
   pub readonly first_position: Size,  // where in the music this stream began
+  pub readonly playhead: Playhead,
   pub readonly stream: Stream,
   pub readonly tape: Tape,
   block_ends: Deque<Mark> = Deque(),  // those that aren't yet due
@@ -89,12 +92,13 @@ fn read_block<E>(
 }
 
 // Begins at the first sample that can still be sent in good time. Returns none if the speaker's
-// count would be impossible by then, which takes several wild reports.
+// count would be impossible by then, which takes several wild reports. `delay` is in samples.
 pub fn start(
   timeline: Timeline,
   allowed_rate: AllowedRate,
   estimate: Estimate,
   now: Duration,
+  delay: Size = 0,
 ) -> Feed? {
   claim if result is some(feed) {
     feed.first_position == max(timeline.position_at(now + lead), 0)
@@ -102,41 +106,49 @@ pub fn start(
       and every music: List<Sample> { feed.follows(music) }
   }
 
-  first_position = max(timeline.position_at(now + lead), 0)
-  first_count = try estimate.played_at(timeline.time_of(first_position)).round().to_int()
+  playhead = Playhead.new(max(timeline.position_at(now + lead), 0), delay)
+  first_count = try estimate.played_at(timeline.time_of(playhead.due())).round().to_int()
   samples_per_tick = timeline.rate * tick_length.ms() / 1000
   Feed {
     timeline,
-    first_position,
+    first_position: playhead.position,
+    playhead,
     stream: Stream.new(allowed_rate),
     tape: Tape.new(try Count.of(first_count)),
     pacer: Pacer.new(samples_per_tick.ceil_div(packet_size)),
   }
 }
 
-// The next sample of the music that the stream will use.
-fn Feed.position(self) -> Size { @first_position + @stream.used }
-
-fn Feed.end(self) -> Mark {
-  Mark { position: @position(), count: @tape.first_count + @stream.length }
+// Call this before each tick. The parameters are as for `Playhead.hold_back`.
+pub fn Feed.hold_back(edit self, delay: Size, pause_length: fn(Size, Size) -> Size) {
+  @playhead.hold_back(delay, pause_length)
 }
 
-fn Feed.lateness_at(self, mark: Mark, estimate: Estimate) -> Duration {
-  estimate.time_until(mark.count, @timeline.time_of(mark.position))
+fn Feed.end(self) -> Mark {
+  Mark {
+    position: @playhead.due(),
+    goal: @playhead.due() + @playhead.wanted - @playhead.delay,
+    count: @tape.first_count + @stream.length,
+  }
 }
 
 // Returns how far behind the music the room will be when it reaches the end of the stream so far.
-pub fn Feed.lateness(self, estimate: Estimate) -> Duration { @lateness_at(@end(), estimate) }
+// It allows for as much of a delay as has been reached, so a new one doesn't put it out of step.
+pub fn Feed.lateness(self, estimate: Estimate) -> Duration {
+  estimate.time_until(@end().count, @timeline.time_of(@end().position))
+}
 
-// Returns how far behind it is in the block that's playing, without the corrections to come.
+// Returns how far behind its delayed time it is in the block that's playing, without the
+// corrections to come.
 pub fn Feed.audible_lateness(self, estimate: Estimate) -> Duration {
-  @lateness_at(@block_ends.first() else @end(), estimate)
+  mark = @block_ends.first() else @end()
+  estimate.time_until(mark.count, @timeline.time_of(mark.goal))
 }
 
 // Returns the first packet that isn't due before `time`. This goes by the timeline and not by the
 // speaker's reports, so that no report can cause a flood or a pause.
 fn Feed.first_packet_at(self, time: Duration) -> Size {
-  in_stream = @timeline.position_at(time) - @first_position + @stream.inserted - @stream.dropped
+  in_stream = @timeline.position_at(time) - @playhead.due() + @stream.length
   max(max(in_stream, 0).ceil_div(packet_size), @tape.first_kept)
 }
 
@@ -185,8 +197,12 @@ pub fn Feed.tick<E>(
       if (old self).follows(music) and reads_are_of(music) { @follows(music) }
     }
 
-    block = read_block(@position(), @stream.block_size(), read)
+    @playhead.slide(@lateness(estimate))
+    padding = min(@playhead.padding, @stream.block_size())
+    part = read_block(@playhead.position, @stream.block_size() - padding, read)
+    block = List.filled(padding, silence) + part
     @tape.add(@stream.extend(block, @lateness(estimate)))
+    @playhead.advance(padding, part.size)
     @block_ends.push_back(@end())
     if block.size < @stream.block_size() { @tape.finish() }
   }

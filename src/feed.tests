@@ -86,3 +86,45 @@ test "a wild estimate changes neither the allowed rate nor the pace" (at_zero: C
 }
 
 expect start(music, 500, clock(0, at_zero: 1 << 48), 20s) is none
+
+test "a delayed speaker gets silence and then the music, each packet a second before it's due" {
+  var feed = start(music, 500, clock(0), 20s, delay: 1600) else panic("no feed")
+  var heard = List<Sample>()
+  for tick in 0..1200 {
+    now = 20s + tick_length * tick
+    for packet in feed.tick(now, clock(0), read_music) {
+      expect packet.play_at == 21 * rate + heard.size
+      expect lead - tick_length <= music.time_of(heard.size) - now <= lead
+      heard.extend(packet.samples)
+    }
+
+    expect feed.audible_lateness(clock(0)).abs() < 10us
+  }
+
+  expect heard == List.filled(1600, silence) + read_music(0, music_length)
+}
+
+test "a delayed speaker's lost packet is resent until its own time, and not just the others'" {
+  var feed = start(music, 500, clock(0), 25s, delay: 1600) else panic("no feed")
+  expect feed.first_position == 5 * rate - 1600
+  for tick in 0..100 {
+    _ = feed.tick(25s + tick_length * tick, clock(0), read_music)
+  }
+
+  feed.note_missing([0])
+  expect feed.tick(26s, clock(0), read_music)[0]
+    == Packet { number: 0, play_at: 26 * rate, samples: read_music(38_400, packet_size) }
+}
+
+test "a delay in the music is made by corrections, and what's left of it is reported" {
+  var feed = feed_at(20s, clock(0))
+  for tick in 0..600 {
+    feed.hold_back(1600, (_, _) => 0)
+    _ = feed.tick(20s + tick_length * tick, clock(0), read_music)
+    expect feed.lateness(clock(0)).abs() <= 625us
+  }
+
+  // Of 25 blocks, the first four went by before the error was urgent, and 16 more have been heard.
+  expect (feed.stream.used, feed.stream.inserted, feed.stream.dropped) == (25 * 2001, 21, 0)
+  expect (feed.audible_lateness(clock(0)) + 198ms).abs() < 10us
+}

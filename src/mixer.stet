@@ -3,12 +3,10 @@
 //
 // Rooms read their sound a little ahead, and each in its own blocks. So a command is written down
 // with its position, and every room finds it there.
-import /share/sound { Sample, SampleRate }
+import /share/sound { Sample, SampleRate, silence }
 import /share/wire { RoomName }
 import ./deck { Deck, Passage }
 import ./volume { Percent, Volume }
-
-const silence = Sample { left: 0, right: 0 }
 
 // Files count from 1.
 pub type Command =

@@ -1,6 +1,6 @@
 // Runs the ticket's services through drifting speakers, and checks every sample that they play.
 import random
-import /share/sound { Sample }
+import /share/sound { Sample, silence }
 import /share/wire { Join, RoomName, Welcome }
 import ./evening { Evening, Network, Queue, Room, bad_wifi, quiet_network }
 import ./house { House, Program }
@@ -19,8 +19,6 @@ const block_size = 2001
 const names: List<RoomName> = ["chapel", "lounge"]
 const chapel = 0
 const lounge = 1
-
-const silence = Sample { left: 0, right: 0 }
 
 // What a speaker played for one block of its source. Only its size is kept if it was all silence.
 data Block { position: Int, size: Int, samples: List<Sample> }

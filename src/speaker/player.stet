@@ -1,8 +1,7 @@
 // A speaker's side of one session: it holds packets until they're due, and says which it lacks.
-import /share/sound { Sample }
+import /share/sound { Sample, silence }
 import /share/wire { Ask, Count, Packet, Report, Welcome, packet_size }
 
-const silence = Sample { left: 0, right: 0 }
 const buffer_seconds = 2
 
 pub type Player {
