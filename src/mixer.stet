@@ -8,6 +8,8 @@ import /share/wire { RoomName }
 import ./deck { Deck, Passage }
 import ./volume { Percent, Volume }
 
+pub type DelayMs = Int where 0 <= it <= 200
+
 // Files count from 1.
 pub type Command =
   | pause
@@ -15,6 +17,7 @@ pub type Command =
   | play_from(file: Size)
   | only(file: Size)
   | volume(percent: Percent, room: Text)
+  | delay(ms: DelayMs, room: Text)
 
 pub type Unknown = no_such_file | no_such_room
 
@@ -28,6 +31,7 @@ pub type Mixer {
   rate: SampleRate,
   files: List<Passage>,
   cues: List<Cue>,
+  delays: Map<Text, DelayMs>,          // These change no sound, and are left to each room's feed.
   pub readonly fixed_until: Size = 0,  // No command can change the sound before this position.
 }
   claim not @cues.is_empty() and every cue in @cues { cue.at <= @fixed_until }
@@ -93,10 +97,18 @@ pub fn Mixer.new(rate: SampleRate, file_lengths: [Size], rooms: [RoomName]) -> M
     end += length
   }
 
-  var volumes = Map<Text, Volume>()
-  for room in rooms { volumes[room] = Volume.new(100, rate) }
+  var volumes = Map<Text, Volume>(), delays = Map<Text, DelayMs>()
+  for room in rooms {
+    volumes[room] = Volume.new(100, rate)
+    delays[room] = 0
+  }
+
   deck = Deck.new(Passage { start: 0, end }, volume.fade_length(rate))
-  Mixer { rate, files, cues: [Cue { at: 0, deck, volumes }] }
+  Mixer { rate, files, cues: [Cue { at: 0, deck, volumes }], delays }
+}
+
+pub fn Mixer.delay_of(self, room: Str) -> DelayMs {
+  @delays.get(room) else panic("every room has a delay")
 }
 
 fn Mixer.cue_index(self, position: Size) -> Size {
@@ -112,7 +124,9 @@ fn Mixer.file(self, number: Size) -> Passage {
 // The command takes effect at `position`, or as soon after as the sound can still be changed.
 pub fn Mixer.obey(edit self, command: Command, position: Size) {
   claim if fails { identical(self, old self) }
-  claim if succeeds { @fixed_until == max(position, old @fixed_until) }
+  claim if succeeds and command is not :delay(_, _) {
+    @fixed_until == max(position, old @fixed_until)
+  }
 
   // Unless it chooses a file, a command leaves the music's place, its stop and its level as they
   // were.
@@ -149,6 +163,11 @@ pub fn Mixer.obey(edit self, command: Command, position: Size) {
 
       // Before the first sample, there's no earlier level to slide from.
       if at == 0 { level = Volume.new(percent, @rate) } else { level.slide_to(percent, at) }
+    }
+    :delay(ms, room) => {
+      if not @delays.has(room) { fail Unknown.no_such_room }
+      @delays[room] = ms
+      return
     }
   }
 
@@ -255,6 +274,17 @@ fn Cue.read_run<E>(
       deck.full * level.full(),
     )
   })
+}
+
+// Returns how many of those samples are a pause, from the first. A room may skip them, so they're
+// fixed as if they'd been read.
+pub fn Mixer.pause_length(edit self, start: Size, count: Size) -> Size {
+  index = @cue_index(start)
+  if not @cues[index].deck_at(start).is_paused() { return 0 }
+  resumes = @cues[index + 1..].first_where(cue => not cue.deck.is_paused())
+  length = if resumes is some(cue) { min(cue.at - start, count) } else { count }
+  @fixed_until = max(@fixed_until, start + length)
+  length
 }
 
 // There's no position until the timeline starts.

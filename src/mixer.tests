@@ -21,6 +21,7 @@ type Model {
   level: Int = 0,
   volumes: List<F64> = [1.0, 1.0],
   wanted_volumes: List<F64> = [1.0, 1.0],
+  delays: List<Int> = [0, 0],
   has_begun: Bool = false,
 }
 
@@ -38,6 +39,7 @@ fn Model.obey(edit self, command: Command) {
       @wanted_volumes[if room == "chapel" { 0 } else { 1 }] = F64(percent) / 100.0
       if not @has_begun { @volumes = @wanted_volumes }
     }
+    :delay(ms, room) => @delays[if room == "chapel" { 0 } else { 1 }] = ms
   }
 
   @start_chosen_if_silent()
@@ -96,11 +98,12 @@ fn expect_scaled(heard: Sample, source: Sample, gain: F64) {
 const gaps: List<Size> = [0, 0, 1, 3999, 4000, 4000, 8000, 15_999, 16_000, 20_000, 1234]
 
 fn random_command(edit rng: random.Rng) -> Command {
-  match rng.below(7) {
+  match rng.below(8) {
     0 | 1 => :pause
     2 | 3 => :play
     4 => :play_from(1 + rng.below(3))
     5 => :only(1 + rng.below(3))
+    6 => :delay(rng.below(201), rooms[rng.below(2)])
     else => :volume([0, 100, rng.below(101)][rng.below(3)], rooms[rng.below(2)])
   }
 }
@@ -110,15 +113,23 @@ test "whatever the commands, and however the rooms read, they hear what the mode
   var rng = random.new(u64(each(0..60)))
   var mixer = Mixer.new(rate, lengths, rooms), model = Model {}, position = 0
   var expected = List<(Sample, [F64; 2])>(), heard = [List<Sample>(), List<Sample>()]
-  for _ in 0..40 {
+  var was_paused = List<Bool>()
+  for _ in 0..46 {
     command = random_command(edit rng)
     mixer.obey(command, position)
     model.obey(command)
     expect mixer.progress(position) == model.progress()
-    for _ in 0..gaps[rng.below(gaps.size)] { expected.push(model.step()) }
+    expect rooms.map(room => Int(mixer.delay_of(room))) == model.delays
+    for _ in 0..gaps[rng.below(gaps.size)] {
+      was_paused.push(model.progress().is_paused)
+      expected.push(model.step())
+    }
+
     position = expected.size
     expect mixer.progress(position) == model.progress()
     for i, edit samples in heard {
+      unread = was_paused[samples.size..]
+      expect mixer.pause_length(samples.size, unread.size) == (unread.find(false) else unread.size)
       samples.append(
         mixer.read(rooms[i], samples.size, rng.below(position - samples.size + 1), music)
       )
@@ -142,10 +153,19 @@ test "a command never changes what one room has already been given" {
   expect lounge[20_999] != silence and lounge[21_000] == silence
 }
 
+test "a pause runs on through a change of volume, and what a room may skip of it stays a pause" {
+  var mixer = Mixer.new(rate, lengths, rooms)
+  mixer.obey(:volume(40, "chapel"), 100)
+  expect mixer.pause_length(50, 250) == 250
+  mixer.obey(:play, 200)
+  expect mixer.pause_length(50, 1000) == 250 and mixer.pause_length(300, 1000) == 0
+}
+
 test "an unknown file or room changes nothing" {
   var mixer = Mixer.new(rate, lengths, rooms)
   expect mixer.obey(each(Command.play_from(0), Command.only(4)), 9) fails :no_such_file
   expect mixer.obey(:volume(40, "attic"), 9) fails :no_such_room
+  expect mixer.obey(:delay(30, "attic"), 9) fails :no_such_room
   expect mixer == Mixer.new(rate, lengths, rooms)
 }
 
