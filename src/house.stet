@@ -232,6 +232,11 @@ pub fn House.play<Address: Plain, E>(
   :playing(timeline) = @phase else return letters
   for name, edit seat in @rooms {
     if edit seat is :taken(address, session) {
+      if edit @mixer is some(mixer) {
+        delay = mixer.delay_of(name) * timeline.rate / 1000
+        session.hold_back(delay, (start, count) => mixer.pause_length(start, count))
+      }
+
       packets = session.play(timeline, @program.allowed_rate, now, (start, count) => {
         if edit @mixer is some(mixer) {
           mixer.read(name, start, count, read)
@@ -328,7 +333,7 @@ pub fn House.status<Address: Plain>(self, now: Duration) -> Status {
       status.Activity.no_speaker
     }
 
-    RoomStatus { name, activity }
+    RoomStatus { name, activity, delay_ms: @mixer?.delay_of(name) else 0 }
   })
 
   Status { elapsed, rooms, progress: @progress(now) }

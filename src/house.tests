@@ -157,3 +157,19 @@ test "a server that was held up catches up through the commands that it had take
   expect first_music(run(edit house, 8.5s, 9s), 1) is some((count, place))
     and count - place == 58_257
 }
+
+test "a delay in a pause is exact, however soon `play` follows" {
+  (rate, allowed_rate) = each((48_000, 500), (8000, 50), (192_000, 5000))
+  (before, after) = each((0, 200), (200, 0), (30, 31))
+  now = each(3.01s, 3.1s, 6s, 6.02s)  // The rooms are ready at the first of these.
+  var house = house_with_mixer(rate, allowed_rate)
+  house.obey(:delay(before, "b"), 0s)
+  seat_speaker(edit house, 1, "a", 0s)
+  seat_speaker(edit house, 2, "b", 0s)
+  _ = run(edit house, 0s, now + feed.tick_length)
+  house.obey(:delay(after, "b"), now)
+  house.obey(:play, now)
+  letters = run(edit house, now + feed.tick_length, now + 4s)
+  (count, place) = first_music(letters, 1) else panic("no music")
+  expect place == 0 and first_music(letters, 2) == (count + after * rate / 1000, 0)
+}

@@ -313,3 +313,22 @@ test "a control address that can't be opened stops the server from starting" {
     expect result.exit_code == 1 and result.stdout == "" and result.stderr.contains("8090")
   })
 }
+
+test "a delayed speaker plays all of the music, and its line of the report gives the delay" {
+  with_server(() => {
+    kill()
+    server = start_command(control_arguments)
+    wait(1s)
+    expect press("delay 200 lounge") == "ok\n" and press("play") == "ok\n"
+    speakers = ["chapel", "lounge"].map(room => start_speaker("--room {room}"))
+    wait(30s)
+    server.signal(:term)
+    expect server.wait_for_exit(1s) == 0
+    lines = server.stdout().lines().last_items(4).map(line => Text(line))
+    expect lines[0].contains("the rooms are 0.0")
+    expect lines[1].ends_with(" resent") and lines[2].ends_with(" resent, delay 200 ms")
+    for process in speakers {
+      expect music_from(process) == numbered_samples(0, music_length)
+    }
+  })
+}

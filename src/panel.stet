@@ -1,6 +1,6 @@
 // Answers a wall panel: each datagram is one command, and gets one line back.
 import ./house { House }
-import ./mixer { Command, Unknown }
+import ./mixer { Command, DelayMs, Unknown }
 import ./status
 import ./volume { Percent }
 
@@ -13,6 +13,7 @@ type Request = status | command(Command)
 table Refusal   | reason: Literal {
   not_a_command | "that isn't a command"
   bad_volume    | "a volume is a whole number from 0 to 100"
+  bad_delay     | "a delay is a whole number from 0 to 200"
   no_such_file  | "there's no such file"
   no_such_room  | "there's no such room"
 }
@@ -72,6 +73,11 @@ fn parse(datagram: [u8]) -> Request fails Refusal {
       (number, room) = rest.cut(' ')
       percent = Percent.of(number.to_u64() else fail :bad_volume) else fail :bad_volume
       :command(:volume(percent, room else fail :no_such_room))
+    }
+    ("delay", some(rest)) => {
+      (number, room) = rest.cut(' ')
+      ms = DelayMs.of(number.to_u64() else fail :bad_delay) else fail :bad_delay
+      :command(:delay(ms, room else fail :no_such_room))
     }
     else => fail :not_a_command
   }

@@ -17,6 +17,8 @@ test "each command is read, with or without a newline" {
     ("only 02", Request.command(:only(2))),
     ("volume 0 lounge", Request.command(:volume(0, "lounge"))),
     ("volume 100 family room", Request.command(:volume(100, "family room"))),
+    ("delay 0 lounge", Request.command(:delay(0, "lounge"))),
+    ("delay 200 family room", Request.command(:delay(200, "family room"))),
   )
   datagram = text + each("", "\n", "\r\n")
   expect parse(datagram) == request
@@ -56,11 +58,18 @@ test "an error gives its reason, and changes nothing" {
   expect_errors("there's no such room", [
     "volume 40 attic", "volume 40", "volume 40 family", "volume 40  lounge",
   ])
+  expect_errors("a delay is a whole number from 0 to 200", [
+    "delay 201 lounge", "delay -1 lounge", "delay 2.5 lounge", "delay 30ms lounge", "delay lounge",
+  ])
+  expect_errors("there's no such room", ["delay 30", "delay 30 attic"])
 }
 
 test "any datagram gets one line back" (start: u8, rest: List<u8>) {
   var panel = Panel.new(), house = new_house()
-  datagram = concat([["", "play ", "only ", "volume ", "volume 40 "][start % 5], rest])
+  datagram = concat([
+    ["", "play ", "only ", "volume ", "volume 40 ", "delay ", "delay 30 "][start % 7],
+    rest,
+  ])
   reply = panel.answer(edit house, datagram, 0s)
   expect reply.ends_with("\n") and reply.count("\n") == 1 and reply.size <= 50
 }
@@ -82,4 +91,14 @@ test "a command that repeats the last accepted one within two seconds does nothi
   expect obeyed([(0s, "play 3"), (1s, "status"), (1.1s, "play 9"), (1.2s, "play 3")]) == [0s]
   expect obeyed([(0s, "play 3"), (1s, "only 3"), (1.1s, "play 3")]) == [0s, 1s, 1.1s]
   expect obeyed([(0s, "volume 4 lounge"), (1s, "volume 4 family room")]) == [0s, 1s]
+}
+
+test "a delay replaces the room's last one, and is reported though it has no speaker" {
+  var panel = Panel.new(), house = new_house()
+  for now in [0s, 5s] {
+    expect panel.answer(edit house, "delay 30 family room", now) == "ok\n"
+  }
+
+  expect house.status(5s).lines()[1..3]
+    == ["  lounge: no speaker", "  family room: no speaker, delay 30 ms"]
 }

@@ -22,6 +22,7 @@ pub type Session {
   pub readonly id: u64,
   meter: DriftMeter,
   feed: Feed? = none,
+  delay: Size = 0,  // for the feed to start with
   last_heard: Duration,
   next_ask: OpenAsk,
   open_asks: List<OpenAsk> = [],
@@ -129,6 +130,12 @@ pub fn Session.ending(self, now: Duration) -> Ending? {
   if (try @lateness()).abs() > tolerance { :out_of_step } else { none }
 }
 
+// Call this before each `play`. The parameters are as for `Playhead.hold_back`.
+pub fn Session.hold_back(edit self, delay: Size, pause_length: fn(Size, Size) -> Size) {
+  @delay = delay
+  if edit @feed is some(playing) { playing.hold_back(delay, pause_length) }
+}
+
 // Returns the packets to send on this tick.
 pub fn Session.play<E>(
   edit self,
@@ -151,7 +158,10 @@ pub fn Session.play<E>(
   }
 
   estimate = @meter.estimate else return []
-  if @feed is none { @feed = feed.start(timeline, allowed_rate, estimate, now) }
+  if @feed is none {
+    @feed = feed.start(timeline, allowed_rate, estimate, now, @delay)
+  }
+
   edit playing = @feed else return []
   playing.tick(now, estimate, read)
 }

@@ -1,11 +1,11 @@
 // Tells the operator how far apart the rooms are.
 import ./drift { Estimate }
-import ./mixer { Progress }
+import ./mixer { DelayMs, Progress }
 import ./stream { Stream }
 
 pub data Playing { lateness: Duration, estimate: Estimate, stream: Stream, resent: Size }
 pub type Activity = no_speaker | measuring | ready | playing(Playing)
-pub data RoomStatus { name: Text, activity: Activity }
+pub data RoomStatus { name: Text, activity: Activity, delay_ms: DelayMs = 0 }
 
 // `elapsed` is how much of the timeline has been played, or none if it hasn't started. There's only
 // `progress` if the server takes commands.
@@ -33,7 +33,7 @@ pub fn Status.uncertainty(self) -> Duration {
 }
 
 pub fn Status.lines(self) -> List<Text> {
-  var lines = [@headline()] + @rooms.map(room => "  {room.name}: {describe(room.activity)}")
+  var lines = [@headline()] + @rooms.map(room => room.line())
   if @progress is some(progress) { lines.push(progress_line(progress)) }
   lines
 }
@@ -50,6 +50,11 @@ fn Status.headline(self) -> Text {
   clock = on_a_clock((@elapsed else return "waiting for speakers").seconds())
   spread = @spread() else return "{clock} fewer than two rooms are playing"
   "{clock} the rooms are {in_ms(spread)} apart, give or take {in_ms(@uncertainty())}"
+}
+
+fn RoomStatus.line(self) -> Text {
+  line = "  {@name}: {describe(@activity)}"
+  if @delay_ms == 0 { line } else { "{line}, delay {@delay_ms} ms" }
 }
 
 fn describe(activity: Activity) -> Text {

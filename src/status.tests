@@ -43,3 +43,8 @@ test "a report ends with what's heard, if the server takes commands" {
   expect progress_line(Progress { is_paused: false, file: 1, seconds: 36_000 })
     == "playing 1 10:00:00"
 }
+
+test "a room's line ends with its delay" {
+  expect RoomStatus { ..room("a", 200us, 4ms), delay_ms: 30 }.line()
+    == "  a: 0.20 ms late, drift +125.0 ppm, 2999 samples = 3000 used + 0 inserted - 1 dropped, 4 resent, delay 30 ms"
+}
