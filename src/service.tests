@@ -39,8 +39,12 @@ type Service {
   start: Duration? = none,  // of the timeline
 }
 
-// Returns once the rooms are ready and are playing silence.
-fn Service.new(network: Network = quiet_network, seated: [Size] = [chapel, lounge]) -> Service {
+// Returns once the rooms are ready and are playing silence. `early` is pressed before they join.
+fn Service.new(
+  network: Network = quiet_network,
+  seated: [Size] = [chapel, lounge],
+  early: [Str] = [],
+) -> Service {
   program = Program { rate, length: files.sum(), allowed_rate: 500 }
   house = House.new<Size>(names, program, Mixer.new(rate, files, names))
   rooms = [50, -80].map(drift_ppm => {
@@ -53,6 +57,7 @@ fn Service.new(network: Network = quiet_network, seated: [Size] = [chapel, loung
   })
 
   var service = Service { evening: Evening { program, network, house, rooms } }
+  for text in early { expect service.send(text) == "ok" }
   for room in seated { service.seat(room) }
   service.wait(if seated.size == names.size { 5s } else { 15s })
   expect not service.listeners[chapel].blocks.is_empty()
@@ -124,6 +129,14 @@ fn Service.wait(edit self, time: Duration) {
   while @evening.now < end { @tick() }
 }
 
+fn Service.unplug_for_ten_seconds(edit self, room: Size) {
+  now = @evening.now
+  @evening.rooms[room].queue = Queue { from: now, until: now + 10s, out: 1000h }
+  @wait(10s)
+  expect @evening.house.take_notices().last() == :left(names[room], :silent)
+  @seat(room)
+}
+
 fn Service.send(edit self, text: Str) -> Text {
   @panel.answer(edit @evening.house, text, @evening.now).trim_suffix("\n")
 }
@@ -134,7 +147,7 @@ fn Service.press(edit self, text: Str) -> Int {
   @position_at(@evening.now) + 50_257
 }
 
-// Returns how far apart the rooms really are.
+// Returns how far apart the rooms really are, if each hears what's expected at each position.
 fn Service.gap(self) -> Duration {
   positions = [chapel, lounge].map(room => {
     last = @listeners[room].blocks.last() else panic("nothing was heard")
@@ -192,8 +205,11 @@ fn Service.expect_parts(self, room: Size, parts: [Part]) {
   })
 }
 
-fn Service.expect_in_both(edit self, parts: [Part]) {
-  for room in [chapel, lounge] { @expect_parts(room, parts) }
+fn Service.expect_in_both(edit self, parts: [Part]) { @expect_in_each(parts, parts) }
+
+fn Service.expect_in_each(edit self, in_chapel: [Part], in_lounge: [Part]) {
+  @expect_parts(chapel, in_chapel)
+  @expect_parts(lounge, in_lounge)
   expect @evening.house.take_notices() == [:joined("chapel"), :joined("lounge"), :rooms_ready]
 }
 
@@ -301,11 +317,7 @@ test "a volume belongs to its room, and outlasts its speaker" {
     Part { at: off, place: off - play, level: fade * 40 / 100, slope: -1 },
   ])
 
-  now = service.evening.now
-  service.evening.rooms[lounge].queue = Queue { from: now, until: now + 10s, out: 1000h }
-  service.wait(10s)
-  expect service.evening.house.take_notices().last() == :left("lounge", :silent)
-  service.seat(lounge)
+  service.unplug_for_ten_seconds(lounge)
   service.wait(10s)
   on = service.press("volume 100 lounge")
   service.wait(5s)
@@ -383,4 +395,106 @@ test "errors don't disturb the music" {
 
   service.wait(5s)
   service.expect_in_both([Part { at: play }])
+}
+
+fn later(parts: [Part], samples: Int) -> List<Part> {
+  parts.map(part => Part { ..part, at: part.at + samples })
+}
+
+fn Service.report(self) -> List<Text> { @evening.house.status(@evening.now).lines() }
+
+// All the while, the rooms have to keep time, and the report mustn't take a delay for a gap.
+fn Service.wait_in_step(edit self, time: Duration) {
+  for _ in 0..time / 100ms {
+    @wait(100ms)
+    expect @gap() <= 2ms
+    expect @evening.house.status(@evening.now).spread() is some(reported) and reported < 2ms
+  }
+}
+
+test "a delay that waited for the rooms is in place from the first sample" {
+  var service = Service.new(early: ["delay 30 lounge", "play"])
+  service.wait_in_step(1m)
+  expect service.report()[1].ends_with(" resent")
+  expect service.report()[2].ends_with(" resent, delay 30 ms")
+  service.wait_in_step(35s)
+  parts = [Part { at: 0 }, zeros(4_320_000)]
+  service.expect_in_each(parts, later(parts, 1440))
+}
+
+test "a change of delay makes that room's pause longer or shorter by as much" {
+  var service = Service.new()
+  play = service.press("play")
+  service.wait(10s)
+  pause = service.press("pause")
+  service.wait(5s)
+  _ = service.press("delay 200 lounge")
+  service.wait_in_step(3s)
+  resume = service.press("play")
+  service.wait_in_step(10s)
+  second_pause = service.press("pause")
+  service.wait_in_step(5s)
+  _ = service.press("delay 20 lounge")
+  service.wait_in_step(3s)
+  second_resume = service.press("play")
+  service.wait_in_step(10s)
+
+  first: List<Part> = [Part { at: play }, Part { at: pause, place: 10 * rate, slope: -1 }]
+  second: List<Part> = [
+    Part { at: resume, place: 12 * rate, level: 0, slope: 1 },
+    Part { at: second_pause, place: 22 * rate, slope: -1 },
+  ]
+  third: List<Part> = [Part { at: second_resume, place: 24 * rate, level: 0, slope: 1 }]
+  service.expect_in_each(
+    first + second + third,
+    first + later(second, 9600) + later(third, 9600 - 8640),
+  )
+}
+
+test "a delay belongs to its room, and each speaker comes in with it" {
+  var service = Service.new(seated: [chapel])
+  _ = service.press("delay 80 lounge")
+  expect service.report()[2] == "  lounge: no speaker, delay 80 ms"
+  play = service.press("play")
+  service.wait(2s)
+  service.seat(lounge)
+  for is_back in [false, true] {
+    if is_back { service.unplug_for_ten_seconds(lounge) }
+    service.wait(4.5s)
+    service.wait_in_step(5s)
+    service.expect_parts(lounge, [Part { at: play + 3840 }])
+  }
+
+  service.expect_parts(chapel, [Part { at: play }])
+}
+
+test "a delayed room hears all of an `only`, and is with the other once its delay is 0" {
+  var service = Service.new()
+  _ = service.press("delay 200 chapel")
+  service.wait_in_step(3s)
+  only = service.press("only 2")
+  service.wait_in_step(22s)
+  expect service.send("status") == "paused 3 0:00:00"
+  _ = service.press("delay 0 chapel")
+  service.wait_in_step(3s)
+  play = service.press("play")
+  service.wait_in_step(5s)
+  expect not service.report().any(line => line.contains("delay"))
+
+  second: List<Part> = [Part { at: only, place: file_2 }, zeros(only + 960_000)]
+  third: List<Part> = [Part { at: play, place: file_3 }]
+  service.expect_in_each(later(second, 9600) + third, second + third)
+}
+
+test "a delayed room's volume slides at the same samples, and `status` goes by the others" {
+  var service = Service.new(early: ["delay 200 lounge"])
+  play = service.press("play")
+  service.wait(5.1s)
+  expect service.send("status") == "playing 1 0:00:04"
+  off = service.press("volume 0 lounge")
+  service.wait(5s)
+  service.expect_in_each(
+    [Part { at: play }],
+    later([Part { at: play }, Part { at: off, place: off - play, slope: -1 }], 9600),
+  )
 }
