@@ -5,6 +5,7 @@ import /share/sound { Sample, SampleRate }
 import /share/wire { Count, FromServer, Join, Packet, Report, RoomName, Welcome }
 import ./feed { tick_length }
 import ./house { House, Letter, Notice, Program }
+import ./mixer { DelayMs, Mixer }
 import ./recordings { number_of, numbered_samples }
 import ./speaker/player { Player }
 import ./stream { AllowedRate }
@@ -30,6 +31,7 @@ pub data Room {
   player: Player,
   wander_ppm: F64 = 10.0,  // A crystal wanders every hour or so, as its room warms and cools.
   mishaps: List<(Duration, Mishap)> = [],  // each with the time when it happens
+  network: Network? = none,  // if it isn't the evening's
   queue: Queue? = none,
   step: Int = 1,  // It rounds its count down to a multiple of this.
   next_report_short_by: Duration = 0s,
@@ -106,10 +108,12 @@ fn Evening.new(
   drifts: [Int],
   network: Network,
   allowed_rate: AllowedRate = 500,
+  takes_commands: Bool = false,
 ) -> Evening {
   program = Program { rate, length: length.seconds() * rate, allowed_rate }
   names = List.filled_by(drifts.size, i => RoomName.of("{i}") else panic("a bad name"))
-  var house = House.new<Size>(names, program), rooms = List<Room>()
+  mixer: Mixer? = if takes_commands { Mixer.new(rate, [program.length], names) } else { none }
+  var house = House.new<Size>(names, program, mixer), rooms = List<Room>()
   for i, drift_ppm in drifts {
     for _ in 0..2 {
       _ = house.join(i, Join { session: u64(i), room: names[i] }, u64(i), 0s)
@@ -123,14 +127,15 @@ fn Evening.new(
 }
 
 fn Evening.post(edit self, sent: Duration, room: Size, datagram: Datagram) {
-  if @rng.float() < @network.loss or @network.outage.0 <= sent < @network.outage.1 { return }
-  var delay = @network.delay
+  network = @rooms[room].network else @network
+  if @rng.float() < network.loss or network.outage.0 <= sent < network.outage.1 { return }
+  var delay = network.delay
   if @rooms[room].queue is some(queue) and queue.from <= sent < queue.until {
     delay += if datagram is :to_speaker(_) { queue.out } else { queue.back }
   }
 
-  for _ in 0..(if @rng.float() < @network.copies { 2 } else { 1 }) {
-    jitter = -@network.jitter.float_seconds() * (1.0 - @rng.float()).ln()
+  for _ in 0..(if @rng.float() < network.copies { 2 } else { 1 }) {
+    jitter = -network.jitter.float_seconds() * (1.0 - @rng.float()).ln()
     arrives = sent + delay + (Duration.from_float_seconds(jitter) else panic("infinite"))
     @in_flight.push(InFlight { arrives, room, datagram }, is_sooner)
   }
@@ -645,4 +650,79 @@ test "steps are still allowed for on a bad network, or if they're up to 85 ms" {
   expect_together(glances, 1s * step / 8000 + 1ms)
   expect_true_reports(glances)
   evening.expect_all_was_heard()
+}
+
+// The music starts as soon as the rooms are ready, with the lounge that far behind.
+fn delayed_lounge(
+  ms: DelayMs,
+  rate: SampleRate,
+  length: Duration,
+  drifts: [Int] = [50, -80],
+) -> Evening {
+  var evening = Evening.new(rate, length, drifts, quiet_network, takes_commands: true)
+  evening.delay_lounge(ms)
+  evening.house.obey(:play, 0s)
+  evening
+}
+
+fn Evening.delay_lounge(edit self, ms: DelayMs) { @house.obey(:delay(ms, "1"), @now) }
+
+// Plays until the music has ended. No room may have missed any, or started again.
+fn Evening.watch_service(edit self) -> List<Glance> {
+  glances = @watch_until(1s * @program.length / @program.rate + 6s)
+  expect @house.take_notices() == [:rooms_ready]
+  for room in @rooms {
+    expect room.silences == 0 and room.position == @program.length - 1
+    expect room.heard == @program.length + room.inserted - room.dropped
+  }
+
+  glances
+}
+
+// Returns the glances with the lounge measured against its own delayed time.
+fn less_delay(glances: [Glance], ms: Int) -> List<Glance> {
+  glances.map(glance => Glance { ..glance, behind: glance.behind - 1ms * ms })
+}
+
+test "a delayed room stays that far behind for an hour on a bad network, and misses nothing" {
+  set_time_limit(300s)
+  var evening = delayed_lounge(200, 48_000, 1h)
+  evening.rooms[lounge].network = Network { jitter: 5ms, loss: 0.05 }
+  glances = less_delay(since(evening.watch_service(), 1m), 200)
+  expect_together(glances, 3ms)
+  expect_true_reports(glances)
+  expect evening.resent > 30_000
+}
+
+// Room.listen_until checks that each correction is a single sample, and within the allowed rate.
+test "a delay that's changed in the music slides there, and the report says how far it has to go" {
+  set_time_limit(120s)
+  (before, after) = each((0, 200), (200, 0), (10, 40))
+  var evening = delayed_lounge(before, 8000, 15m, [50, each(-200, -80, 80, 200)])
+  evening.rooms[lounge].network = each(quiet_network, bad_wifi)
+  _ = evening.watch_until(1m)
+  evening.delay_lounge(after)
+  glances = less_delay(evening.watch_service(), after)
+  expect_true_reports(since(glances, 62s))
+
+  // A clock that drifts the wrong way takes its share of the 500 corrections in a million.
+  against = max(evening.rooms[lounge].drift_ppm * (after - before).sign(), 0)
+  expect_together(since(glances, 65s + 1050s * (after - before).abs() / (500 - against)), 3ms)
+}
+
+test "while a delay slides, a hiccup is made up, and a long stall still starts a new stream" {
+  (mishap, is_made_up) =
+    each((Mishap.stall(40ms), true), (Mishap.skip(40ms), true), (Mishap.stall(300ms), false))
+  var evening = delayed_lounge(0, 8000, 11m)
+  evening.rooms[lounge].mishaps = [(130s, mishap)]
+  _ = evening.watch_until(1m)
+  evening.delay_lounge(200)
+  if is_made_up {
+    expect_together(less_delay(since(evening.watch_service(), 10m), 200), 2ms)
+  } else {
+    _ = evening.watch_until(150s)
+    expect evening.house.take_notices() == [:rooms_ready, :left("1", :out_of_step)]
+    evening.rejoin_lounge()
+    expect_together(less_delay(evening.watch_until(3m), 200), 2ms)
+  }
 }

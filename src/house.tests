@@ -1,3 +1,4 @@
+import random
 import ./recordings { number_of, numbered_samples }
 
 const program = Program { rate: 8000, length: 80_000, allowed_rate: 500 }
@@ -172,4 +173,75 @@ test "a delay in a pause is exact, however soon `play` follows" {
   letters = run(edit house, now + feed.tick_length, now + 4s)
   (count, place) = first_music(letters, 1) else panic("no music")
   expect place == 0 and first_music(letters, 2) == (count + after * rate / 1000, 0)
+}
+
+// Returns all that a speaker was sent, apart from silence.
+fn sound_in(letters: [Letter<u8>], address: u8) -> List<Sample> {
+  var samples = List<Sample>()
+  for letter in letters {
+    if letter.to == address and letter.message is :audio(_, packet) {
+      samples.extend(packet.samples.filter(sample => number_of(sample) is not none))
+    }
+  }
+
+  samples
+}
+
+// Returns how many single samples of `source` were repeated or left out. Nothing else may differ.
+fn corrections_in(heard: [Sample], source: [Sample]) -> Int {
+  var at = 0, corrections = 0
+  for i, sample in heard {
+    if source.get(at) != sample {
+      corrections += 1
+      if sample == heard[i - 1] { continue }
+      at += 1
+      expect source[at] == sample
+    }
+
+    at += 1
+  }
+
+  expect at == source.size
+  corrections
+}
+
+test "whenever a room's delay is changed, it hears the same music, and the other room notices nothing" {
+  set_time_limit(120s)
+  var rng = random.new(u64(each(0..40)))
+  var house = house_with_mixer(8000, [50, 500, 5000][rng.below(3)])
+  seat_speaker(edit house, 1, "a", 0s)
+  seat_speaker(edit house, 2, "b", 0s)
+  var undelayed = copy house, letters = List<Letter<u8>>(), expected = List<Letter<u8>>()
+  var now = 0s
+  for step in 0..=100 {
+    // It ends with a long pause, which makes up any delay that's left, and then a file.
+    command = if step == 100 {
+      Command.only(1)
+    } else if step == 99 {
+      Command.pause
+    } else {
+      [Command.pause, Command.play, Command.only(2)][rng.below(3)]
+    }
+
+    if step < 99 and rng.below(2) == 0 {
+      house.obey(:delay([0, 200, rng.below(201)][rng.below(3)], "b"), now)
+    } else {
+      house.obey(command, now)
+      undelayed.obey(command, now)
+    }
+
+    end = now + if step >= 99 { 20s } else { [0s, 10ms, 100ms, 2.1s, 3s][rng.below(5)] }
+    letters.append(run(edit house, now, end))
+    expected.append(run(edit undelayed, now, end))
+    expect house.progress(end) == undelayed.progress(end)
+    now = end
+  }
+
+  expect letters.filter(letter => letter.to == 1) == expected.filter(letter => letter.to == 1)
+  expect house.take_notices() == undelayed.take_notices()
+  expect house.status(now).spread() is some(spread) and spread <= 625us
+
+  :playing(playing) = house.status(now).rooms[1].activity else panic("it isn't playing")
+  expect corrections_in(sound_in(letters, 2), sound_in(expected, 2))
+    <= playing.stream.inserted + playing.stream.dropped
 }
