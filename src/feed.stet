@@ -63,11 +63,43 @@ spec fn excerpt(music: [Sample], start: Int, count: Int) -> [Sample] {
   music[start.clamp(0, music.size)..(start + max(count, 0)).clamp(0, music.size)]
 }
 
-// Whether the stream was made from this music, from where the feed began, with nothing skipped or
-// read twice, and is finished only if it has reached the end.
+// Whether the stream has no delay, and was made from this music, from where the feed began, with
+// nothing skipped or read twice, and is finished only if it has reached the end.
 pub spec fn Feed.follows(self, music: [Sample]) -> Bool {
-  @stream.source() == excerpt(music, @first_position, @stream.used)
+  @playhead.wanted == 0
+    and @playhead.delay == 0
+    and @playhead.position == @first_position + @stream.used
+    and @stream.source() == excerpt(music, @first_position, @stream.used)
     and (not @tape.is_finished or @first_position + @stream.used >= music.size)
+}
+
+spec fn audible(samples: [Sample]) -> [Sample] { samples.filter(sample => sample != silence) }
+
+// Whether the stream was made from this music, up to the playhead, with only silence added or left
+// out.
+pub spec fn Feed.keeps(self, music: [Sample]) -> Bool {
+  @first_position <= @playhead.position
+    and audible(@stream.source())
+      == audible(excerpt(music, @first_position, @playhead.position - @first_position))
+}
+
+proof fn padding_is_not_heard(
+  source: [Sample],
+  padding: Size,
+  music: [Sample],
+  first: Size,
+  position: Size,
+  count: Size,
+) {
+  require first <= position, audible(source) == audible(excerpt(music, first, position - first))
+
+  spec part = excerpt(music, position, count)
+  claim audible(source + (List.filled(padding, silence) + part))
+    == audible(excerpt(music, first, position + part.size - first))
+
+  prove excerpt(music, first, position + part.size - first)
+    == excerpt(music, first, position - first) + part
+  prove audible(List.filled(padding, silence)) == []
 }
 
 // Whether the packet has the samples that the tape fixed for its number, and their place in time.
@@ -101,18 +133,19 @@ pub fn start(
   delay: Size = 0,
 ) -> Feed? {
   claim if result is some(feed) {
-    feed.first_position == max(timeline.position_at(now + lead), 0)
+    feed.first_position == max(timeline.position_at(now + lead) - delay, 0)
+      and feed.playhead.delay == delay
       and feed.stream.allowed_rate == allowed_rate
-      and every music: List<Sample> { feed.follows(music) }
+      and every music: List<Sample> { feed.keeps(music) and (delay > 0 or feed.follows(music)) }
   }
 
-  playhead = Playhead.new(max(timeline.position_at(now + lead), 0), delay)
-  first_count = try estimate.played_at(timeline.time_of(playhead.due())).round().to_int()
+  head = Playhead.new(max(timeline.position_at(now + lead), 0), delay)
+  first_count = try estimate.played_at(timeline.time_of(head.due())).round().to_int()
   samples_per_tick = timeline.rate * tick_length.ms() / 1000
   Feed {
     timeline,
-    first_position: playhead.position,
-    playhead,
+    first_position: head.position,
+    playhead: head,
     stream: Stream.new(allowed_rate),
     tape: Tape.new(try Count.of(first_count)),
     pacer: Pacer.new(samples_per_tick.ceil_div(packet_size)),
@@ -121,6 +154,16 @@ pub fn start(
 
 // Call this before each tick. The parameters are as for `Playhead.hold_back`.
 pub fn Feed.hold_back(edit self, delay: Size, pause_length: fn(Size, Size) -> Size) {
+  claim every music: List<Sample> {
+    if (old self).follows(music) and delay == 0 { @follows(music) }
+  }
+
+  claim every music: List<Sample> {
+    if (old self).keeps(music) and playhead.pauses_are_of(music) { @keeps(music) }
+  }
+
+  claim @playhead.due() == (old @playhead).due() and @stream.length == old @stream.length
+
   @playhead.hold_back(delay, pause_length)
 }
 
@@ -192,15 +235,41 @@ pub fn Feed.tick<E>(
     if (old self).follows(music) and reads_are_of(music) { @follows(music) }
   }
 
+  // A delay only ever adds silence to it.
+  claim every music: List<Sample> {
+    if (old self).keeps(music) and reads_are_of(music) { @keeps(music) }
+  }
+
   while not @tape.is_finished and @tape.packet_count() < @first_packet_at(now + lead) {
     invariant every music: List<Sample> {
       if (old self).follows(music) and reads_are_of(music) { @follows(music) }
+    }
+
+    invariant every music: List<Sample> {
+      if (old self).keeps(music) and reads_are_of(music) { @keeps(music) }
     }
 
     @playhead.slide(@lateness(estimate))
     padding = min(@playhead.padding, @stream.block_size())
     part = read_block(@playhead.position, @stream.block_size() - padding, read)
     block = List.filled(padding, silence) + part
+    prove every music: List<Sample> {
+      if @keeps(music) and reads_are_of(music) {
+        audible(@stream.source() + block) == audible(
+          excerpt(music, @first_position, @playhead.position + part.size - @first_position)
+        )
+      }
+    } by {
+      padding_is_not_heard(
+        @stream.source(),
+        padding,
+        music,
+        @first_position,
+        @playhead.position,
+        @stream.block_size() - padding,
+      )
+    }
+
     @tape.add(@stream.extend(block, @lateness(estimate)))
     @playhead.advance(padding, part.size)
     @block_ends.push_back(@end())

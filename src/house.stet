@@ -62,7 +62,7 @@ pub type House<Address> {
   }
 
   // Only a tick takes more of the music.
-  claim every method except [play] {
+  claim every method except [play, hold_back_rooms] {
     every music: List<Sample> {
       if (old self).follows(music) { @follows(music) }
     }
@@ -94,6 +94,10 @@ spec fn House.follows<Address: Plain>(self, music: [Sample]) -> Bool {
   every room: Text {
     if @seat(room) is :taken(_, session) { session.follows(music) }
   }
+}
+
+spec fn House.has_no_delays<Address: Plain>(self) -> Bool {
+  if @mixer is some(mixer) { mixer.has_no_delays() } else { true }
 }
 
 // Whether the letter goes to a room's speaker, under its session. Music has to be from its own
@@ -214,7 +218,9 @@ pub fn House.play<Address: Plain, E>(
   }
 
   claim every music: List<Sample> {
-    if (old self).follows(music) and feed.reads_are_of(music) { @follows(music) }
+    if (old self).follows(music) and (old self).has_no_delays() and feed.reads_are_of(music) {
+      @follows(music)
+    }
   }
 
   // Only a house that takes commands has its music mixed.
@@ -229,14 +235,18 @@ pub fn House.play<Address: Plain, E>(
 
   var letters = @end_sessions(session => session.ending(now))
   @start_if_ready(now)
+  @hold_back_rooms()
   :playing(timeline) = @phase else return letters
   for name, edit seat in @rooms {
-    if edit seat is :taken(address, session) {
-      if edit @mixer is some(mixer) {
-        delay = mixer.delay_of(name) * timeline.rate / 1000
-        session.hold_back(delay, (start, count) => mixer.pause_length(start, count))
-      }
+    invariant every room: Text {
+      @seat(room) is :vacant or @seat(room).continues((old self).seat(room))
+    }
 
+    invariant every letter in letters {
+      if letter.message is :bye(_, _) { (old self).may_send(letter) } else { @may_send(letter) }
+    }
+
+    if edit seat is :taken(address, session) {
       packets = session.play(timeline, @program.allowed_rate, now, (start, count) => {
         if edit @mixer is some(mixer) {
           mixer.read(name, start, count, read)
@@ -254,6 +264,26 @@ pub fn House.play<Address: Plain, E>(
   // This comes last, since after a long wait the feeds may have had to catch up.
   if edit @mixer is some(mixer) { mixer.forget_before(max(timeline.position_at(now), 0)) }
   letters
+}
+
+// Gives each speaker its room's delay.
+fn House.hold_back_rooms<Address: Plain>(edit self) {
+  claim if old @mixer is none { identical(self, old self) }
+  claim every music: List<Sample> {
+    if (old self).follows(music) and (old self).has_no_delays() { @follows(music) }
+  }
+
+  for name, edit seat in @rooms {
+    invariant @has_no_delays() == (old self).has_no_delays()
+    invariant every music: List<Sample> {
+      if (old self).follows(music) and (old self).has_no_delays() { @follows(music) }
+    }
+
+    if edit seat is :taken(_, session) and edit @mixer is some(mixer) {
+      delay = mixer.delay_of(name) * @program.rate / 1000
+      session.hold_back(delay, (start, count) => mixer.pause_length(start, count))
+    }
+  }
 }
 
 // The command takes effect just beyond what any room can have read, or else when the rooms start.

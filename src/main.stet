@@ -4,6 +4,7 @@ import io
 import net
 import serving
 import tasks
+import /share/sound { silence }
 import /share/wire { FromSpeaker, RoomName }
 import ./feed { tick_length }
 import ./house { House, Letter, Notice, Program }
@@ -42,11 +43,14 @@ claim before House<net.Peer>.join(_, sender, _, new_session, _) {
     and (last Random.bytes returned drawn and drawn.be64(0) == new_session)
 }
 
-// Each block that a feed reads is what the playlist or the mixer gave for that same part.
+// Each block that a feed reads is what the playlist or the mixer gave for that same part. Only a
+// delay's silence can come before it.
 claim before stream.Stream.extend(_, block, _) {
-  last feed.read_block(start, count, _) returned block
-    and ((last Playlist.read(_, from, size) returned block and (from, size) == (start, count))
-      or (last Mixer.read(_, _, from, size, _) returned block and (from, size) == (start, count)))
+  last feed.read_block(start, count, _) returned part
+    and block.size >= part.size
+    and block == List.filled(block.size - part.size, silence) + part
+    and ((last Playlist.read(_, from, size) returned part and (from, size) == (start, count))
+      or (last Mixer.read(_, _, from, size, _) returned part and (from, size) == (start, count)))
 }
 
 // What the mixer scales is what the playlist gave for the part of the music that it asked for.

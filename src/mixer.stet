@@ -49,6 +49,10 @@ pub type Mixer {
 
 spec fn Mixer.cue_at(self, position: Int) -> Cue? { @cues.last_where(cue => cue.at <= position) }
 
+pub spec fn Mixer.has_no_delays(self) -> Bool {
+  every _, ms in @delays { ms == 0 }
+}
+
 // Whether the music is paused there, or the room's volume is 0.
 spec fn Cue.is_silent(self, room: Str, position: Int) -> Bool {
   Size.of(position) is some(at)
@@ -126,6 +130,19 @@ pub fn Mixer.obey(edit self, command: Command, position: Size) {
   claim if fails { identical(self, old self) }
   claim if succeeds and command is not :delay(_, _) {
     @fixed_until == max(position, old @fixed_until)
+  }
+
+  // A delay replaces that room's, and changes no sound and no other room's delay. No other command
+  // changes one.
+  claim if command is :delay(ms, named) {
+    succeeds == (old @delays).has(named)
+      and identical(self, Mixer { ..old self, delays: @delays })
+      and (fails or @delays.get(named) == ms)
+      and every room: Text {
+        room == named or @delays.get(room) == (old @delays).get(room)
+      }
+  } else {
+    identical(@delays, old @delays)
   }
 
   // Unless it chooses a file, a command leaves the music's place, its stop and its level as they
@@ -279,6 +296,13 @@ fn Cue.read_run<E>(
 // Returns how many of those samples are a pause, from the first. A room may skip them, so they're
 // fixed as if they'd been read.
 pub fn Mixer.pause_length(edit self, start: Size, count: Size) -> Size {
+  claim identical(@cues, old @cues) and result <= count
+  claim every position in start..start + result {
+    position < @fixed_until
+      and @cue_at(position) is some(cue)
+      and every room: Text { cue.is_silent(room, position) }
+  }
+
   index = @cue_index(start)
   if not @cues[index].deck_at(start).is_paused() { return 0 }
   resumes = @cues[index + 1..].first_where(cue => not cue.deck.is_paused())

@@ -42,7 +42,7 @@ pub type Session {
     }
   }
 
-  claim every method except [play] {
+  claim every method except [play, hold_back] {
     every music: List<Sample> { @follows(music) == (old self).follows(music) }
   }
 
@@ -58,7 +58,7 @@ pub spec fn Session.continues(self, earlier: Session) -> Bool {
 }
 
 pub spec fn Session.follows(self, music: [Sample]) -> Bool {
-  if @feed is some(playing) { playing.follows(music) } else { true }
+  @delay == 0 and if @feed is some(playing) { playing.follows(music) } else { true }
 }
 
 // A number never stands for two different packets, however much later it's sent again.
@@ -132,6 +132,17 @@ pub fn Session.ending(self, now: Duration) -> Ending? {
 
 // Call this before each `play`. The parameters are as for `Playhead.hold_back`.
 pub fn Session.hold_back(edit self, delay: Size, pause_length: fn(Size, Size) -> Size) {
+  claim every music: List<Sample> {
+    if (old self).follows(music) and delay == 0 { @follows(music) }
+  }
+
+  // A new delay doesn't make the speaker start again.
+  claim every now: Duration {
+    if (old self).ending(now) returns before {
+      if @ending(now) returns after { after == before }
+    }
+  }
+
   @delay = delay
   if edit @feed is some(playing) { playing.hold_back(delay, pause_length) }
 }
@@ -154,7 +165,7 @@ pub fn Session.play<E>(
 
   claim if old @feed is none and @feed is some(playing) {
     playing.stream.allowed_rate == allowed_rate
-      and playing.first_position == max(timeline.position_at(now + feed.lead), 0)
+      and playing.first_position == max(timeline.position_at(now + feed.lead) - @delay, 0)
   }
 
   estimate = @meter.estimate else return []
