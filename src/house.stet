@@ -62,7 +62,7 @@ pub type House<Address> {
   }
 
   // Only a tick takes more of the music.
-  claim every method except [play, hold_back_rooms] {
+  claim every method except [play, hold_back_rooms, feed_rooms] {
     every music: List<Sample> {
       if (old self).follows(music) { @follows(music) }
     }
@@ -233,19 +233,30 @@ pub fn House.play<Address: Plain, E>(
     }
   }
 
-  var letters = @end_sessions(session => session.ending(now))
+  goodbyes = @end_sessions(session => session.ending(now))
   @start_if_ready(now)
   @hold_back_rooms()
-  :playing(timeline) = @phase else return letters
+  goodbyes + @feed_rooms(now, read)
+}
+
+fn House.feed_rooms<Address: Plain, E>(
+  edit self,
+  now: Duration,
+  read: fn(Size, Size) -> List<Sample> fails E,
+) -> List<Letter<Address>> fails E {
+  claim if succeeds {
+    every letter in result { letter.message is :audio(_, _) and @may_send(letter) }
+  }
+
+  claim every music: List<Sample> {
+    if (old self).follows(music) and feed.reads_are_of(music) { @follows(music) }
+  }
+
+  claim if old @mixer is none { Mixer.read never called }
+
+  :playing(timeline) = @phase else return []
+  var letters = List<Letter<Address>>()
   for name, edit seat in @rooms {
-    invariant every room: Text {
-      @seat(room) is :vacant or @seat(room).continues((old self).seat(room))
-    }
-
-    invariant every letter in letters {
-      if letter.message is :bye(_, _) { (old self).may_send(letter) } else { @may_send(letter) }
-    }
-
     if edit seat is :taken(address, session) {
       packets = session.play(timeline, @program.allowed_rate, now, (start, count) => {
         if edit @mixer is some(mixer) {
