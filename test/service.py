@@ -58,22 +58,25 @@ def a_file_plays_through_a_flood_of_commands():
     assert server.stdout.readline() == f"listening on {LISTEN}\n"
     for datagram in [b"", b"\xff", b"volume 40 " + b"x" * 65_497]:
         assert press(datagram).startswith("error: ")
-    assert press(b"volume 40 family room") == press(b"play\n") == "ok\n"
+    assert press(b"volume 40 family room") == press(b"delay 200 family room") == press(b"play\n") == "ok\n"
     speakers = [start_speaker("chapel"), start_speaker("family room")]
     wait_for_status("playing 1 0:00:00\n")
 
-    # Each of these is accepted, and leaves its room as it is.
+    # Each of these is accepted, and none may cost a room any music.
+    commands = [b"volume 100 chapel", b"volume 40 family room", b"delay 0 family room", b"delay 200 family room"]
     with socket.socket(socket.AF_INET, socket.SOCK_DGRAM) as flood:
         deadline = time.monotonic() + 3
         while time.monotonic() < deadline:
-            for datagram in [b"volume 100 chapel", b"volume 40 family room"] * 200:
+            for datagram in commands * 100:
                 flood.sendto(datagram, CONTROL)
             time.sleep(0.01)
     time.sleep(1)  # A command that finds the socket's buffer full is lost.
+    assert press(b"delay 199 family room") == "ok\n"
     wait_for_status("paused 1 0:00:00\n")
-    time.sleep(0.5)
+    time.sleep(0.7)
     server.terminate()
-    assert server.communicate(timeout=10)[0].endswith("\npaused 1 0:00:00\n") and server.returncode == 0
+    report = server.communicate(timeout=10)[0]
+    assert report.endswith(" resent, delay 199 ms\npaused 1 0:00:00\n") and server.returncode == 0, report
     for speaker in speakers:
         speaker.kill()
         speaker.wait()
