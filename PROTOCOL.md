@@ -41,7 +41,7 @@ After three seconds of answers the server knows the speaker's clock, and can sta
 Packets are numbered from 0, and all but the last have 256 samples. Each is sent about a second before
 it's due, and again whenever it's reported missing, until it's due. The speaker plays it when its
 count reaches the one in the packet, and plays silence where it has no packet. Packets go on
-through a pause, and already have any fade or volume in them.
+through a pause, and already have any fade, volume or delay in them.
 
 ## Leaving
 The server sends `bye` when the music is over, when it shuts down, when it has had no answer for

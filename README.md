@@ -66,7 +66,8 @@ Each datagram is one command, perhaps ending in a newline. It gets one line back
 | `play N` | Fade out any music, start file N, and go on through the list. Files count from 1. |
 | `only N` | As `play N`, but pause exactly at that file's end, even if it's paused and played on the way. |
 | `volume V ROOM` | Play that room at V percent, from 0 to 100. It starts at 100, and outlasts the room's speaker. |
-| `status` | Say what's heard now, such as `paused 2 0:01:07`. A fade counts as playing. Each report ends with this. |
+| `delay MS ROOM` | Play that room MS milliseconds late, from 0 to 200, in place of its last delay. It starts at 0, and outlasts the room's speaker. |
+| `status` | Say what's heard now in a room with no delay, such as `paused 2 0:01:07`. A fade counts as playing. Each report ends with this. |
 
 This short service runs in bash, after the build above. Three tones stand in for the music, and each comment
 begins with the reply.
@@ -88,6 +89,7 @@ panel() { (exec 3<>/dev/udp/127.0.0.1/7401; echo "$*" >&3; head -n 1 <&3); }
 
 sleep 6
 panel volume 40 family room  # ok
+panel delay 30 family room   # ok
 sleep 2; panel play          # ok, and the prelude starts
 sleep 4.5; panel pause       # ok, and it fades for the eulogy
 sleep 5; panel only 2        # ok, and the hymn starts
@@ -111,11 +113,31 @@ sleep 3; kill $server $chapel $family
   queue, hears a command as early or late as it hears the music.
 - The server takes up to 20,000 commands a second. In a flood of more, some are lost, and get no reply.
 
+### Holding a room back
+With the doors open, people may hear their own speaker first and the next room's as an echo. Delay the room that
+they're in. Sound takes about 3 ms to travel a metre, so **multiply the metres between the two speakers by 3.**
+If the lounge's speaker is 10 metres from the chapel's, that's `delay 30 lounge`.
+
+That suits people who sit by the lounge's speaker or beyond it. For seats between the two, use how many metres
+further off the chapel's is. It works in one direction only: anyone in the chapel who can hear the lounge's speaker
+now hears it 30 ms later still. If a speaker has a slow amplifier, delay the other rooms by as much as it lags.
+
+- Set a delay before `play` or during a pause, and it's in place when the music goes on. That room's pause is
+  longer or shorter by as much as the change.
+- **During the music, the room slides to its new delay** by single samples, so that none is lost. By default that
+  takes about two seconds for each millisecond: a minute for 30 ms, or seven for 200. It's slower with a lower
+  `--max-ppm`, or if the speaker's drift uses up some of the corrections, and stops if that uses them all. The
+  next pause makes up whatever is left, and a speaker that joins comes in with all of it.
+- A delayed room hears fades, volumes and stops at the same samples of the music, and so that much later.
+- The report measures each room against its own delayed time, and its line ends with `, delay 30 ms`. So a delay
+  isn't a gap, but the part that a room has yet to slide is.
+- Delays are forgotten when the server exits.
+
 ### How long a command takes
 A second of music is always on its way, and so is part of the next block. So a command takes effect after one
 second and 1,000,000 / `--max-ppm` + 257 samples, and up to 10 ms more to be read. Until then, `status` gives
 what's still being heard. It's always under 1.5 seconds at 44,100 samples a second or more, or if `--max-ppm` is
-275 or more.
+275 or more. A room's delay comes on top of that.
 
 | Samples a second | `--max-ppm 500` | `--max-ppm 100` | `--max-ppm 50` |
 |-|-|-|-|
@@ -211,12 +233,14 @@ sent. That music, repairs and replies really do go out is only tested.
   in blocks (2,001 samples by default) with at most one correction each, so none can be saved up. That
   this rate is the one given by `--max-ppm` isn't proved.
 - A correction is never against the error that was measured, and a whole block always gets one if
-  that error is over half a millisecond. The measuring isn't proved.
+  that error is over half a millisecond. The measuring isn't proved. While a delay slides, the error is from
+  the part of it that's been reached.
 
 **A service**
-- Each block of a room's source is what the mixer gave for that part of the timeline. Each of its samples is
-  silence in a pause, or else the music at the place that's been reached, times the fade and the volume. That
-  the volume is the right room's, and that a fade or a slide is a straight line, aren't proved.
+- Each block of a room's source is what the mixer gave for that part of the timeline, after any silence for a
+  delay. Each of the mixer's samples is silence in a pause, or else the music at the place that's been reached,
+  times the fade and the volume. That the volume is the right room's, and that a fade or a slide is a straight
+  line, aren't proved.
 - A command never changes a sample that any room has been given, so it takes effect at the same sample in all
   of them. How soon that is, isn't proved.
 - From two seconds after `pause` or `volume 0` takes effect, until the next command, the mixer gives only
@@ -226,7 +250,21 @@ sent. That music, repairs and replies really do go out is only tested.
 - A command that gets an error changes nothing. Commands come only from the control socket, and each reply goes
   only to its sender. Reading a command's words, and telling a double press, aren't proved.
 
-The other lines here hold with `--control` too, where the source is the mixer's sound, silence included.
+**A delay**
+- `delay` replaces that room's delay, and changes no other room's, and none of the mixer's sound. No other
+  command changes a delay. That each speaker is given its own room's, and that another room's packets stay
+  just the same, are only tested.
+- However a stream's delay changes, its source is the mixer's sound, in order, with only silence added or left
+  out. This takes it that the mixer's answers about pauses are handed on as they are, and those are proved to
+  cover only silence. That a delay adds silence only in a pause, or before the first sample, is only tested.
+- A pause that's long enough makes the whole change at once. A slide moves the delay by at most a sample at a
+  time, never away from the one that was asked for, and waits for a room that's over half a millisecond behind
+  with it. That it gets there, and that the room is then really that far behind, are only tested.
+- Giving a speaker a new delay doesn't change whether it's out of step at that moment. That it stays in step
+  afterward is only tested.
+
+The other lines here hold with `--control` too, where the source is the mixer's sound, silence included, and a
+delay may lengthen or shorten that silence.
 
 **The packets**
 - Within a session, every packet under one number has the same samples and the same count to play at,
@@ -278,6 +316,10 @@ The other lines here hold with `--control` too, where the source is the mixer's 
   model, a sample at a time. In eight services, every sample that two drifting speakers play is checked
   too. After a pause of twenty minutes they're within 1 ms, and through five minutes of
   commands on the bad network they're within 3 ms. The service above is run as it's written, on other ports.
+- That delays do what "Holding a room back" says. Every sample is checked in five more services. A room with
+  5 ms of jitter and 5% loss stays within 3 ms of a delay of 200 ms for an hour. Slides of 30 and 200 ms arrive
+  in time with clocks within 200 ppm, on a quiet network or the bad one. In forty runs of random commands, a
+  room whose delay keeps changing hears the same music, and the other room's packets are as they'd have been.
 - That packets go out on time, and that lost ones are repaired before they're due, at sample rates
   from 8,000 to 192,000.
 - That a reply to a join is smaller than the join, and that an offer which isn't taken up soon lapses.

@@ -18,7 +18,7 @@ script = re.sub("740([01])", lambda port: str(PORT + int(port[1])), service) + "
 
 # When its time is up, `timeout` also ends all that the script started.
 printed = subprocess.check_output(["timeout", "120", "bash", "-c", script], text=True)
-assert len(replies) == 6 and printed.splitlines() == replies, printed
+assert len(replies) == 7 and printed.splitlines() == replies, printed
 for room, loudest in [("chapel", 10_000), ("family", 4000)]:
     sound = pathlib.Path(f"tmp/{room}.pcm").read_bytes()
     assert max(array.array("h", sound)) in (loudest - 1, loudest), room
