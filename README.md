@@ -219,32 +219,36 @@ limits:
 Each line says where its proof stops, and what's beyond that is only tested. The proofs limit what may be
 sent. That music, repairs and replies really do go out is only tested.
 
+A *stream* is all that one speaker is sent. Its *source* is the sound that it's made from, before any corrections.
+Each line holds with or without `--control`, unless it says otherwise.
+
 **The music**
 - The samples stored for a speaker's packets are as many as the source samples used, plus those
   inserted, minus those dropped.
-- Without `--control`, they're the music, in order, from the place where the speaker came in. No block is skipped or read
-  twice, and a stream isn't finished before the music is. This takes it that the playlist gives the part
-  of the music that it's asked for. Reading the files, and working out that place from the time, aren't proved.
+- Without `--control`, the source is the music, in order, from the place where the speaker came in. Nothing is
+  skipped or read twice, and a stream isn't finished before the music is. Reading the right samples from the
+  files, and working out that place from the time, aren't proved.
 - Whatever size a file's header gives for its sound, at most 32 MB at the file's end is left unplayed, or
   else the file is refused. Finding that size in the header isn't proved.
-- Each block is the source as it was, or with one sample repeated or left out. That sample is the
-  middle of the quietest 33 in a row in the block.
-- A stream's corrections never exceed its allowed rate, whatever its speaker reports. A stream is made
-  in blocks (2,001 samples by default) with at most one correction each, so none can be saved up. That
-  this rate is the one given by `--max-ppm` isn't proved.
+- A stream is made in blocks, of 2,001 samples by default. Each is the source as it was, or with one sample
+  repeated or left out. That sample is the middle of the quietest 33 in a row in the block.
+- A stream's corrections never exceed its allowed rate, whatever its speaker reports. That holds in each block,
+  so none can be saved up. That this rate is the one given by `--max-ppm` isn't proved.
 - A correction is never against the error that was measured, and a whole block always gets one if
   that error is over half a millisecond. The measuring isn't proved. While a delay slides, the error is from
   the part of it that's been reached.
 
 **A service**
-- Each block of a room's source is what the mixer gave for that part of the timeline, after any silence for a
-  delay. Each of the mixer's samples is silence in a pause, or else the music at the place that's been reached,
-  times the fade and the volume. That the volume is the right room's, and that a fade or a slide is a straight
-  line, aren't proved.
-- A command never changes a sample that any room has been given, so it takes effect at the same sample in all
-  of them. How soon that is, isn't proved.
-- From two seconds after `pause` or `volume 0` takes effect, until the next command, the mixer gives only
-  silence. Nothing that a speaker sends can change that. What a speaker does with it isn't proved.
+
+With `--control`, a *mixer* makes each room's sound from the music and the commands, and that sound is the room's
+source. The lines here and under "A delay" are proved of the parts one by one. It's only tested that they're joined
+up: that an accepted command reaches the mixer, and that each room is fed from it, with its own volume and delay.
+- Each of the mixer's samples is silence in a pause, or else the music at the place that's been reached, times
+  the fade and the volume. That a fade or a change of volume is a straight line isn't proved.
+- A command never changes a sample that the mixer has given to any room, so it takes effect at the same sample in
+  all of them. How soon that is, isn't proved.
+- From two seconds after `pause` takes effect, until the next command, the mixer gives only silence. So it does
+  for a room at `volume 0`. Nothing that a speaker sends can change that. What a speaker does with it isn't proved.
 - `pause`, `play` and `volume` don't move the music, and a pause waits at the sample after the last one that was
   played, unless the music stopped first. Where `play N`, `only N` and the end of the music lead isn't proved.
 - A command that gets an error changes nothing. Commands come only from the control socket, and each reply goes
@@ -252,19 +256,16 @@ sent. That music, repairs and replies really do go out is only tested.
 
 **A delay**
 - `delay` replaces that room's delay, and changes no other room's, and none of the mixer's sound. No other
-  command changes a delay. That each speaker is given its own room's, and that another room's packets stay
-  just the same, are only tested.
-- However a stream's delay changes, its source is the mixer's sound, in order, with only silence added or left
-  out. This takes it that the mixer's answers about pauses are handed on as they are, and those are proved to
-  cover only silence. That a delay adds silence only in a pause, or before the first sample, is only tested.
-- A pause that's long enough makes the whole change at once. A slide moves the delay by at most a sample at a
-  time, never away from the one that was asked for, and waits for a room that's over half a millisecond behind
-  with it. That it gets there, and that the room is then really that far behind, are only tested.
-- Giving a speaker a new delay doesn't change whether it's out of step at that moment. That it stays in step
-  afterward is only tested.
-
-The other lines here hold with `--control` too, where the source is the mixer's sound, silence included, and a
-delay may lengthen or shorten that silence.
+  command changes a delay. That another room's packets stay just the same is only tested.
+- However a delay changes, a room's source loses and repeats none of the mixer's sound. Only silence is added,
+  and only a pause is cut short. That silence is added only in a pause, or before the first sample, is only tested.
+- A room that finds a long enough pause ahead of it makes the whole change at once. Finding the pause is only
+  tested, and a short one can be missed (see [REVIEWS.md](REVIEWS.md)).
+- During the music, a delay slides by at most a sample at a time, and never away from the one that was asked for.
+  It waits whenever the room's corrections are over half a millisecond behind. That it gets there, and that the
+  room is then really that far behind, are only tested.
+- A new delay doesn't make a speaker start again at the moment when it's given. That it doesn't later is only
+  tested.
 
 **The packets**
 - Within a session, every packet under one number has the same samples and the same count to play at,
