@@ -55,3 +55,72 @@ left all 158 claims proved:
 - The mixer never tells a room of a pause. README.md had "a pause that's long enough makes the whole change".
 - With `--control`, the lounge is fed straight from the files, and so ignores `pause` and `volume`. README.md had
   "each block of a room's source is what the mixer gave".
+
+## 2027-01-09, a second look, at 39dfeab
+Three bugs. The first can silence every room for good, on a network that has room for the music.
+
+### What was tried
+- The built server, on real sockets, with networks that the tests don't have: links of limited speed with a queue,
+  outages during a queue, and Wi-Fi that holds packets for a beacon every 102 or 307 ms. The beacons put a room up
+  to 14 ms off at first, always within the margin.
+- A server that's killed and restarted, or frozen while commands arrive; 40 speakers joining around the music's end;
+  a one-second file under `only`; outages in one direction; IPv6, a second local address and a port in use; 3,000
+  files, folders and pipes as files; and a full or closed standard output. Nothing panicked.
+- In simulation: a whole day with clocks that wander by 40 ppm (within 1.9 ms), outages with coarse counts, and
+  small stalls that keep coming. All kept to README.md's limits.
+
+### Bug 1: after a short outage on a busy link, the music never comes back
+**Input.** Two rooms, one long file at 48,000 samples a second, the default options and the stand-in speakers.
+Between them and the server is a relay that acts as one link. Toward the speakers it carries 6 Mbit/s of datagrams,
+in order, and drops any that don't fit in a queue of 200,000 bytes. The music needs 3.2 Mbit/s. Thirty seconds in,
+the link drops everything in both directions for one second, and is then just as it was.
+
+**The right answer.** At most a moment of silence, and then the music. Without the outage, this link played five
+minutes with nothing resent. SPEC.md has the server repair losses before they're due, and rule 5 in NOTES.md says
+that a slower network doesn't silence a room, however long it lasts. The queue is at most 0.27 seconds, and
+README.md's limit is a second.
+
+**What it did.** Both rooms were over 90% silent from then until the run was stopped, five minutes later. All that
+time the server sent 9.9 Mbit/s, two thirds of it resent packets. No speaker left or started again, and the last
+report began `the rooms are 0.07 ms apart, give or take 531.89 ms`. It happened in four runs of four, one with 2 ms
+of jitter. In one, the relay later emptied the reports' lists of missing packets for three seconds, and the music
+came back and stayed.
+
+| Rooms | Link, Mbit/s | Queue, bytes | Outage | Afterward |
+|-|-|-|-|-|
+| 1 | 2 | 100,000 | 0.5 s | over 90% silent, for good |
+| 1 | 2 | 32,000 or 64,000 | 1 s | about 90% to 100% silent, for good |
+| 2 | 5 | 250,000 | 1 s | over 90% silent, for good |
+| 6 | 15 | 750,000 | 1 s | over 85% silent, for good, in the two rooms that were measured |
+| 2 | 5 | 250,000 | 0.3 s | recovered |
+| 2 | 6 | 64,000 or 300,000 | 1 s | recovered |
+| 2 | 8 | 250,000 | 1 s | recovered |
+
+### Bug 2: behind a queue, most of a burst of lost packets is resent too late
+**Input.** At 48,000 samples a second, the way to the lounge becomes 250 ms slower, with no limit on its speed. Ten
+seconds later, everything that's sent to the lounge for half a second is lost.
+
+**The right answer.** Nearly all of those 94 packets are played. Reports of them start to arrive 0.75 seconds after
+the outage begins, and they're due from 1 to 1.5 seconds after it begins, so there's time for a try. Rule 6 says
+that "a lost packet is sent again while there's still time to play it".
+
+**What it did.** In four runs, 60 to 83 of them were heard as silence. The server resent about 250 packets, and nine
+in ten of those went too late to arrive. One that was due at 1.32 seconds was first resent at 1.23. With a queue of
+200 ms, 15 were missed, or 183 at 192,000 samples a second. With 80 ms, none was.
+
+### Bug 3: README.md's figure for very poor clocks is wrong with the default options
+**Input.** Clocks at +1000 and -1000 ppm, on a quiet network, with the default options.
+
+**The right answer.** README.md says that in the first minute they "part by 11 ms", and names no option.
+
+**What it did.** They were 63 ms apart after a minute, and 93 ms after a minute and a half. Then both speakers were
+told to start again, and so on every 96 seconds. With `--max-ppm 2000` the widest gap was 10 ms. The server is right
+to keep to its allowed rate, but README.md never says that the rate has to be more than a speaker's drift.
+
+### For the owner to decide
+- **A room that hears nothing is reported as playing, and in step.** With every audio packet to the lounge dropped,
+  but its asks let through, the report said `0.32 ms apart, give or take 0.23 ms`. The only sign was `78573 resent`.
+- **A speaker that joins during a queue can echo.** One whose packets were held for over 90 ms was 46 ms late for a
+  minute and a half, while the report gave a gap under 0.5 ms. The margin covered it, and README.md gives this limit.
+- **A restart forgets the delays,** as README.md says. After a crash the speakers rejoined by themselves, but the
+  lounge was no longer held back.
