@@ -5,6 +5,7 @@ import /share/sound { Sample, SampleRate }
 import /share/wire { Count, FromServer, Join, Packet, Report, RoomName, Welcome }
 import ./feed { tick_length }
 import ./house { House, Letter, Notice, Program }
+import ./link { Link }
 import ./mixer { DelayMs, Mixer }
 import ./recordings { number_of, numbered_samples }
 import ./speaker/player { Player }
@@ -36,6 +37,7 @@ pub data Room {
   step: Int = 1,  // It rounds its count down to a multiple of this.
   next_report_short_by: Duration = 0s,
   recent_packets: Map<Int, Packet> = Map(),
+  awaited: Set<Size> = Set(),  // the `play_at` of each packet that hasn't arrived in time so far
   position: Int? = none,  // of the last sample that was heard
   heard: Int = 0,
   silences: Int = 0,
@@ -86,6 +88,11 @@ fn Room.listen_until(edit self, time: Duration, program: Program) {
   }
 }
 
+// Returns how many packets hadn't arrived when they were due, of those due since `time`.
+pub fn Room.missed_since(self, time: Duration) -> Int {
+  @awaited.count(play_at => @count_at(time) <= play_at < @player.played)
+}
+
 pub type Datagram = to_speaker(FromServer) | to_server(Report)
 pub data InFlight { arrives: Duration, room: Size, datagram: Datagram }
 
@@ -96,13 +103,14 @@ pub data Evening {
   network: Network,
   house: House<Size>,
   rooms: List<Room>,
+  link: Link? = none,  // Everything that's sent to a speaker goes through it.
   rng: Rng = random.new(1),
   in_flight: Heap<InFlight> = Heap(),
   now: Duration = 0s,
   resent: Int = 0,
 }
 
-fn Evening.new(
+pub fn Evening.new(
   rate: SampleRate,
   length: Duration,
   drifts: [Int],
@@ -128,8 +136,13 @@ fn Evening.new(
 
 fn Evening.post(edit self, sent: Duration, room: Size, datagram: Datagram) {
   network = @rooms[room].network else @network
-  if @rng.float() < network.loss or network.outage.0 <= sent < network.outage.1 { return }
+  if network.outage.0 <= sent < network.outage.1 { return }
   var delay = network.delay
+  if edit @link is some(link) and datagram is :to_speaker(message) {
+    delay += link.carry(sent, message.encode().size) else return
+  }
+
+  if @rng.float() < network.loss { return }
   if @rooms[room].queue is some(queue) and queue.from <= sent < queue.until {
     delay += if datagram is :to_speaker(_) { queue.out } else { queue.back }
   }
@@ -146,7 +159,10 @@ fn Evening.deliver(edit self, flight: InFlight) {
   room.listen_until(flight.arrives, @program)
   match flight.datagram {
     :to_server(report) => @house.hear(flight.room, report, flight.arrives)
-    :to_speaker(:audio(_, packet)) => room.player.store(packet)
+    :to_speaker(:audio(_, packet)) => {
+      if packet.play_at >= room.player.played { room.awaited.swap_remove(packet.play_at) }
+      room.player.store(packet)
+    }
     :to_speaker(:ask(ask)) => {
       var report = room.player.answer(ask)
       report.played -= report.played % room.step
@@ -170,6 +186,8 @@ pub fn Evening.tick(edit self) {
       if recent.get(packet.number % 1024) is some(original) and original.number == packet.number {
         expect packet == original
         @resent += 1
+      } else {
+        @rooms[letter.to].awaited.add(packet.play_at)
       }
 
       recent[packet.number % 1024] = packet
