@@ -472,15 +472,24 @@ test "a jump that's only just over 50 ms still starts a new stream" {
   expect evening.house.take_notices() == [:music_started, :left("1", :out_of_step)]
 }
 
-fn Evening.rejoin_lounge(edit self) {
+// The room's speaker starts again, and ignores whatever was on its way.
+pub fn Evening.rejoin(edit self, index: Size) {
+  room = RoomName.of("{index}") else panic("a bad name")
   for _ in 0..2 {
-    _ = @house.join(lounge, Join { session: 9, room: "1" }, 9, @now)
+    _ = @house.join(index, Join { session: 9, room }, 9, @now)
   }
 
-  edit room = @rooms[lounge]
-  room.player = Player.new(Welcome { session: 9, rate: @program.rate })
-  room.recent_packets.clear()
-  room.position = none
+  for flight in replace(edit @in_flight, Heap()).unordered() {
+    if flight.room != index { @in_flight.push(flight, is_sooner) }
+  }
+
+  @rooms[index].player = Player.new(Welcome { session: 9, rate: @program.rate })
+  @rooms[index].recent_packets.clear()
+}
+
+fn Evening.rejoin_lounge(edit self) {
+  @rejoin(lounge)
+  @rooms[lounge].position = none
 }
 
 test "a speaker that stalls for 300 ms is started again, where the music has got to" {

@@ -1,9 +1,13 @@
 // Plays music through networks that lose packets, and counts those that each room misses.
+import random { Rng }
+import /share/sound { SampleRate }
+import /share/wire { FromServer, Packet, packet_size }
 import ./evening { Evening, Network, quiet_network }
 import ./link { Link, Slowdown }
+import ./recordings { numbered_samples }
 
-fn on_link(take link: Link, rooms: Size, network: Network) -> Evening {
-  var evening = Evening.new(48_000, 1h, List.filled_by(rooms, i => [50, -80][i % 2]), network)
+fn on_link(take link: Link, rooms: Size, network: Network, rate: SampleRate = 48_000) -> Evening {
+  var evening = Evening.new(rate, 1h, List.filled_by(rooms, i => [50, -80][i % 2]), network)
   evening.link = link
   evening
 }
@@ -46,4 +50,49 @@ test "the music comes back after five seconds of a link that's too slow for it" 
   var evening = on_link(link, 2, each(quiet_network, Network { jitter: 5ms, loss: 0.05 }))
   play_until(edit evening, 2m)
   expect_whole_since(edit evening, 40s)
+}
+
+// In bits a second, for one room.
+fn music_needs(rate: SampleRate) -> Int {
+  packet = Packet { number: 0, play_at: 0, samples: numbered_samples(0, packet_size) }
+  8 * FromServer.audio(0, packet).encode().size * rate / packet_size
+}
+
+// Returns either end of the range as often as all that's between them.
+fn draw(edit rng: Rng, low: Int, high: Int) -> Int {
+  [low, high, low + rng.below(high - low)][rng.below(3)]
+}
+
+test "five seconds after any link has a quarter to spare again, every room is whole for good" {
+  set_time_limit(600s)
+  var rng = random.new(u64(each(0..300)))
+  rooms = draw(edit rng, 1, 6)
+  rate: SampleRate = [8000, 16_000, 44_100, 48_000, 192_000][rng.below(5)]
+  speed = rooms * music_needs(rate) * draw(edit rng, 125, 200) / 100
+
+  // A queue has to hold what's sent in one tick, which is a whole packet for each room or more.
+  queue_bytes = max(speed / 8 * draw(edit rng, 20, 500) / 1000, 2200 * rooms)
+  from = 5s + 10ms * rng.below(1500)
+  until = from + 10ms * [draw(edit rng, 10, 250), draw(edit rng, 250, 800)][rng.below(2)]
+  slow_speed = rooms * music_needs(rate) * draw(edit rng, 40, 120) / 100
+  var evening = if rng.below(2) == 0 {
+    network = Network { ..quiet_network, outage: (from, until) }
+    on_link(Link.new(speed, queue_bytes), rooms, network, rate)
+  } else {
+    link = Link.new(speed, queue_bytes, Slowdown { from, until, bits_per_second: slow_speed })
+    on_link(link, rooms, quiet_network, rate)
+  }
+
+  // A speaker that has lost its room tries for it again four times a second.
+  while evening.now < until + 5s {
+    play_until(edit evening, min(evening.now + 250ms, until + 5s))
+    if evening.network.outage.0 <= evening.now < evening.network.outage.1 { continue }
+    for i, room in evening.house.status(evening.now).rooms {
+      if room.activity is :no_speaker { evening.rejoin(i) }
+    }
+  }
+
+  silences = evening.rooms.map(room => room.silences)
+  play_until(edit evening, until + 30s)
+  expect evening.rooms.map(room => room.silences) == silences
 }
