@@ -34,6 +34,7 @@ pub data Room {
   mishaps: List<(Duration, Mishap)> = [],  // each with the time when it happens
   network: Network? = none,  // if it isn't the evening's
   queue: Queue? = none,
+  cut_off: (Duration, Duration) = (0s, 0s),  // All that's sent to it between these times is lost.
   step: Int = 1,  // It rounds its count down to a multiple of this.
   next_report_short_by: Duration = 0s,
   recent_packets: Map<Int, Packet> = Map(),
@@ -137,6 +138,8 @@ pub fn Evening.new(
 fn Evening.post(edit self, sent: Duration, room: Size, datagram: Datagram) {
   network = @rooms[room].network else @network
   if network.outage.0 <= sent < network.outage.1 { return }
+  (cut_from, cut_until) = @rooms[room].cut_off
+  if datagram is :to_speaker(_) and cut_from <= sent < cut_until { return }
   var delay = network.delay
   if edit @link is some(link) and datagram is :to_speaker(message) {
     delay += link.carry(sent, message.encode().size) else return

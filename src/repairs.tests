@@ -2,7 +2,7 @@
 import random { Rng }
 import /share/sound { SampleRate }
 import /share/wire { FromServer, Packet, packet_size }
-import ./evening { Evening, Network, quiet_network }
+import ./evening { Evening, Network, Queue, quiet_network }
 import ./link { Link, Slowdown }
 import ./recordings { numbered_samples }
 
@@ -95,4 +95,35 @@ test "five seconds after any link has a quarter to spare again, every room is wh
   silences = evening.rooms.map(room => room.silences)
   play_until(edit evening, until + 30s)
   expect evening.rooms.map(room => room.silences) == silences
+}
+
+const lounge = 1
+
+// From 20 seconds in, the lounge's network is slower. Later, what's sent for a while is lost.
+fn behind_a_queue(
+  rate: SampleRate,
+  out: Duration,
+  back: Duration,
+  from: Duration,
+  until: Duration,
+) -> Evening {
+  var evening = Evening.new(rate, 1h, [50, -80], quiet_network)
+  evening.rooms[lounge].queue = Queue { from: 20s, until: forever, out, back }
+  evening.rooms[lounge].cut_off = (from, until)
+  play_until(edit evening, until + 5s)
+  evening
+}
+
+test "behind a queue, most of half a second of lost packets is resent in time" {
+  set_time_limit(120s)
+  (rate, out, back, most_missed) = each(
+    (48_000, 250ms, 0s, 25),
+    (48_000, 200ms, 0s, 5),
+    (192_000, 200ms, 0s, 20),
+    (48_000, 0s, 250ms, 0),
+  )
+  from = 30s + 10ms * each(0..10)
+  var evening = behind_a_queue(rate, out, back, from, from + 500ms)
+  expect evening.rooms.sum(room => room.missed_since(0s)) <= most_missed
+  expect_whole_since(edit evening, from + 1.5s)
 }
