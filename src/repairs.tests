@@ -127,3 +127,17 @@ test "behind a queue, most of half a second of lost packets is resent in time" {
   expect evening.rooms.sum(room => room.missed_since(0s)) <= most_missed
   expect_whole_since(edit evening, from + 1.5s)
 }
+
+test "whatever the queues, a lost packet is played if its report leaves time for one more trip" {
+  set_time_limit(300s)
+  var rng = random.new(u64(each(0..100)))
+  rate: SampleRate = [8000, 44_100, 96_000, 192_000][rng.below(4)]
+  (out, back) = (1ms * draw(edit rng, 0, 250), 1ms * draw(edit rng, 0, 250))
+  from = 22s + 10ms * rng.below(100)
+  until = from + 10ms * draw(edit rng, 1, 200)
+  var evening = behind_a_queue(rate, out, back, from, until)
+
+  // The next ask is sent within 100 ms, and its answer waits for a tick.
+  reported = until + 100ms + out + back + 10ms
+  expect_whole_since(edit evening, reported + out + 5ms)
+}
