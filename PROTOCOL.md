@@ -32,16 +32,17 @@ its *count* is the number of samples that it has played, silence included. The c
 anywhere, but has to stay below 2^48, and other numbers apart from the session below 2^56.
 
 Ten times a second the server sends an `ask`. The speaker answers at once, with its count, and
-with the lowest packet numbers that it lacks from the first packet up to, but not including, the end.
+with the lowest packet numbers that it lacks from the first packet up to, but not including, the end. That
+range leaves out the packets that are due too soon to be repaired.
 
 The count in a report is either exact, or rounded down so that it moves in equal steps of up to 25 ms,
 such as a whole buffer. The server finds the step by itself. Packets are still played at their exact counts.
 
 After three seconds of answers the server knows the speaker's clock, and can start sending `audio`.
 Packets are numbered from 0, and all but the last have 256 samples. Each is sent about a second before
-it's due, and again whenever it's reported missing, until it's due. The speaker plays it when its
-count reaches the one in the packet, and plays silence where it has no packet. Packets go on
-through a pause, and already have any fade, volume or delay in them.
+it's due, and again when it's reported missing, while it could still arrive in time. The speaker plays
+it when its count reaches the one in the packet, and plays silence where it has no packet. Packets go
+on through a pause, and already have any fade, volume or delay in them.
 
 ## Leaving
 The server sends `bye` when the music is over, when it shuts down, when it has had no answer for

@@ -271,8 +271,9 @@ up: that an accepted command reaches the mixer, and that each room is fed from i
 - Within a session, every packet under one number has the same samples and the same count to play at,
   the first time and any later time. Turning it into bytes isn't proved.
 - Of the packets that are waiting to be resent, none that's still in time is passed over when a tick's
-  packets are chosen. One waits only behind a full share of others that are due no later. Handing on a
-  report's list of missing packets, and working out which are in time, aren't proved.
+  packets are chosen, and none that's too late is chosen. One waits only behind a full share of others that are
+  due no later. Handing on a report's list of missing packets, and working out which would arrive in time, aren't
+  proved.
 
 **The rooms**
 - A caller gets a room only by echoing a random session that was offered to its own address, and told to
@@ -322,7 +323,8 @@ up: that an accepted command reaches the mixer, and that each room is fed from i
   in time with clocks within 200 ppm, on a quiet network or the bad one. In forty runs of random commands, a
   room whose delay keeps changing hears the same music, and the other room's packets are as they'd have been.
 - That packets go out on time, and that lost ones are repaired before they're due, at sample rates
-  from 8,000 to 192,000.
+  from 8,000 to 192,000. After 100 bursts of loss behind queues of up to 250 ms each way, a room misses only what's
+  due before a report and one resend could get through.
 - That a reply to a join is smaller than the join, and that an offer which isn't taken up soon lapses.
 - Reading WAV files, the messages' bytes, the options and the printed reports.
 

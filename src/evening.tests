@@ -35,11 +35,11 @@ pub data Room {
   network: Network? = none,  // if it isn't the evening's
   queue: Queue? = none,
   cut_off: (Duration, Duration) = (0s, 0s),  // All that's sent to it between these times is lost.
-  step: Int = 1,  // It rounds its count down to a multiple of this.
+  step: Int = 1,                             // It rounds its count down to a multiple of this.
   next_report_short_by: Duration = 0s,
   recent_packets: Map<Int, Packet> = Map(),
   awaited: Set<Size> = Set(),  // the `play_at` of each packet that hasn't arrived in time so far
-  position: Int? = none,  // of the last sample that was heard
+  position: Int? = none,       // of the last sample that was heard
   heard: Int = 0,
   silences: Int = 0,
   inserted: Int = 0,
@@ -478,9 +478,7 @@ test "a jump that's only just over 50 ms still starts a new stream" {
 // The room's speaker starts again, and ignores whatever was on its way.
 pub fn Evening.rejoin(edit self, index: Size) {
   room = RoomName.of("{index}") else panic("a bad name")
-  for _ in 0..2 {
-    _ = @house.join(index, Join { session: 9, room }, 9, @now)
-  }
+  for _ in 0..2 { _ = @house.join(index, Join { session: 9, room }, 9, @now) }
 
   for flight in replace(edit @in_flight, Heap()).unordered() {
     if flight.room != index { @in_flight.push(flight, is_sooner) }

@@ -32,6 +32,7 @@ pub type Feed {
   pub readonly tape: Tape,
   block_ends: Deque<Mark> = Deque(),  // those that aren't yet due
   pacer: Pacer,
+  way_out: Duration = 0s,  // how long a packet takes to reach the speaker
   pub readonly resent: Size = 0,
 }
   // What the packets really hold is the source samples used, plus inserted, minus dropped.
@@ -195,10 +196,20 @@ fn Feed.first_packet_at(self, time: Duration) -> Size {
   max(max(in_stream, 0).ceil_div(packet_size), @tape.first_kept)
 }
 
-// Returns the packets that have been sent and aren't yet due, as a first and an end.
-pub fn Feed.in_flight(self, now: Duration) -> (Size, Size) { (@first_packet_at(now), @pacer.next) }
+// Returns the packets that have been sent and could still be repaired then, as a first and an end.
+pub fn Feed.repairable_at(self, time: Duration) -> (Size, Size) {
+  (@first_repair_at(time), @pacer.next)
+}
 
-pub fn Feed.note_missing(edit self, missing: [Size]) { @pacer.note_missing(missing) }
+// Returns the first packet that would arrive in time if it were sent then.
+fn Feed.first_repair_at(self, time: Duration) -> Size {
+  max(@first_packet_at(time), @first_packet_at(time + @way_out))
+}
+
+pub fn Feed.note_missing(edit self, missing: [Size], way_out: Duration) {
+  @pacer.note_missing(missing)
+  @way_out = way_out
+}
 
 // Returns the packets to send. `read` takes a position and a count, and returns that much music, or
 // all that's left.
@@ -216,7 +227,7 @@ pub fn Feed.tick<E>(
   // A repair that's still in time is among them, unless it's left waiting for the next tick.
   claim if succeeds {
     every number in old @pacer.repairs {
-      if number >= @first_packet_at(now) {
+      if number >= @first_repair_at(now) {
         result.any(packet => packet.number == number) or @pacer.repairs.has(number)
       }
     }
@@ -282,7 +293,7 @@ pub fn Feed.tick<E>(
   sent_before = @pacer.next
   first = @first_packet_at(now)
   end = min(@first_packet_at(now + lead), @tape.packet_count())
-  numbers = @pacer.release(first, end)
+  numbers = @pacer.release(first, @first_repair_at(now), end)
   @resent += numbers.count(number => number < sent_before)
   numbers.map(number => @tape.packet(number))
 }

@@ -28,16 +28,20 @@ pub fn Pacer.note_missing(edit self, missing: [Size]) {
 }
 
 // Returns the packets to send now. Those before `first` are too late to be played, and those from
-// `end` on are too early.
-pub fn Pacer.release(edit self, first: Size, end: Size) -> List<Size> {
+// `end` on are too early. A repair before `first_repair` would arrive too late.
+pub fn Pacer.release(edit self, first: Size, first_repair: Size, end: Size) -> List<Size> {
+  require first <= first_repair
   claim every number in result { first <= number < max(end, old @next) }
   claim result.size <= 6 * @packets_per_tick
 
   // A packet that could still be played is never passed over, whether it's new or lost.
   claim every number in max(first, old @next)..@next { result.has(number) }
   claim every number in old @repairs {
-    if number >= first { result.has(number) or @repairs.has(number) }
+    if number >= first_repair { result.has(number) or @repairs.has(number) }
   }
+
+  // A repair that would be late isn't sent, and so can't hold up another.
+  claim every number in result { number >= min(first_repair, old @next) }
 
   // Nor is it put off. A repair waits only behind a full share of repairs that are due no later,
   // and a new packet only behind a full share of new ones.
@@ -48,7 +52,7 @@ pub fn Pacer.release(edit self, first: Size, end: Size) -> List<Size> {
 
   claim @next >= min(end, max(first, old @next) + 4 * @packets_per_tick)
 
-  var numbers = @repairs.filter(number => number >= first)
+  var numbers = @repairs.filter(number => number >= first_repair)
   @repairs = numbers.split_off(min(repair_speed * @packets_per_tick, numbers.size))
 
   start = max(@next, first)
@@ -58,25 +62,32 @@ pub fn Pacer.release(edit self, first: Size, end: Size) -> List<Size> {
 
 test "each packet goes out once, and a backlog goes out gradually" {
   var pacer = Pacer.new(1)
-  expect pacer.release(0, 2) == [0, 1]
-  expect pacer.release(0, 2) == []
-  expect pacer.release(0, 8) == [2, 3, 4, 5]
-  expect pacer.release(7, 9) == [7, 8]
+  expect pacer.release(0, 0, 2) == [0, 1]
+  expect pacer.release(0, 0, 2) == []
+  expect pacer.release(0, 0, 8) == [2, 3, 4, 5]
+  expect pacer.release(7, 7, 9) == [7, 8]
 }
 
 test "the most urgent repairs go first, and they don't hold up new packets" {
   var pacer = Pacer.new(1)
-  for _ in 0..2 { _ = pacer.release(0, 8) }
+  for _ in 0..2 { _ = pacer.release(0, 0, 8) }
   pacer.note_missing([6, 0, 4, 2, 99])
-  expect pacer.release(1, 9) == [2, 4, 8]
-  expect pacer.release(1, 9) == [6]
-  expect pacer.release(1, 9) == []
+  expect pacer.release(1, 1, 9) == [2, 4, 8]
+  expect pacer.release(1, 1, 9) == [6]
+  expect pacer.release(1, 1, 9) == []
+}
+
+test "a repair that would be late gives up its turn" {
+  var pacer = Pacer.new(1)
+  for _ in 0..2 { _ = pacer.release(0, 0, 8) }
+  pacer.note_missing([1, 2, 3, 4])
+  expect pacer.release(1, 3, 9) == [3, 4, 8]
 }
 
 test "a packet that has turned up isn't sent again" {
   var pacer = Pacer.new(1)
-  _ = pacer.release(0, 4)
+  _ = pacer.release(0, 0, 4)
   pacer.note_missing([1, 2])
   pacer.note_missing([2])
-  expect pacer.release(0, 4) == [2]
+  expect pacer.release(0, 0, 4) == [2]
 }

@@ -26,6 +26,7 @@ pub type Session {
   last_heard: Duration,
   next_ask: OpenAsk,
   open_asks: List<OpenAsk> = [],
+  round_trip: Duration = 0s,  // of the last ask that was answered
 
   // An ask covers only the packets sent before the previous one, since it might overtake the rest.
   sent_by_last_ask: Size = 0,
@@ -89,7 +90,9 @@ pub fn Session.ask(edit self, now: Duration) -> Ask? {
   @open_asks.push(OpenAsk { number, at: now })
   if @open_asks.size > max_open_asks { _ = @open_asks.remove(0) }
 
-  (first, sent) = @feed?.in_flight(now) else (0, 0)
+  // A report lists only so many packets, so it isn't asked about any that it would come too late
+  // to save.
+  (first, sent) = @feed?.repairable_at(now + @round_trip) else (0, 0)
   end = max(first, replace(edit @sent_by_last_ask, sent))
   Ask { session: @id, number, first, end }
 }
@@ -97,10 +100,16 @@ pub fn Session.ask(edit self, now: Duration) -> Ask? {
 // Ignores a report that wasn't asked for, or is a copy, or is older than one already heard.
 pub fn Session.hear(edit self, report: Report, now: Duration) {
   index = @open_asks.find_where(ask => ask.number == report.number) else return
-  @meter.add(Reading { asked_at: @open_asks[index].at, answered_at: now, played: report.played })
+  asked_at = @open_asks[index].at
+  @meter.add(Reading { asked_at, answered_at: now, played: report.played })
   @open_asks.remove_range(0, index + 1)
   @last_heard = now
-  if edit @feed is some(playing) { playing.note_missing(report.missing) }
+  @round_trip = now - asked_at
+  if edit @feed is some(playing) and @meter.estimate is some(estimate) {
+    // The count says when the ask arrived. A wild one can't put that outside the round trip.
+    way_out = estimate.time_until(report.played, asked_at).clamp(0s, @round_trip)
+    playing.note_missing(report.missing, way_out)
+  }
 }
 
 pub fn Session.is_ready(self) -> Bool { @meter.estimate is not none }
