@@ -17,8 +17,9 @@
 5. The rooms stay together for hours, and neither jitter nor one wild report pulls them apart. A network
    that gets slower doesn't pull apart rooms whose clocks are steady, or silence one, however long it lasts.
    README.md gives the limits.
-6. A lost packet is sent again while there's still time for it to arrive. A resend that can't arrive in time
-   never holds up one that can.
+6. A lost packet is sent again while there's still time for it to arrive, but resends never keep a link full:
+   once it has room for the music again, the music comes back and stays. README.md gives the limits. So a resend
+   may be held back while an earlier one is on its way, and one that would be late never holds up one that wouldn't.
 7. Music goes only to a speaker that asked for it, and no other sender can disturb its room.
 8. Once a room's drift is known, a hiccup never passes for drift, and never silences a room that's under
    50 ms off when the jump is believed. README.md gives the limits on what can be told from jitter or steps.

@@ -40,9 +40,10 @@ such as a whole buffer. The server finds the step by itself. Packets are still p
 
 After three seconds of answers the server knows the speaker's clock, and can start sending `audio`.
 Packets are numbered from 0, and all but the last have 256 samples. Each is sent about a second before
-it's due, and again when it's reported missing, while it could still arrive in time. The speaker plays
-it when its count reaches the one in the packet, and plays silence where it has no packet. Packets go
-on through a pause, and already have any fade, volume or delay in them.
+it's due, and again when it's reported missing, while it could still arrive in time. If it has been
+resent since that report's ask, it may wait for a later report. The speaker plays it when its count
+reaches the one in the packet, and plays silence where it has no packet. Packets go on through a
+pause, and already have any fade, volume or delay in them.
 
 ## Leaving
 The server sends `bye` when the music is over, when it shuts down, when it has had no answer for

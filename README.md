@@ -172,6 +172,18 @@ at once. The limits are:
   a queue of a second on the way to a speaker silences it. If the network suddenly gets three seconds
   slower, the speaker counts as silent.
 
+### A busy link
+Each room needs 1.6 Mbit/s at 48,000 samples a second, and more or less in proportion at other rates. **Give the
+link at least a quarter more than all the rooms need.** Whenever it can carry that again, after an outage or a slow
+spell, every room is whole within five seconds, and stays so. Its queue may hold up to half a second, and needs room
+for about 20 ms of the music, since packets go out in bursts.
+
+A resend that would arrive too late is left out. One that may still be on its way isn't repeated, unless resends come
+to under a sixth of the music. The limits are:
+- A link that also loses packets at random needs room for those resends too.
+- A speaker that has lost its room, by three seconds of silence, takes over four seconds to come back. If the link's
+  queue was full while it rejoined, it may have to start again once more when that clears, as above.
+
 ## Counts that move in steps
 A speaker may round its count down to a whole buffer. The server finds the step from its reports, so there's
 nothing to set. For steps of up to 25 ms on a quiet network, from two minutes after joining, the drift is
@@ -274,6 +286,9 @@ up: that an accepted command reaches the mixer, and that each room is fed from i
   packets are chosen, and none that's too late is chosen. One waits only behind a full share of others that are
   due no later. Handing on a report's list of missing packets, and working out which would arrive in time, aren't
   proved.
+- A packet that a report lists as missing is put among those, unless it's been resent since that report's ask. Then
+  it's repeated only out of a credit, which gains one for each new packet and loses six for each resend. That this
+  lets a busy link recover is only tested.
 
 **The rooms**
 - A caller gets a room only by echoing a random session that was offered to its own address, and told to
@@ -325,6 +340,8 @@ up: that an accepted command reaches the mixer, and that each room is fed from i
 - That packets go out on time, and that lost ones are repaired before they're due, at sample rates
   from 8,000 to 192,000. After 100 bursts of loss behind queues of up to 250 ms each way, a room misses only what's
   due before a report and one resend could get through.
+- That the music comes back as "A busy link" says. There are 300 simulated links, with one to six rooms, queues of 20
+  to 500 ms, and up to eight seconds of an outage, or of 40% to 120% of the speed that the music needs.
 - That a reply to a join is smaller than the join, and that an offer which isn't taken up soon lapses.
 - Reading WAV files, the messages' bytes, the options and the printed reports.
 

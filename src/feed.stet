@@ -206,8 +206,8 @@ fn Feed.first_repair_at(self, time: Duration) -> Size {
   max(@first_packet_at(time), @first_packet_at(time + @way_out))
 }
 
-pub fn Feed.note_missing(edit self, missing: [Size], way_out: Duration) {
-  @pacer.note_missing(missing)
+pub fn Feed.note_missing(edit self, missing: [Size], asked_at: Duration, way_out: Duration) {
+  @pacer.note_missing(missing, asked_at)
   @way_out = way_out
 }
 
@@ -293,7 +293,7 @@ pub fn Feed.tick<E>(
   sent_before = @pacer.next
   first = @first_packet_at(now)
   end = min(@first_packet_at(now + lead), @tape.packet_count())
-  numbers = @pacer.release(first, @first_repair_at(now), end)
+  numbers = @pacer.release(now, first, @first_repair_at(now), end)
   @resent += numbers.count(number => number < sent_before)
   numbers.map(number => @tape.packet(number))
 }

@@ -68,7 +68,7 @@ test "a lost packet is resent as it was, whatever has been learned since, until 
   }
 
   (first, end) = feed.repairable_at(23s)
-  feed.note_missing([first - 1, first, end - 1, end + 5], way_out: 0s)
+  feed.note_missing([first - 1, first, end - 1, end + 5], asked_at: 23s, way_out: 0s)
   resent =
     feed.tick(23s, clock(-250, at_zero: 9999), read_music).filter(packet => packet.number < end)
   expect resent == [sent[first], sent[end - 1]] and feed.resent == 2
@@ -111,7 +111,7 @@ test "a delayed speaker's lost packet is resent until its own time, and not just
     _ = feed.tick(25s + tick_length * tick, clock(0), read_music)
   }
 
-  feed.note_missing([0], way_out: 0s)
+  feed.note_missing([0], asked_at: 26s, way_out: 0s)
   expect feed.tick(26s, clock(0), read_music)[0]
     == Packet { number: 0, play_at: 26 * rate, samples: read_music(38_400, packet_size) }
 }

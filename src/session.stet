@@ -108,7 +108,7 @@ pub fn Session.hear(edit self, report: Report, now: Duration) {
   if edit @feed is some(playing) and @meter.estimate is some(estimate) {
     // The count says when the ask arrived. A wild one can't put that outside the round trip.
     way_out = estimate.time_until(report.played, asked_at).clamp(0s, @round_trip)
-    playing.note_missing(report.missing, way_out)
+    playing.note_missing(report.missing, asked_at, way_out)
   }
 }
 
