@@ -63,6 +63,9 @@ claim before volume.scaled(_, _, _) {
 // Nothing that's sent to the speakers' socket is a command.
 claim never uses Mixer.obey except [Server.answer_panel]
 
+// A print holds up every task until it's read. `write_stdout` holds up only its own.
+claim never uses Console except [cli.read, cli.report, io.write_stdout]
+
 // Plays recordings through one speaker in each room, and keeps the rooms together.
 data Options {
   listen: net.Address,           // where speakers send their datagrams
@@ -173,6 +176,9 @@ fn Server.print_status(self) {
 
 // Returns when the music is over, or the task is canceled.
 fn Server.run(edit self, report_every: Duration) {
+  // Whatever the speakers and the panel are waiting for, it isn't the reader of the reports.
+  claim never uses Console
+
   var next_report = report_every
   while not @house.is_over(@now()) and not tasks.is_canceled() {
     @send(@house.play(@now(), (start, count) => @music.read(start, count)))
