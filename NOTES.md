@@ -35,6 +35,7 @@
     and 10, a room is measured against its own delayed time.
 16. One room's delay changes nothing that another room hears.
 17. A change of delay loses and repeats no music, except by corrections, and never makes a speaker start again.
+18. Unread reports never disturb a room or a command.
 
 ## Other rules
 - A sample is one instant of sound. Both channels are inserted or dropped together, and mono plays
@@ -63,7 +64,8 @@
 - A file's header says where its sound ends. A file that goes on for more than 32 MB after that is
   refused, since the header is probably wrong. A size of 0xFFFFFFFF means the rest of the file.
 - A file that can't be played stops the server from starting, and one that can't be read later stops
-  it then. Both exit with 1, and a bad option with 2. SIGTERM says goodbye and exits with 0.
+  it then. Both exit with 1, and a bad option with 2. SIGTERM says goodbye and exits with 0, unless the last
+  report is lost.
 - A command acts on the music as it will be when it takes effect. So a `play` in the last second of an
   `only` starts the next file.
 - An `only` that's replaced before its file starts is forgotten. Once its file has started, it lasts until

@@ -51,6 +51,11 @@ The reported gap can be wrong by more than that:
 - now and then, by a millisecond or two, with heavy jitter while a speaker is new;
 - with some steps of over 25 ms (see "Counts that move in steps").
 
+The music and the commands never wait for a report to be read. **While nothing reads them, as with a full pipe or
+after Ctrl-S, reports are dropped,** apart from the newest. That doesn't change the exit status. But if the last report,
+at the end, can't be written within a second, the server gives up on it and exits with 101 in place of 0. If standard
+error is a stopped terminal too, its lines may be dropped, and the first can delay a reply by a quarter of a second.
+
 ## Running a service
 With `--control`, the server starts paused at the start of file 1, and returns there after the last file.
 **Anyone who can reach the control address has control,** so choose one that only the panel can reach.
@@ -300,6 +305,10 @@ up: that an accepted command reaches the mixer, and that each room is fed from i
   than 50 ms off.
 - These don't cover someone who can read the traffic and forge an address, or who floods the network.
   Speakers in other rooms do have a say in when the music starts.
+
+**The reports**
+- The loop that feeds the rooms and answers the panel never writes to standard output. That the task which does
+  can't hold it up is only tested, with a full pipe and a stopped terminal.
 
 ## What's only tested
 - That the rooms stay together on a bad network, which has 5 ms of jitter each way, 5% loss and 1% wild

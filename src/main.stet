@@ -2,6 +2,7 @@
 import cli
 import io
 import net
+import queue { Queue }
 import serving
 import tasks
 import /share/sound { silence }
@@ -11,6 +12,7 @@ import ./house { House, Letter, Notice, Program }
 import ./mixer { Mixer }
 import ./panel { Panel }
 import ./playlist { Playlist }
+import ./printer { Reports }
 import ./stream { AllowedRate }
 import ./volume
 
@@ -170,9 +172,7 @@ fn log_notice(notice: Notice) {
   }
 }
 
-fn Server.print_status(self) {
-  for line in @house.status(@now()).lines() { Console.print(line) }
-}
+fn Server.post_report(self) { printer.post(@house.status(@now()).lines()) }
 
 // Returns when the music is over, or the task is canceled.
 fn Server.run(edit self, report_every: Duration) {
@@ -185,7 +185,7 @@ fn Server.run(edit self, report_every: Duration) {
     @answer_panel()
     for notice in @house.take_notices() { log_notice(notice) }
     if @now() >= next_report {
-      @print_status()
+      @post_report()
       next_report = @now().round_down(report_every) + report_every
     }
 
@@ -203,7 +203,27 @@ fn Server.say_goodbye(edit self) {
   }
 }
 
-// The exit code is 2 for a bad option, and 1 for any other failure.
+// Runs until the music is over or a signal comes, and returns the exit code.
+fn Server.serve(edit self, report_every: Duration) -> u8 {
+  exit_code = tasks.cancel_when(
+    () => {
+      // A shutdown can interrupt a read, which isn't the file's fault.
+      @run(report_every) catch e {
+        if not tasks.is_canceled() { return io.report(1, "{e}") }
+      }
+
+      0
+    },
+    () => { _ = Signal.wait_for_term() },
+  )
+
+  @post_report()
+  @say_goodbye()
+  exit_code
+}
+
+// The exit code is 2 for a bad option, 101 if only the last report is lost, and 1 for any other
+// failure.
 fn main() -> u8 {
   options = cli.read<Options>("nodrift") catch e { return cli.report(e) }
   music = playlist.open(options.files.map(file => file.path()))
@@ -214,21 +234,12 @@ fn main() -> u8 {
   _serving = serving.begin()
   socket = net.listen_udp(options.listen.host, options.listen.port)
   control_socket = options.control.map(address => net.listen_udp(address.host, address.port))
-  Console.line("listening on {options.listen}")
   var server = Server { socket, control_socket, music, house, started: Clock.monotonic() }
-  exit_code = tasks.cancel_when(
-    () => {
-      // A shutdown can interrupt a read, which isn't the file's fault.
-      server.run(options.report_every) catch e {
-        if not tasks.is_canceled() { return io.report(1, "{e}") }
-      }
-
-      0
-    },
-    () => { _ = Signal.wait_for_term() },
-  )
-
-  server.print_status()
-  server.say_goodbye()
-  exit_code
+  with Reports = Queue<Text>.new(1) {
+    (exit_code, was_printed) = printer.print_during(
+      "listening on {options.listen}",
+      () => server.serve(options.report_every),
+    )
+    if exit_code == 0 and not was_printed { 101 } else { exit_code }
+  }
 }

@@ -180,6 +180,7 @@ test "the rooms are reported every ten seconds, and at the end" {
     wait(12s)
     _ = start_speaker("--room lounge --drift-ppm -250")
     samples = played_by(start_speaker("--room chapel --drift-ppm 250")).size
+    expect server.wait_for_exit(1s) == 0
     lines = copy server.stdout().lines()[1..]
     expect lines[..3] == ["waiting for speakers", "  chapel: no speaker", "  lounge: no speaker"]
     expect lines.size == 12 and lines[9].starts_with("0:00:20 the rooms are 1.0")
@@ -189,6 +190,18 @@ test "the rooms are reported every ten seconds, and at the end" {
     expect lines[10].contains(
       "{samples} samples = {music_length} used + {inserted} inserted - 0 dropped"
     )
+  })
+}
+
+test "the music goes on when the reports' reader has gone, and the exit code then says so" {
+  with_server(() => {
+    kill()
+    server = start_command("--report-every 1s {server_arguments}")
+    wait(2s)
+    server.close_output()
+    _ = start_speaker("--room lounge")
+    expect played_by(start_speaker("--room chapel")).size == music_length
+    expect server.wait_for_exit(1s) == 101
   })
 }
 
