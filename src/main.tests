@@ -345,3 +345,100 @@ test "a delayed speaker plays all of the music, and its line of the report gives
     }
   })
 }
+
+const full_rate = 48_000
+
+// Three files of 6, 10 and 10 seconds, whose samples are numbered from the start of the first.
+fn with_three_files(options: Str, scene: fn()) {
+  scenarios.run(
+    main,
+    settings: "{options} --listen 127.0.0.1:8090 --room chapel --room lounge 1.wav 2.wav 3.wav".words()
+      .list(),
+    files: [
+      ("1.wav", wav_file(full_rate, numbered_samples(0, 6 * full_rate))),
+      ("2.wav", wav_file(full_rate, numbered_samples(6 * full_rate, 10 * full_rate))),
+      ("3.wav", wav_file(full_rate, numbered_samples(16 * full_rate, 10 * full_rate))),
+    ],
+    other_programs: _ => speaker.main(),
+    scene,
+  )
+}
+
+const new_recording = 100 * full_rate  // the number of its first sample
+
+fn copy_over_file_2(seconds: Size, file_rate: u32 = full_rate, first: Int = new_recording) {
+  bytes = wav_file(file_rate, numbered_samples(first, seconds * file_rate))
+  main_host().edit_disk(disk => { disk.files["2.wav"] = bytes })
+}
+
+fn start_speakers() -> List<HostProcess> {
+  ["chapel", "lounge"].map(room => start_speaker("--room {room}"))
+}
+
+// Stops a speaker, and returns what it played, apart from any silence at the start and the end.
+fn sound_from(process: HostProcess) -> List<sound.Sample> {
+  process.signal(:kill)
+  samples = sound.from_stereo_pcm(process.stdout_bytes())
+  first = samples.find_where(sample => sample != sound.silence) else return []
+  last = samples.find_last_where(sample => sample != sound.silence) else panic("there's a first")
+  samples[first..last + 1]
+}
+
+test "with --control, a changed file is refused, and is silence for its old length" {
+  set_time_limit(120s)
+  (seconds, file_rate) = each((4, u32(full_rate)), (14, u32(full_rate)), (12, u32(44_100)))
+  with_three_files("--control 127.0.0.1:8091", () => {
+    since = checkpoint()
+    speakers = start_speakers()
+    wait(5s)
+    copy_over_file_2(seconds, file_rate)
+    expect press("play 2").starts_with("error: ") and press("only 2").starts_with("error: ")
+    wait(2s)
+    expect press("status") == "paused 1 0:00:00\n" and press("play") == "ok\n"
+    wait(29s)
+    expect since.log_lines().count(line => line.contains("2.wav")) == 1
+    expect since.exit_codes() == []
+    for process in speakers {
+      expect sound_from(process)
+        == numbered_samples(0, 6 * full_rate)
+          + List.filled(10 * full_rate, sound.silence)
+          + numbered_samples(16 * full_rate, 10 * full_rate)
+    }
+  })
+}
+
+test "a file is played again once it has its old format and length, whatever its sound" {
+  set_time_limit(120s)
+  first = each(6 * full_rate, new_recording)
+  with_three_files("--control 127.0.0.1:8091", () => {
+    speakers = start_speakers()
+    wait(5s)
+    copy_over_file_2(4)
+    expect press("play 2").starts_with("error: ")
+    copy_over_file_2(10, first: first)
+    expect press("play 2") == "ok\n"
+    wait(23s)
+    for process in speakers {
+      expect sound_from(process)
+        == numbered_samples(first, 10 * full_rate)
+          + numbered_samples(16 * full_rate, 10 * full_rate)
+    }
+  })
+}
+
+test "without --control, a changed file ends the server when the music comes to it" {
+  with_three_files("", () => {
+    since = checkpoint()
+    speakers = start_speakers()
+    wait(4.5s)
+    copy_over_file_2(14)
+    wait(4s)
+    expect since.exit_codes() == []
+    wait(3s)
+    expect since.exit_codes() == [1] and since.was_logged("2.wav")
+    for process in speakers {
+      heard = sound_from(process)
+      expect heard.size > 4 * full_rate and heard == numbered_samples(0, heard.size)
+    }
+  })
+}
