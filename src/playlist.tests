@@ -1,3 +1,5 @@
+import io
+import random { Rng }
 import system { FakeDisk }
 import ./recordings { chunk, format_fields, numbered_samples, riff, wav_file }
 
@@ -69,4 +71,86 @@ test "a damaged header is refused, or else all of its sound can be read" (at: u8
   bytes[Int(at) % 44] = byte
   playlist = open_file(bytes) catch Unplayable(_) { return }
   expect playlist.read(0, 99).size == playlist.length()
+}
+
+// A WAV file, by its parts. Every byte of its sound is `level`.
+data Layout {
+  rate: u32,
+  channels: u16,
+  bits: u16,
+  tag_before: Size,  // the size of a chunk before the sound
+  sound_size: Size,
+  is_size_stated: Bool,
+  extra: Int,  // how many bytes come after the sound, or are missing from its end
+  level: u8,
+}
+
+fn Layout.bytes(self) -> List<u8> {
+  format = chunk("fmt ", format_fields(@rate, @channels, @bits))
+  size: u32 = if @is_size_stated { u32(@sound_size) } else { 0xFFFF_FFFF }
+  tag = chunk("LIST", List.filled(@tag_before, @level))
+  riff(concat([tag, format, "data", size.le_bytes(), List.filled(@sound_size + @extra, @level)]))
+}
+
+fn Layout.length(self) -> Int {
+  (if @is_size_stated { @sound_size } else { @sound_size + @extra }) / (2 * Int(@channels))
+}
+
+// The ticket's rule.
+fn Layout.is_changed_from(self, was: Layout) -> Bool {
+  (@rate, @channels, @bits) != (was.rate, was.channels, was.bits)
+    or @tag_before != was.tag_before
+    or @length() != was.length()
+    or (@is_size_stated and @extra < 0)
+}
+
+// Returns a layout that's often like this one, with another sound.
+fn Layout.varied(self, edit rng: Rng) -> Layout {
+  var layout = Layout { ..self, level: @level + 1 }
+  for _ in 0..rng.below(3) {
+    match rng.below(7) {
+      0 => layout.rate = u32([8000, 44_100][rng.below(2)])
+      1 => layout.channels = u16([1, 2][rng.below(2)])
+      2 => layout.bits = u16([16, 24][rng.below(2)])
+      3 => layout.tag_before = 4 * rng.below(3)
+      4 => layout.sound_size = 4 * (2 + rng.below(3))
+      5 => layout.is_size_stated = not layout.is_size_stated
+      else => layout.extra = 4 * (rng.below(3) - 1)
+    }
+  }
+
+  layout
+}
+
+const plain = Layout {
+  rate: 8000,
+  channels: 2,
+  bits: 16,
+  tag_before: 4,
+  sound_size: 12,
+  is_size_stated: true,
+  extra: 0,
+  level: 1,
+}
+
+test "whatever is copied over a file, it's read if it hasn't changed, and no part of it if it has" {
+  var rng = random.new(u64(each(0..1000)))
+  was = plain.varied(edit rng)
+  var playlist = open_file(was.bytes()) catch Unplayable(_) { return }
+  now = was.varied(edit rng)
+  Fs.files["a.wav"] = now.bytes()
+  place = rng.below(was.length())
+  if now.is_changed_from(was) {
+    expect playlist.read(place, 1) fails Unplayable(_)
+  } else {
+    level = 0x101 * i16(now.level)
+    expect playlist.read(place, 1) == [Sample { left: level, right: level }]
+  }
+}
+
+test "a file that's renamed over a listed one is ignored" {
+  var playlist = open_file(wav_file(8000, numbered_samples(0, 5)))
+  Fs.files["b.wav"] = wav_file(44_100, numbered_samples(9, 2))
+  io.rename("b.wav", "a.wav")
+  expect playlist.read(0, 9) == numbered_samples(0, 5)
 }
