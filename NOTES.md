@@ -36,6 +36,7 @@
 16. One room's delay changes nothing that another room hears.
 17. A change of delay loses and repeats no music, except by corrections, and never makes a speaker start again.
 18. Unread reports never disturb a room or a command.
+19. No room hears a file while it counts as changed. README.md says when that is.
 
 ## Other rules
 - A sample is one instant of sound. Both channels are inserted or dropped together, and mono plays
@@ -66,6 +67,9 @@
 - A file that can't be played stops the server from starting, and one that can't be read later stops
   it then. Both exit with 1, and a bad option with 2. SIGTERM says goodbye and exits with 0, unless the last
   report is lost.
+- A changed file is named once, and again only if it has been played in between. It's noticed as it's read, about a
+  second before it would be heard, and so not while there are no speakers.
+- `play N` and `only N` also get an error if that file can't be read, and even in a double press.
 - A command acts on the music as it will be when it takes effect. So a `play` in the last second of an
   `only` starts the next file.
 - An `only` that's replaced before its file starts is forgotten. Once its file has started, it lasts until

@@ -20,6 +20,15 @@ into several files, which play without a gap. A file with over 32 MB after its s
 server exits when the last one ends, unless it has `--control`. Use a network that you trust, since there
 are no passwords, and nothing is encrypted.
 
+**A new recording needs a restart.** A file that's renamed over a listed one is ignored. One that's copied over it
+counts as *changed* while its format, or the place or length of its sound, isn't what it was when the server started,
+or it's too short to hold that sound. A changed file is never played:
+- With `--control`, `play N` and `only N` for it get an error. If the music comes to it anyway, or it changes while
+  playing, the rooms hear silence in its place, for its old length. The server names it once on standard error.
+- Without `--control`, the server names it and exits with 1 when the music comes to it.
+
+A copy with just the same format, place and length is played, but it counts as changed until the copying is done.
+
 | Option | Default | Meaning |
 |-|-|-|
 | `--control HOST:PORT` | none | A second UDP address, for a wall panel (see "Running a service") |
@@ -352,6 +361,7 @@ up: that an accepted command reaches the mixer, and that each room is fed from i
 - That the music comes back as "A busy link" says. There are 300 simulated links, with one to six rooms, queues of 20
   to 500 ms, and up to eight seconds of an outage, or of 40% to 120% of the speed that the music needs.
 - That a reply to a join is smaller than the join, and that an offer which isn't taken up soon lapses.
+- That a changed file is never played, in a thousand pairs of small files and in the whole server.
 - Reading WAV files, the messages' bytes, the options and the printed reports.
 
 The server isn't proved never to panic. Arithmetic and indexes that the compiler can't show to be safe

@@ -11,7 +11,7 @@ import ./feed { tick_length }
 import ./house { House, Letter, Notice, Program }
 import ./mixer { Mixer }
 import ./panel { Panel }
-import ./playlist { Playlist }
+import ./playlist { IfChanged, Playlist }
 import ./printer { Reports }
 import ./stream { AllowedRate }
 import ./volume
@@ -155,7 +155,10 @@ fn Server.answer_panel(edit self) {
   for _ in 0..commands_per_tick {
     var bytes = List<u8>()
     match Udp.receive_now(socket, edit bytes, largest_datagram) {
-      :ok(_, sender) => _ = Udp.reply(socket, sender, @panel.answer(edit @house, bytes, now))
+      :ok(_, sender) => {
+        line = @panel.answer(edit @house, bytes, now, file => @music.is_spoiled(file))
+        _ = Udp.reply(socket, sender, line)
+      }
       :refused => {}
       :empty => return
       :closed => fail SocketFailed {}
@@ -226,7 +229,8 @@ fn Server.serve(edit self, report_every: Duration) -> u8 {
 // failure.
 fn main() -> u8 {
   options = cli.read<Options>("nodrift") catch e { return cli.report(e) }
-  music = playlist.open(options.files.map(file => file.path()))
+  if_changed: IfChanged = if options.control is none { :refuse } else { :give_silence }
+  music = playlist.open(options.files.map(file => file.path()), if_changed)
   program = Program { rate: music.rate, length: music.length(), allowed_rate: options.max_ppm }
   mixer = options.control.map(_ => Mixer.new(music.rate, music.file_lengths(), options.rooms))
   house = House.new<net.Peer>(options.rooms, program, mixer)

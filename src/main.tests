@@ -240,7 +240,7 @@ test "a recording that's cut short while it plays ends the server, with the reas
     wait(5s)
     main_host().edit_disk(disk => { disk.files["b.wav"] = [] })
     wait(1s)
-    expect since.exit_codes() == [1] and since.was_logged("it ends too soon")
+    expect since.exit_codes() == [1] and since.was_logged("it has changed")
   })
 }
 

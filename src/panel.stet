@@ -15,6 +15,7 @@ table Refusal   | reason: Literal {
   bad_volume    | "a volume is a whole number from 0 to 100"
   bad_delay     | "a delay is a whole number from 0 to 200"
   no_such_file  | "there's no such file"
+  spoiled_file  | "that file has changed, or can't be read"
   no_such_room  | "there's no such room"
 }
 
@@ -24,14 +25,18 @@ pub type Panel { last_accepted: Press? = none }
 
 pub fn Panel.new() -> Panel { Panel {} }
 
-// The house has to have a mixer.
+// The house has to have a mixer. `is_spoiled` says whether the file with a number can't be played.
 pub fn Panel.answer<Address: Plain>(
   edit self,
   edit house: House<Address>,
   datagram: [u8],
   now: Duration,
+  is_spoiled: fn(Size) -> Bool,
 ) -> Text {
-  line = @carry_out(edit house, datagram, now) catch refusal { "error: {refusal.reason}" }
+  line = @carry_out(edit house, datagram, now, is_spoiled) catch refusal {
+    "error: {refusal.reason}"
+  }
+
   "{line}\n"
 }
 
@@ -40,11 +45,13 @@ fn Panel.carry_out<Address: Plain>(
   edit house: House<Address>,
   datagram: [u8],
   now: Duration,
+  is_spoiled: fn(Size) -> Bool,
 ) -> Text fails Refusal {
   claim if fails { identical(self, old self) and identical(house, old house) }
 
   :command(command) = parse(datagram)
     else return status.progress_line(house.progress(now) else panic("the house has no mixer"))
+  if command is :play_from(file) | :only(file) and is_spoiled(file) { fail :spoiled_file }
   if @last_accepted is some(last) and last.command == command and now - last.at <= double_press {
     return "ok"
   }

@@ -24,16 +24,16 @@ test "each command is read, with or without a newline" {
   expect parse(datagram) == request
 
   var panel = Panel.new(), house = new_house()
-  expect panel.answer(edit house, datagram, 0s)
+  expect panel.answer(edit house, datagram, 0s, _ => false)
     == if text == "status" { "paused 1 0:00:00\n" } else { "ok\n" }
 }
 
 fn expect_errors(reason: Str, texts: [Str]) {
   var panel = Panel.new(), house = new_house()
-  _ = panel.answer(edit house, "play 2", 0s)
+  _ = panel.answer(edit house, "play 2", 0s, _ => false)
   (panel_before, mixer_before) = (copy panel, copy house.mixer)
   for text in texts {
-    expect panel.answer(edit house, text, 1s) == "error: {reason}\n"
+    expect panel.answer(edit house, text, 1s, _ => false) == "error: {reason}\n"
   }
 
   expect panel == panel_before and house.mixer == mixer_before
@@ -64,13 +64,24 @@ test "an error gives its reason, and changes nothing" {
   expect_errors("there's no such room", ["delay 30", "delay 30 attic"])
 }
 
+test "a file that has changed is refused, even in a double press, and nothing else is" {
+  var panel = Panel.new(), house = new_house()
+  text = each("play 2", "only 2")
+  _ = panel.answer(edit house, text, 0s, _ => false)
+  (panel_before, mixer_before) = (copy panel, copy house.mixer)
+  expect panel.answer(edit house, text, each(1s, 9s), file => file == 2)
+    == "error: that file has changed, or can't be read\n"
+  expect panel == panel_before and house.mixer == mixer_before
+  expect panel.answer(edit house, each("play", "play 1", "only 3"), 9s, file => file == 2) == "ok\n"
+}
+
 test "any datagram gets one line back" (start: u8, rest: List<u8>) {
   var panel = Panel.new(), house = new_house()
   datagram = concat([
     ["", "play ", "only ", "volume ", "volume 40 ", "delay ", "delay 30 "][start % 7],
     rest,
   ])
-  reply = panel.answer(edit house, datagram, 0s)
+  reply = panel.answer(edit house, datagram, 0s, _ => false)
   expect reply.ends_with("\n") and reply.count("\n") == 1 and reply.size <= 50
 }
 
@@ -78,7 +89,7 @@ test "any datagram gets one line back" (start: u8, rest: List<u8>) {
 fn obeyed(presses: [(Duration, Str)]) -> List<Duration> {
   var panel = Panel.new(), house = new_house(), times = List<Duration>()
   for (now, text) in presses {
-    _ = panel.answer(edit house, text, now)
+    _ = panel.answer(edit house, text, now, _ => false)
     if panel.last_accepted?.at == now { times.push(now) }
   }
 
@@ -96,7 +107,7 @@ test "a command that repeats the last accepted one within two seconds does nothi
 test "a delay replaces the room's last one, and is reported though it has no speaker" {
   var panel = Panel.new(), house = new_house()
   for now in [0s, 5s] {
-    expect panel.answer(edit house, "delay 30 family room", now) == "ok\n"
+    expect panel.answer(edit house, "delay 30 family room", now, _ => false) == "ok\n"
   }
 
   expect house.status(5s).lines()[1..3]

@@ -1,11 +1,20 @@
 // Several recordings, which are played one after another as if they were one.
-import /share/sound { Sample, SampleRate }
+import io
+import /share/sound { Sample, SampleRate, silence }
 import ./wav { Recording, Unplayable }
 
-pub type Playlist { recordings: List<Recording>, pub readonly rate: SampleRate }
+// What a read does when it comes to a file that has changed.
+pub type IfChanged = refuse | give_silence
+
+pub type Playlist {
+  recordings: List<Recording>,
+  pub readonly rate: SampleRate,
+  if_changed: IfChanged,
+  silenced: Set<Text> = Set(),  // the names of those that have been logged as changed
+}
 
 // Opens every file now, so that a bad one is found before the music starts.
-pub fn open(paths: [Path]) -> Playlist {
+pub fn open(paths: [Path], if_changed: IfChanged = :refuse) -> Playlist {
   require not paths.is_empty()
 
   recordings = paths.map(path => wav.open(path))
@@ -14,22 +23,44 @@ pub fn open(paths: [Path]) -> Playlist {
     fail Unplayable { file: odd.name(), problem: :other_rate }
   }
 
-  Playlist { recordings, rate }
+  Playlist { recordings, rate, if_changed }
 }
 
 pub fn Playlist.length(self) -> Size { @recordings.sum(recording => Int(recording.length)) }
 
 pub fn Playlist.file_lengths(self) -> List<Size> { @recordings.map(recording => recording.length) }
 
+// Whether there's a file with that number, counting from 1, and it has changed or can't be read.
+pub fn Playlist.is_spoiled(self, number: Size) -> Bool {
+  recording = @recordings.get(number - 1) else return false
+  recording.has_changed() catch io.Error(_) { true }
+}
+
 // Returns fewer than `count` samples only where the music ends.
-pub fn Playlist.read(self, start: Size, count: Size) -> List<Sample> {
+pub fn Playlist.read(edit self, start: Size, count: Size) -> List<Sample> {
   var samples = List<Sample>(), recording_start = 0
-  for recording in @recordings {
+  for index in 0..@recordings.size {
+    length = @recordings[index].length
     from = max(start - recording_start, 0)
-    to = min(start + count - recording_start, recording.length)
-    if from < to { samples.append(recording.read(from, to - from)) }
-    recording_start += recording.length
+    to = min(start + count - recording_start, length)
+    if from < to { samples.append(@read_file(index, from, to - from)) }
+    recording_start += length
   }
 
   samples
+}
+
+fn Playlist.read_file(edit self, index: Size, start: Size, count: Size) -> List<Sample> {
+  file = Text(@recordings[index].name())
+  if take @recordings[index].read(start, count) is some(samples) {
+    @silenced.swap_remove(file)
+    return samples
+  }
+
+  if @if_changed is :refuse { fail Unplayable { file, problem: :changed } }
+  if @silenced.add(file) {
+    Log.line("{file} has changed since the server started, so the rooms hear silence in its place")
+  }
+
+  List.filled(count, silence)
 }

@@ -18,7 +18,7 @@ test "any part of the music can be read, across the ends of files" {
   Fs.files["a.wav"] = wav_file(8000, numbered_samples(0, 3))
   Fs.files["b.wav"] = wav_file(8000, numbered_samples(3, 1))
   Fs.files["c.wav"] = wav_file(8000, numbered_samples(4, 3))
-  playlist = open(["a.wav", "b.wav", "c.wav"])
+  var playlist = open(["a.wav", "b.wav", "c.wav"])
   expect playlist.length() == 7 and playlist.rate == 8000
 
   start = each(0..=8)
@@ -28,7 +28,8 @@ test "any part of the music can be read, across the ends of files" {
 
 test "mono plays in both channels, and other chunks are skipped" {
   format = chunk("fmt ", format_fields(44_100, channels: 1))
-  playlist = open_file(riff(chunk("LIST", "odd") + format + chunk("data", [1, 0, 2, 0]) + format))
+  var playlist =
+    open_file(riff(chunk("LIST", "odd") + format + chunk("data", [1, 0, 2, 0]) + format))
   expect playlist.read(1, 9) == [Sample { left: 2, right: 2 }]
 }
 
@@ -44,7 +45,8 @@ test "an extensible format is played if it holds PCM" {
 test "sound of an unknown size runs to the end of the file" {
   var bytes = wav_file(8000, numbered_samples(0, 5))
   for at in 40..44 { bytes[at] = 0xFF }
-  expect open_file(bytes).read(0, 9) == numbered_samples(0, 5)
+  var playlist = open_file(bytes)
+  expect playlist.read(0, 9) == numbered_samples(0, 5)
 }
 
 test "a file that can't be played is refused, with the reason" {
@@ -69,7 +71,7 @@ test "files with different rates are refused" {
 test "a damaged header is refused, or else all of its sound can be read" (at: u8, byte: u8) {
   var bytes = wav_file(8000, numbered_samples(0, 4))
   bytes[Int(at) % 44] = byte
-  playlist = open_file(bytes) catch Unplayable(_) { return }
+  var playlist = open_file(bytes) catch Unplayable(_) { return }
   expect playlist.read(0, 99).size == playlist.length()
 }
 
@@ -140,6 +142,7 @@ test "whatever is copied over a file, it's read if it hasn't changed, and no par
   now = was.varied(edit rng)
   Fs.files["a.wav"] = now.bytes()
   place = rng.below(was.length())
+  expect playlist.is_spoiled(1) == now.is_changed_from(was)
   if now.is_changed_from(was) {
     expect playlist.read(place, 1) fails Unplayable(_)
   } else {
@@ -153,4 +156,28 @@ test "a file that's renamed over a listed one is ignored" {
   Fs.files["b.wav"] = wav_file(44_100, numbered_samples(9, 2))
   io.rename("b.wav", "a.wav")
   expect playlist.read(0, 9) == numbered_samples(0, 5)
+}
+
+test "a file that only has a great deal added after its sound hasn't changed" {
+  var playlist = open_file(wav_file(8000, numbered_samples(0, 5)))
+  Fs.files["a.wav"] = wav_file(8000, numbered_samples(0, 5)) + List.filled(33_000_000, u8(0))
+  expect playlist.read(0, 9) == numbered_samples(0, 5)
+}
+
+test "only a changed file is silent, and it's named once each time that it changes" {
+  for i, name in ["a.wav", "b.wav", "c.wav"] {
+    Fs.files[name] = wav_file(8000, numbered_samples(2 * i, 2))
+  }
+
+  var playlist = open(["a.wav", "b.wav", "c.wav"], :give_silence)
+  for changes in 1..=2 {
+    Fs.files["b.wav"] = wav_file(8000, numbered_samples(2, 3))
+    for _ in 0..3 {
+      expect playlist.read(1, 4)
+        == numbered_samples(1, 1) + [silence, silence] + numbered_samples(4, 1)
+    }
+
+    Fs.files["b.wav"] = wav_file(8000, numbered_samples(2, 2))
+    expect playlist.read(1, 4) == numbered_samples(1, 4) and Log.line.calls.size == changes
+  }
 }

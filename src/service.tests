@@ -138,7 +138,7 @@ fn Service.unplug_for_ten_seconds(edit self, room: Size) {
 }
 
 fn Service.send(edit self, text: Str) -> Text {
-  @panel.answer(edit @evening.house, text, @evening.now).trim_suffix("\n")
+  @panel.answer(edit @evening.house, text, @evening.now, _ => false).trim_suffix("\n")
 }
 
 // Returns the position where it should take effect, after the 1.05 seconds that README.md gives.

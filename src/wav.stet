@@ -20,6 +20,7 @@ pub table Problem | message: Literal {
   cut_off         | "it ends too soon"
   outgrown        | "it's much longer than its header says, as can happen over 4 GB"
   other_rate      | "its sample rate isn't that of the first file"
+  changed         | "it has changed since the server started"
 }
 
 pub data Unplayable { file: Text, problem: Problem }
@@ -34,6 +35,8 @@ table Channels | bytes_per_sample: Int {
 }
 
 data Format { channels: Channels, rate: SampleRate }
+
+data Header { format: Format, data_offset: Int, stated_size: u32 }
 
 pub type Recording {
   file: io.File,
@@ -57,11 +60,19 @@ pub fn open(path: Path) -> Recording {
 
 // Returns the format, the offset of the first sample, and the number of samples.
 fn find_sound(file: io.File) -> (Format, Int, Size) {
-  header = file.read_exact(0, 12) else fail Problem.not_wav
-  if not header.starts_with("RIFF") or not header.ends_with("WAVE") { fail Problem.not_wav }
+  Header { format, data_offset, stated_size } = read_header(file, Int.max_value())
+  length = sound_size(stated_size, file.size() - data_offset) / format.channels.bytes_per_sample
+  if length <= 0 { fail Problem.no_sound }
+  (format, data_offset, length)
+}
 
-  var format: Format? = none, offset = header.size
-  loop {
+// Looks for the sound only as far as the offset `end`.
+fn read_header(file: io.File, end: Int) -> Header {
+  start = file.read_exact(0, 12) else fail Problem.not_wav
+  if not start.starts_with("RIFF") or not start.ends_with("WAVE") { fail Problem.not_wav }
+
+  var format: Format? = none, offset = start.size
+  while offset < end {
     chunk = file.read_exact(offset, 8) else fail Problem.no_sound
     size = chunk.le32(4) else panic("a chunk's header ends with its size")
     offset += chunk.size
@@ -70,13 +81,13 @@ fn find_sound(file: io.File) -> (Format, Int, Size) {
       format = parse_format(fields else fail Problem.cut_off)
     } else if chunk.starts_with("data") {
       found = format else fail Problem.not_wav
-      length = sound_size(size, file.size() - offset) / found.channels.bytes_per_sample
-      if length <= 0 { fail Problem.no_sound }
-      return (found, offset, length)
+      return Header { format: found, data_offset: offset, stated_size: size }
     }
 
     offset += Int(size).round_up(2)
   }
+
+  fail Problem.no_sound
 }
 
 // Returns how many of the bytes that are left are sound, given the size that the header states.
@@ -112,12 +123,26 @@ fn parse_format(fields: [u8]) -> Format fails Problem {
   Format { channels, rate: SampleRate.of(Int(rate)) else fail :bad_rate }
 }
 
-pub fn Recording.read(self, start: Size, count: Size) -> List<Sample> {
+// Whether its format, or the place or length of its sound, isn't what it was when it was opened, or
+// it's too short to hold that sound.
+pub fn Recording.has_changed(self) -> Bool {
+  header = read_header(@file, end: @data_offset) catch Problem(_) { return true }
+  width = @format.channels.bytes_per_sample
+  rest_of_file = @file.size() - @data_offset
+  size = if header.stated_size == unknown_size { rest_of_file } else { Int(header.stated_size) }
+  (header.format, header.data_offset, size / width) != (@format, @data_offset, @length)
+    or rest_of_file < @length * width
+}
+
+// Returns none if the file has changed.
+pub fn Recording.read(self, start: Size, count: Size) -> List<Sample>? {
   require start + count <= @length
 
+  // A copy over the file can begin or end during the read, so it's checked on both sides.
+  if @has_changed() { return none }
   width = @format.channels.bytes_per_sample
-  bytes = @file.read_exact(@data_offset + start * width, count * width)
-    else fail Unplayable { file: @file.name, problem: :cut_off }
+  bytes = try @file.read_exact(@data_offset + start * width, count * width)
+  if @has_changed() { return none }
   match @format.channels {
     :mono => sound.from_mono_pcm(bytes)
     :stereo => sound.from_stereo_pcm(bytes)
