@@ -12,10 +12,19 @@ fn seat_speaker(edit house: House<u8>, address: u8, room: RoomName, now: Duratio
 
 // Runs with perfect speakers that answer at once, and returns all but the asks.
 fn run(edit house: House<u8>, from: Duration, end: Duration) -> List<Letter<u8>> {
+  run_with(edit house, from, end, numbered_samples)
+}
+
+fn run_with(
+  edit house: House<u8>,
+  from: Duration,
+  end: Duration,
+  music: fn(Size, Size) -> List<Sample>,
+) -> List<Letter<u8>> {
   var letters = List<Letter<u8>>()
   for tick in from / feed.tick_length..end / feed.tick_length {
     now = feed.tick_length * tick
-    letters.append(house.play(now, numbered_samples))
+    letters.append(house.play(now, music))
     for letter in house.ask(now) {
       :ask(ask) = letter.message else panic("not an ask")
       report = Report {
@@ -244,4 +253,89 @@ test "whenever a room's delay is changed, it hears the same music, and the other
   :playing(playing) = house.status(now).rooms[1].activity else panic("it isn't playing")
   expect corrections_in(sound_in(letters, 2), sound_in(expected, 2))
     <= playing.stream.inserted + playing.stream.dropped
+}
+
+// Even at the very end of a fade, only a few samples of this are 0.
+fn loud_music(_start: Size, count: Size) -> List<Sample> {
+  List.filled(count, Sample { left: 32_767, right: 32_767 })
+}
+
+// When three commands are sent: `pause`, one that changes room b's delay, and `play`.
+data Presses { pause: Duration, delay: Duration, play: Duration }
+
+// Returns the counts at which a speaker's music first stops, and goes on again.
+fn first_pause(letters: [Letter<u8>], address: u8) -> (Int, Int) {
+  var has_begun = false, stops: Int? = none
+  for letter in letters {
+    :audio(_, packet) = letter.message else continue
+    if letter.to != address { continue }
+    for i, sample in packet.samples {
+      if sample.left != 0 {
+        if stops is some(count) { return (count, packet.play_at + i) }
+        has_begun = true
+      } else if has_begun and stops is none {
+        stops = packet.play_at + i
+      }
+    }
+  }
+
+  panic("there's no pause")
+}
+
+// How many samples room b is behind room a, on each side of a pause. `house` has run to `now`.
+data Outcome { behind_before: Int, behind_after: Int, house: House<u8>, now: Duration }
+
+fn change_in_a_pause(
+  rate: SampleRate,
+  allowed_rate: AllowedRate,
+  before: mixer.DelayMs,
+  after: mixer.DelayMs,
+  presses: Presses,
+) -> Outcome {
+  hour = Program { rate, length: 3600 * rate, allowed_rate }
+  var house = House.new<u8>(["a", "b"], hour, Mixer.new(rate, [hour.length], ["a", "b"]))
+  house.obey(:delay(before, "b"), 0s)
+  house.obey(:play, 0s)
+  seat_speaker(edit house, 1, "a", 0s)
+  seat_speaker(edit house, 2, "b", 0s)
+  var letters = List<Letter<u8>>(), now = 0s
+  for (at, command) in [
+    (presses.pause, Command.pause),
+    (presses.delay, Command.delay(after, "b")),
+    (presses.play, Command.play),
+  ] {
+    letters.append(run_with(edit house, now, at + feed.tick_length, loud_music))
+    now = at + feed.tick_length
+    house.obey(command, at)
+  }
+
+  letters.append(run_with(edit house, now, now + 4s, loud_music))
+  (a, b) = (first_pause(letters, 1), first_pause(letters, 2))
+  Outcome { behind_before: b.0 - a.0, behind_after: b.1 - a.1, house, now: now + 4s }
+}
+
+test "a pause that's shorter than a block makes a whole change of delay" {
+  (before, after) = each((0, 200), (200, 0))
+  pause = 10s + 50ms * each(0..10)
+  presses = Presses { pause, delay: pause + 2.02s, play: pause + 2.3s }
+  outcome = change_in_a_pause(48_000, 50, before, after, presses)
+  expect (outcome.behind_before, outcome.behind_after) == (48 * before, 48 * after)
+}
+
+test "a pause is cut by as much as it has room for, and the room slides the rest" {
+  set_time_limit(120s)
+  (length, rest) = each((220ms, 0), (100ms, 4800))
+  pause = 10s + 10ms * each(0..5)
+  presses = Presses { pause, delay: pause + 2.02s, play: pause + 2s + length }
+  var outcome = change_in_a_pause(48_000, 500, 200, 0, presses)
+  expect (outcome.behind_before, outcome.behind_after) == (9600, rest)
+
+  for second in 0..210 {
+    _ = run(edit outcome.house, outcome.now + 1s * second, outcome.now + 1s * (second + 1))
+  }
+
+  status = outcome.house.status(outcome.now + 210s)
+  :playing(playing) = status.rooms[1].activity else panic("it isn't playing")
+  expect status.spread() is some(spread) and spread <= 625us
+  expect playing.stream.inserted == 0 and 0 <= rest - playing.stream.dropped <= 30
 }
