@@ -339,3 +339,26 @@ test "a pause is cut by as much as it has room for, and the room slides the rest
   expect status.spread() is some(spread) and spread <= 625us
   expect playing.stream.inserted == 0 and 0 <= rest - playing.stream.dropped <= 30
 }
+
+test "whatever its length and the options, a pause makes as much of a change as it has room for" {
+  set_time_limit(300s)
+  var rng = random.new(u64(each(0..400)))
+  rate: SampleRate = [8000, 44_100, 48_000, 192_000][rng.below(4)]
+  allowed_rate: AllowedRate = [50, 500, 5000, 50 + rng.below(4950)][rng.below(4)]
+  before: mixer.DelayMs = [0, 200, rng.below(201)][rng.below(3)]
+  after: mixer.DelayMs = [0, 200, rng.below(201)][rng.below(3)]
+  length = 1ms * (1 + rng.below([10, 250, 3000][rng.below(3)]))
+  pause = 5s + 1ms * rng.below(2500)
+  play = pause + 2s + length
+  delay = [play, play - 1ms * rng.below(length.ms()), pause + 1ms * rng.below(2000)][rng.below(3)]
+  outcome = change_in_a_pause(rate, allowed_rate, before, after, Presses { pause, delay, play })
+
+  room = play.ms() * rate / 1000 - (pause + 2s).ms() * rate / 1000
+  expected = max(after * rate / 1000, outcome.behind_before - room)
+  if delay >= pause + 2s {
+    expect (outcome.behind_before, outcome.behind_after) == (before * rate / 1000, expected)
+  } else {
+    // It began to slide in the fade, and the corrections can be half a millisecond behind that.
+    expect (outcome.behind_after - expected).abs() <= rate / 2000 + 2
+  }
+}
