@@ -37,6 +37,7 @@
 17. A change of delay loses and repeats no music, except by corrections, and never makes a speaker start again.
 18. Unread reports never disturb a room or a command.
 19. No room hears a file while it counts as changed. README.md says when that is.
+20. A pause makes as much of a change of delay as it has room for, if the change is accepted before the `play`.
 
 ## Other rules
 - A sample is one instant of sound. Both channels are inserted or dropped together, and mono plays
@@ -78,6 +79,7 @@
 - A delay is rounded down to a whole sample. The silence that it adds to a pause, or before the first sample,
   counts as used and not as inserted.
 - Only a pause lets a delay change at once. A fade, volume 0 and a silence in a recording all count as music.
+  A slide waits from the time when a command would land in a pause, since that pause will make the change.
 - A report's line gives a new delay as soon as it's accepted, though it's a second before it can be heard.
 - A repeated command doesn't restart the two seconds, and nor does an error. `play 3` and `play 03` are
   the same command. Any other that's accepted in between, even a `delay`, makes the repeat a new command.

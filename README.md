@@ -137,7 +137,8 @@ further off the chapel's is. It works in one direction only: anyone in the chape
 now hears it 30 ms later still. If a speaker has a slow amplifier, delay the other rooms by as much as it lags.
 
 - Set a delay before `play` or during a pause, and it's in place when the music goes on. That room's pause is
-  longer or shorter by as much as the change.
+  longer or shorter by as much as the change, however short the pause is. If it's too short to be cut by that much,
+  all of it is cut, and the room slides the rest.
 - **During the music, the room slides to its new delay** by single samples, so that none is lost. By default that
   takes about two seconds for each millisecond: a minute for 30 ms, or seven for 200. It's slower with a lower
   `--max-ppm`, or if the speaker's drift uses up some of the corrections, and stops if that uses them all. The
@@ -256,7 +257,7 @@ Each line holds with or without `--control`, unless it says otherwise.
   files, and working out that place from the time, aren't proved.
 - Whatever size a file's header gives for its sound, at most 32 MB at the file's end is left unplayed, or
   else the file is refused. Finding that size in the header isn't proved.
-- A stream is made in blocks, of 2,001 samples by default. Each is the source as it was, or with one sample
+- A stream is made in blocks, of up to 2,001 samples by default. Each is the source as it was, or with one sample
   repeated or left out. That sample is the middle of the quietest 33 in a row in the block.
 - A stream's corrections never exceed its allowed rate, whatever its speaker reports. That holds in each block,
   so none can be saved up. That this rate is the one given by `--max-ppm` isn't proved.
@@ -285,8 +286,9 @@ up: that an accepted command reaches the mixer, and that each room is fed from i
   command changes a delay. That another room's packets stay just the same is only tested.
 - However a delay changes, a room's source loses and repeats none of the mixer's sound. Only silence is added,
   and only a pause is cut short. That silence is added only in a pause, or before the first sample, is only tested.
-- A room that finds a long enough pause ahead of it makes the whole change at once. Finding the pause is only
-  tested, and a short one can be missed (see [REVIEWS.md](REVIEWS.md)).
+- A room with a change to make stops its block at the next pause that it's been told of. There it makes the whole
+  change, or else cuts the whole pause. That it's told of every pause, and takes these steps for every block, is only
+  tested.
 - During the music, a delay slides by at most a sample at a time, and never away from the one that was asked for.
   It waits whenever the room's corrections are over half a millisecond behind. That it gets there, and that the
   room is then really that far behind, are only tested.
@@ -354,7 +356,8 @@ up: that an accepted command reaches the mixer, and that each room is fed from i
 - That delays do what "Holding a room back" says. Every sample is checked in five more services. A room with
   5 ms of jitter and 5% loss stays within 3 ms of a delay of 200 ms for an hour. Slides of 30 and 200 ms arrive
   in time with clocks within 200 ppm, on a quiet network or the bad one. In forty runs of random commands, a
-  room whose delay keeps changing hears the same music, and the other room's packets are as they'd have been.
+  room whose delay keeps changing hears the same music, and the other room's packets are as they'd have been. In 400
+  pauses of 1 ms to 3 seconds, with all sorts of options, each makes as much of a change as it has room for.
 - That packets go out on time, and that lost ones are repaired before they're due, at sample rates
   from 8,000 to 192,000. After 100 bursts of loss behind queues of up to 250 ms each way, a room misses only what's
   due before a report and one resend could get through.

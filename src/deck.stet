@@ -96,6 +96,13 @@ pub fn Deck.after(self, count: Size) -> Deck {
   deck.after_playing(min(count - first, deck.run_length()))
 }
 
+// Returns how long it will play, if it's left alone.
+pub fn Deck.length_before_pause(self) -> Size {
+  claim every count: Size { @after(count).is_paused() == (count >= result) }
+
+  @run_length() + @after_playing(@run_length()).run_length()
+}
+
 fn Deck.after_playing(self, count: Size) -> Deck {
   require count <= @run_length()
 

@@ -4,7 +4,7 @@ import /share/sound { Sample, silence }
 import /share/wire { Count, Packet, packet_size }
 import ./drift { Estimate }
 import ./pacer { Pacer }
-import ./playhead { Playhead }
+import ./playhead { Pause, Playhead }
 import ./stream { AllowedRate, Stream }
 import ./tape { Tape }
 import ./timeline { Timeline }
@@ -80,6 +80,7 @@ spec fn audible(samples: [Sample]) -> [Sample] { samples.filter(sample => sample
 // out.
 pub spec fn Feed.keeps(self, music: [Sample]) -> Bool {
   @first_position <= @playhead.position
+    and playhead.are_silent_in(@playhead.pauses, music)
     and audible(@stream.source())
       == audible(excerpt(music, @first_position, @playhead.position - @first_position))
 }
@@ -154,18 +155,33 @@ pub fn start(
 }
 
 // Call this before each tick. The parameters are as for `Playhead.hold_back`.
-pub fn Feed.hold_back(edit self, delay: Size, pause_length: fn(Size, Size) -> Size) {
+pub fn Feed.hold_back(edit self, delay: Size, pauses: [Pause]) {
   claim every music: List<Sample> {
     if (old self).follows(music) and delay == 0 { @follows(music) }
   }
 
   claim every music: List<Sample> {
-    if (old self).keeps(music) and playhead.pauses_are_of(music) { @keeps(music) }
+    if (old self).keeps(music) and playhead.are_silent_in(pauses, music) { @keeps(music) }
   }
 
   claim @playhead.due() == (old @playhead).due() and @stream.length == old @stream.length
 
-  @playhead.hold_back(delay, pause_length)
+  @playhead.hold_back(delay, pauses)
+}
+
+// Call this before each block.
+fn Feed.move_toward_delay(edit self, estimate: Estimate) {
+  claim identical(self, Feed { ..old self, playhead: @playhead })
+  claim every music: List<Sample> {
+    if (old self).follows(music) { @follows(music) }
+  }
+
+  claim every music: List<Sample> {
+    if (old self).keeps(music) { @keeps(music) }
+  }
+
+  @playhead.use_pause()
+  @playhead.slide(@lateness(estimate))
 }
 
 fn Feed.end(self) -> Mark {
@@ -260,9 +276,10 @@ pub fn Feed.tick<E>(
       if (old self).keeps(music) and reads_are_of(music) { @keeps(music) }
     }
 
-    @playhead.slide(@lateness(estimate))
+    @move_toward_delay(estimate)
     padding = min(@playhead.padding, @stream.block_size())
-    part = read_block(@playhead.position, @stream.block_size() - padding, read)
+    count = @playhead.readable(@stream.block_size() - padding)
+    part = read_block(@playhead.position, count, read)
     block = List.filled(padding, silence) + part
     prove every music: List<Sample> {
       if @keeps(music) and reads_are_of(music) {
@@ -277,14 +294,14 @@ pub fn Feed.tick<E>(
         music,
         @first_position,
         @playhead.position,
-        @stream.block_size() - padding,
+        count,
       )
     }
 
     @tape.add(@stream.extend(block, @lateness(estimate)))
     @playhead.advance(padding, part.size)
     @block_ends.push_back(@end())
-    if block.size < @stream.block_size() { @tape.finish() }
+    if part.size < count { @tape.finish() }
   }
 
   position = @timeline.position_at(now)

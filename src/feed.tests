@@ -119,7 +119,7 @@ test "a delayed speaker's lost packet is resent until its own time, and not just
 test "a delay in the music is made by corrections, and what's left of it is reported" {
   var feed = feed_at(20s, clock(0))
   for tick in 0..600 {
-    feed.hold_back(1600, (_, _) => 0)
+    feed.hold_back(1600, [])
     _ = feed.tick(20s + tick_length * tick, clock(0), read_music)
     expect feed.lateness(clock(0)).abs() <= 625us
   }

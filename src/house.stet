@@ -235,7 +235,7 @@ pub fn House.play<Address: Plain, E>(
 
   goodbyes = @end_sessions(session => session.ending(now))
   @start_if_ready(now)
-  @hold_back_rooms()
+  @hold_back_rooms(now)
   goodbyes + @feed_rooms(now, read)
 }
 
@@ -277,38 +277,43 @@ fn House.feed_rooms<Address: Plain, E>(
   letters
 }
 
-// Gives each speaker its room's delay.
-fn House.hold_back_rooms<Address: Plain>(edit self) {
+// Gives each speaker its room's delay, and the pauses that no command can change any more.
+fn House.hold_back_rooms<Address: Plain>(edit self, now: Duration) {
   claim if old @mixer is none { identical(self, old self) }
   claim every music: List<Sample> {
     if (old self).follows(music) and (old self).has_no_delays() { @follows(music) }
   }
 
+  end = @command_position(now)
+  pauses = if edit @mixer is some(mixer) { mixer.pauses_before(end) } else { return }
   for name, edit seat in @rooms {
     invariant @has_no_delays() == (old self).has_no_delays()
     invariant every music: List<Sample> {
       if (old self).follows(music) and (old self).has_no_delays() { @follows(music) }
     }
 
-    if edit seat is :taken(_, session) and edit @mixer is some(mixer) {
+    if edit seat is :taken(_, session) and @mixer is some(mixer) {
       delay = mixer.delay_of(name) * @program.rate / 1000
-      session.hold_back(delay, (start, count) => mixer.pause_length(start, count))
+      session.hold_back(delay, pauses)
     }
   }
 }
 
-// The command takes effect just beyond what any room can have read, or else when the rooms start.
+// A command takes effect just beyond what any room can have read, or else when the rooms start.
+fn House.command_position<Address: Plain>(self, now: Duration) -> Size {
+  match @phase {
+    :playing(timeline) =>
+      timeline.position_at(now + feed.lead) + feed.overrun(@program.allowed_rate)
+    :nobody_ready | :some_ready(_) => 0
+  }
+}
+
 pub fn House.obey<Address: Plain>(edit self, command: Command, now: Duration) {
   // A command disturbs no speaker, and one that's refused changes nothing.
   claim identical(self, House { ..old self, mixer: @mixer })
   claim if fails { identical(self, old self) }
 
-  position = match @phase {
-    :playing(timeline) =>
-      timeline.position_at(now + feed.lead) + feed.overrun(@program.allowed_rate)
-    :nobody_ready | :some_ready(_) => 0
-  }
-
+  position = @command_position(now)
   edit mixer = @mixer else panic("only a house with a mixer is given commands")
   mixer.obey(command, position)
 }

@@ -6,6 +6,7 @@
 import /share/sound { Sample, SampleRate, silence }
 import /share/wire { RoomName }
 import ./deck { Deck, Passage }
+import ./playhead { Pause }
 import ./volume { Percent, Volume }
 
 pub type DelayMs = Int where 0 <= it <= 200
@@ -293,22 +294,32 @@ fn Cue.read_run<E>(
   })
 }
 
-// Returns how many of those samples are a pause, from the first. A room may skip them, so they're
+// Returns the pauses before `end` that haven't been forgotten. A room may skip them, so they're
 // fixed as if they'd been read.
-pub fn Mixer.pause_length(edit self, start: Size, count: Size) -> Size {
-  claim identical(@cues, old @cues) and result <= count
-  claim every position in start..start + result {
-    position < @fixed_until
+pub fn Mixer.pauses_before(edit self, end: Size) -> List<Pause> {
+  claim identical(@cues, old @cues) and @fixed_until == max(old @fixed_until, end)
+  claim every pause in result, position in pause.start..pause.end {
+    position < end
       and @cue_at(position) is some(cue)
       and every room: Text { cue.is_silent(room, position) }
   }
 
-  index = @cue_index(start)
-  if not @cues[index].deck_at(start).is_paused() { return 0 }
-  resumes = @cues[index + 1..].first_where(cue => not cue.deck.is_paused())
-  length = if resumes is some(cue) { min(cue.at - start, count) } else { count }
-  @fixed_until = max(@fixed_until, start + length)
-  length
+  @fixed_until = max(@fixed_until, end)
+  var pauses = List<Pause>()
+  for i, cue in @cues {
+    start = cue.at + cue.deck.length_before_pause()
+    until = min(@cues.get(i + 1)?.at else end, end)
+    if start >= until { continue }
+
+    // A pause runs on through a cue that leaves it paused.
+    if edit pauses.last() is some(last) and last.end == start {
+      last.end = until
+    } else {
+      pauses.push(Pause { start, end: until })
+    }
+  }
+
+  pauses
 }
 
 // There's no position until the timeline starts.

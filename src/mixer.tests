@@ -128,8 +128,11 @@ test "whatever the commands, and however the rooms read, they hear what the mode
     position = expected.size
     expect mixer.progress(position) == model.progress()
     for i, edit samples in heard {
-      unread = was_paused[samples.size..]
-      expect mixer.pause_length(samples.size, unread.size) == (unread.find(false) else unread.size)
+      pauses = mixer.pauses_before(position)
+      for at in samples.size..position {
+        expect pauses.any(pause => pause.start <= at < pause.end) == was_paused[at]
+      }
+
       samples.append(
         mixer.read(rooms[i], samples.size, rng.below(position - samples.size + 1), music)
       )
@@ -156,9 +159,9 @@ test "a command never changes what one room has already been given" {
 test "a pause runs on through a change of volume, and what a room may skip of it stays a pause" {
   var mixer = Mixer.new(rate, lengths, rooms)
   mixer.obey(:volume(40, "chapel"), 100)
-  expect mixer.pause_length(50, 250) == 250
+  expect mixer.pauses_before(300) == [Pause { start: 0, end: 300 }]
   mixer.obey(:play, 200)
-  expect mixer.pause_length(50, 1000) == 250 and mixer.pause_length(300, 1000) == 0
+  expect mixer.pauses_before(1300) == [Pause { start: 0, end: 300 }]
 }
 
 test "an unknown file or room changes nothing" {

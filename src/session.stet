@@ -3,6 +3,7 @@ import /share/sound { Sample, SampleRate }
 import /share/wire { Ask, Ending, Packet, Report }
 import ./drift { DriftMeter, Reading }
 import ./feed { Feed }
+import ./playhead { Pause }
 import ./status { Activity, Playing }
 import ./stream { AllowedRate }
 import ./timeline { Timeline }
@@ -140,7 +141,7 @@ pub fn Session.ending(self, now: Duration) -> Ending? {
 }
 
 // Call this before each `play`. The parameters are as for `Playhead.hold_back`.
-pub fn Session.hold_back(edit self, delay: Size, pause_length: fn(Size, Size) -> Size) {
+pub fn Session.hold_back(edit self, delay: Size, pauses: [Pause]) {
   claim every music: List<Sample> {
     if (old self).follows(music) and delay == 0 { @follows(music) }
   }
@@ -153,7 +154,7 @@ pub fn Session.hold_back(edit self, delay: Size, pause_length: fn(Size, Size) ->
   }
 
   @delay = delay
-  if edit @feed is some(playing) { playing.hold_back(delay, pause_length) }
+  if edit @feed is some(playing) { playing.hold_back(delay, pauses) }
 }
 
 // Returns the packets to send on this tick.
