@@ -1,11 +1,7 @@
 # Notes
 
 ## Open questions
-- What should a `delay` do while music is playing? A jump would lose music or put a gap in it, against rules 1,
-  2 and 4. So the room slides there by single samples, which takes about a minute for 30 ms by default, and the
-  next pause makes up whatever is left.
-- Should the report show a room that's still sliding as a gap? It does, since that echo can still be heard. The
-  room is measured against the delay that was asked for.
+None.
 
 ## Rules that must always hold
 1. No music goes missing or appears from nowhere. Each speaker's stream is as long as the source
