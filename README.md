@@ -63,7 +63,7 @@ The reported gap can be wrong by more than that:
 The music and the commands never wait for a report to be read. **While nothing reads them, as with a full pipe or
 after Ctrl-S, reports are dropped,** apart from the newest. That doesn't change the exit status. But if the last report,
 at the end, can't be written within a second, the server gives up on it and exits with 101 in place of 0. If standard
-error is a stopped terminal too, its lines may be dropped, and the first can delay a reply by a quarter of a second.
+error is a stopped terminal too, its lines are dropped meanwhile.
 
 ## Running a service
 With `--control`, the server starts paused at the start of file 1, and returns there after the last file.

@@ -225,6 +225,14 @@ fn Server.serve(edit self, report_every: Duration) -> u8 {
   exit_code
 }
 
+fn Server.serve_and_print(edit self, options: Options) -> u8 {
+  with Reports = Queue<Text>.new(1) {
+    (exit_code, was_printed) =
+      printer.print_during("listening on {options.listen}", () => @serve(options.report_every))
+    if exit_code == 0 and not was_printed { 101 } else { exit_code }
+  }
+}
+
 // The exit code is 2 for a bad option, 101 if only the last report is lost, and 1 for any other
 // failure.
 fn main() -> u8 {
@@ -239,11 +247,9 @@ fn main() -> u8 {
   socket = net.listen_udp(options.listen.host, options.listen.port)
   control_socket = options.control.map(address => net.listen_udp(address.host, address.port))
   var server = Server { socket, control_socket, music, house, started: Clock.monotonic() }
-  with Reports = Queue<Text>.new(1) {
-    (exit_code, was_printed) = printer.print_during(
-      "listening on {options.listen}",
-      () => server.serve(options.report_every),
-    )
-    if exit_code == 0 and not was_printed { 101 } else { exit_code }
+  if printer.terminal_log() is some(log) {
+    with Log = log { server.serve_and_print(options) }
+  } else {
+    server.serve_and_print(options)
   }
 }

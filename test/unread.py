@@ -129,9 +129,10 @@ def the_music_goes_on_through_ctrl_s():
     played = service.keep_asking(40 if IS_FULL else 12)
     os.write(keyboard, b"\x11")
     assert seconds_in(read_for(keyboard, 3)) > played
+    service.expect_whole_music(played)
+    assert '"chapel" left: silent\r\n' in read_for(keyboard, 5)
     service.server.terminate()
     assert service.server.wait(timeout=10) == 0
-    service.expect_whole_music(played)
 
 
 with wave.open("music.wav", "wb") as file:
