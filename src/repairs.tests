@@ -141,3 +141,15 @@ test "whatever the queues, a lost packet is played if its report leaves time for
   reported = until + 100ms + out + back + 10ms
   expect_whole_since(edit evening, reported + out + 5ms)
 }
+
+// A link that's far too slow has such a queue, and its speakers keep losing their rooms.
+test "a speaker that joins behind a queue of over a second is whole five seconds after it clears" {
+  set_time_limit(120s)
+  (queue, clears) = (each(1.1s, 2s, 2.9s), 20s + 250ms * each(0..4))
+  var evening = Evening.new(8000, 1h, [50, -80], quiet_network)
+  evening.rooms[lounge].queue = Queue { from: 0s, until: clears, out: queue }
+  play_until(edit evening, clears + 5s)
+  expect evening.rooms[lounge].heard > 0
+  play_until(edit evening, clears + 30s)
+  expect_whole_since(edit evening, clears + 5s)
+}
