@@ -1,7 +1,9 @@
 # Notes
 
 ## Open questions
-None.
+- What should happen to a speaker that joins behind a queue of 0.1 to 1 second, on a link that's too slow? Its clock
+  is misjudged, so it starts again up to 17 seconds after the link recovers, and not within rule 6's five. Making it
+  wait would silence a room whose network is always that slow. So it plays, as before, and README.md gives the limit.
 
 ## Rules that must always hold
 1. No music goes missing or appears from nowhere. Each speaker's stream is as long as the source
@@ -39,9 +41,10 @@ None.
 - A sample is one instant of sound. Both channels are inserted or dropped together, and mono plays
   in both.
 - The server's clock sets the pace, and every room is steered toward it.
-- A speaker is ready three seconds after it joins. The music starts a second after every room is
-  ready, or eleven seconds after the first is. Once started it goes on, even with no speakers. With
-  `--control`, that's when the silence starts, and when any commands that were waiting take effect.
+- A speaker is ready three seconds after it joins, but a round trip of over a second starts those again.
+  The music starts a second after every room is ready, or eleven seconds after the first is. Once started
+  it goes on, even with no speakers. With `--control`, that's when the silence starts, and when any commands
+  that were waiting take effect.
 - A speaker that joins later comes in where the music has got to.
 - A room has one speaker. Another is refused until the first has been silent for three seconds, or for
   one second if the first never finished joining.

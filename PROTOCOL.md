@@ -39,6 +39,8 @@ The count in a report is either exact, or rounded down so that it moves in equal
 such as a whole buffer. The server finds the step by itself. Packets are still played at their exact counts.
 
 After three seconds of answers the server knows the speaker's clock, and can start sending `audio`.
+An answer that takes over a second starts those three seconds again.
+
 Packets are numbered from 0, and all but the last have 256 samples. Each is sent about a second before
 it's due, and again when it's reported missing, while it could still arrive in time. If it has been
 resent since that report's ask, it may wait for a later report. The speaker plays it when its count

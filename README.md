@@ -178,7 +178,8 @@ at once. The limits are:
 - **A change of speed during a long queue may go uncorrected,** within "give or take". So may any error in
   the drift, if the queue keeps changing. That matters most for a speaker that's new, or counts in steps.
 - **A speaker that joins during a queue may be off by half of it,** until it clears. So may one that starts
-  again during it. If that's over 50 ms, it starts again when the queue clears.
+  again during it. If that's over 50 ms, it starts again when the queue clears. Behind a queue of over a
+  second, it isn't started until that's shorter.
 - **A short queue passes for jitter,** and can move a room by half its length. That's a queue of up to 1 ms
   on a quiet network, or 6 to 8 ms with 5 ms of jitter each way.
 - A queue that moves gradually from one direction to the other, with no change in the round trip, looks
@@ -196,8 +197,9 @@ for about 20 ms of the music, since packets go out in bursts.
 A resend that would arrive too late is left out. One that may still be on its way isn't repeated, unless resends come
 to under a sixth of the music. The limits are:
 - A link that also loses packets at random needs room for those resends too.
-- A speaker that has lost its room, by three seconds of silence, takes over four seconds to come back. If the link's
-  queue was full while it rejoined, it may have to start again once more when that clears, as above.
+- A speaker that has lost its room, by three seconds of silence, takes over four seconds to come back, and so can
+  just miss the five. If it rejoined behind a queue of 0.1 to 1 second, it may also have to start again, up to 17
+  seconds after that clears. By hand, that followed about one in 400 spells at under half the speed that's needed.
 
 ## Counts that move in steps
 A speaker may round its count down to a whole buffer. The server finds the step from its reports, so there's

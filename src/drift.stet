@@ -100,6 +100,8 @@ pub fn DriftMeter.new(rate: SampleRate) -> DriftMeter {
   DriftMeter { rate, steps: StepFinder.new(rate) }
 }
 
+pub fn DriftMeter.start_again(edit self) { self = DriftMeter.new(@rate) }
+
 pub fn DriftMeter.add(edit self, reading: Reading) {
   require reading.asked_at <= reading.answered_at
 

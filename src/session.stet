@@ -102,10 +102,14 @@ pub fn Session.ask(edit self, now: Duration) -> Ask? {
 pub fn Session.hear(edit self, report: Report, now: Duration) {
   index = @open_asks.find_where(ask => ask.number == report.number) else return
   asked_at = @open_asks[index].at
-  @meter.add(Reading { asked_at, answered_at: now, played: report.played })
   @open_asks.remove_range(0, index + 1)
   @last_heard = now
   @round_trip = now - asked_at
+
+  // A clock that's first measured through such a queue would be far off, and its speaker would have
+  // to start again just when the network had recovered.
+  if not @is_ready() and @round_trip > feed.lead { return @meter.start_again() }
+  @meter.add(Reading { asked_at, answered_at: now, played: report.played })
   if edit @feed is some(playing) and @meter.estimate is some(estimate) {
     // The count says when the ask arrived. A wild one can't put that outside the round trip.
     way_out = estimate.time_until(report.played, asked_at).clamp(0s, @round_trip)
