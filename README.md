@@ -166,7 +166,9 @@ what's still being heard. It's always under 1.5 seconds at 44,100 samples a seco
   slow one can be just over 1 ms apart.
 - The music starts after three seconds of measuring, before the drift is known. In the first minute, clocks
   300 ppm apart part by about 2.6 ms, or by 4 ms or more now and then with heavy jitter. Clocks at +1000 and
-  -1000 ppm part by 11 ms.
+  -1000 ppm part by 11 ms, with `--max-ppm 2000`.
+- The allowed rate has to be more than a speaker's drift. Otherwise the room strays until it has to start again,
+  which at 1000 ppm is every 96 seconds by default.
 - Two wild reports in those first seconds can outvote the rest. That room then starts again, and misses a few
   seconds of the music. With 1% wild reports, that's one or two evenings in 1,000.
 
