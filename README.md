@@ -323,7 +323,7 @@ up: that an accepted command reaches the mixer, and that each room is fed from i
 
 **The reports**
 - The loop that feeds the rooms and answers the panel never writes to standard output. That the task which does
-  can't hold it up is only tested, with a full pipe and a stopped terminal.
+  can't hold it up is only tested, with a full pipe and a stopped terminal. slow/unread.sh does that for minutes.
 
 ## What's only tested
 - That the rooms stay together on a bad network, which has 5 ms of jitter each way, 5% loss and 1% wild

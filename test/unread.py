@@ -47,6 +47,12 @@ class Service:
             panel.sendto(datagram, self.control)
             return panel.recv(100).decode()
 
+    def is_answering(self):
+        try:
+            return self.press(b"status").startswith("paused")
+        except TimeoutError:
+            return False
+
     # Returns how many seconds of the music have been played. The gate's machine may be busy, so only
     # the full run holds every answer to a tenth of a second.
     def keep_asking(self, seconds):
@@ -104,7 +110,9 @@ def a_speaker_gets_its_goodbye_while_a_pipe_is_full():
     fcntl.fcntl(output, fcntl.F_SETPIPE_SZ, 4096)
     os.write(output, bytes(4096))
     service = Service(1, output)
-    time.sleep(2)
+    deadline = time.monotonic() + 20
+    while not service.is_answering():
+        assert time.monotonic() < deadline, "it never answered"
     with socket.socket(socket.AF_INET, socket.SOCK_DGRAM) as speaker:
         speaker.settimeout(2)
         speaker.connect(("127.0.0.1", service.control[1] - 1))
