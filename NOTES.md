@@ -1,20 +1,18 @@
 # Notes
 
-## Open questions
-- What should happen to a speaker that joins behind a queue of 0.1 to 1 second, on a link that's too slow? Its clock
-  is misjudged, so it starts again up to 17 seconds after the link recovers, and not within rule 6's five. Making it
-  wait would silence a room whose network is always that slow. So it plays, as before, and README.md gives the limit.
-
 ## Rules that must always hold
+Rules 1, 2, 3 and 5 hold whatever the commands. Wherever a rule says how far off a room is, a delayed room is
+measured against its own delayed time.
+
 1. No music goes missing or appears from nowhere. Each speaker's stream is as long as the source
    samples used, plus those inserted, minus those dropped. A pause's silence counts as source samples.
 2. Corrections never exceed the allowed rate, however wild a report is.
 3. A resent packet contains exactly the same samples as the original.
 4. A correction is a single sample, at the quietest place nearby. All other samples are untouched, except
    by a fade or a volume under 100.
-5. The rooms stay together for hours, and neither jitter nor one wild report pulls them apart. A network
-   that gets slower doesn't pull apart rooms whose clocks are steady, or silence one, however long it lasts.
-   README.md gives the limits.
+5. The rooms stay together for hours, and a delayed room stays that far behind just as closely. Neither jitter nor
+   one wild report pulls them apart. A network that gets slower doesn't pull apart rooms whose clocks are steady, or
+   silence one, however long it lasts. README.md gives the limits.
 6. A lost packet is sent again while there's still time for it to arrive, but resends never keep a link full:
    once it has room for the music again, the music comes back and stays. README.md gives the limits. So a resend
    may be held back while an earlier one is on its way, and one that would be late never holds up one that wouldn't.
@@ -27,15 +25,12 @@
     a drift that's known to a step a minute, and a room within a step and 1 ms of the others.
 11. Every room obeys a command at the same sample of the music, and a pause neither loses nor repeats any.
 12. Once paused, or at volume 0, a room hears only silence, whatever its speaker or network does.
-13. Whatever the commands, rules 1, 2, 3 and 5 still hold.
-14. Only a datagram sent to the control address is a command, and one that gets an error changes nothing.
-15. A delayed room stays that far behind for hours, as closely as other rooms stay together. In rules 5, 8, 9
-    and 10, a room is measured against its own delayed time.
-16. One room's delay changes nothing that another room hears.
-17. A change of delay loses and repeats no music, except by corrections, and never makes a speaker start again.
-18. Unread reports never disturb a room or a command.
-19. No room hears a file while it counts as changed. README.md says when that is.
-20. A pause makes as much of a change of delay as it has room for, if the change is accepted before the `play`.
+13. Only a datagram sent to the control address is a command, and one that gets an error changes nothing.
+14. A change of delay changes nothing that another room hears, loses and repeats no music except by corrections,
+    and never makes a speaker start again. A pause makes as much of the change as it has room for, if the change is
+    accepted before the `play`.
+15. Unread reports never disturb a room or a command.
+16. No room hears a file while it counts as changed. README.md says when that is.
 
 ## Other rules
 - A sample is one instant of sound. Both channels are inserted or dropped together, and mono plays

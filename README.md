@@ -180,8 +180,8 @@ at once. The limits are:
 - **A change of speed during a long queue may go uncorrected,** within "give or take". So may any error in
   the drift, if the queue keeps changing. That matters most for a speaker that's new, or counts in steps.
 - **A speaker that joins during a queue may be off by half of it,** until it clears. So may one that starts
-  again during it. If that's over 50 ms, it starts again when the queue clears. Behind a queue of over a
-  second, it isn't started until that's shorter.
+  again during it. If that's over 50 ms, it starts again when the queue clears. A speaker that joins behind
+  a queue of up to a second plays, and one behind a longer queue waits until that's shorter.
 - **A short queue passes for jitter,** and can move a room by half its length. That's a queue of up to 1 ms
   on a quiet network, or 6 to 8 ms with 5 ms of jitter each way.
 - A queue that moves gradually from one direction to the other, with no change in the round trip, looks
