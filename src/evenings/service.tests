@@ -1,13 +1,13 @@
-// Runs the ticket's services through drifting speakers, and checks every sample that they play.
+// Runs whole services through drifting speakers, and checks every sample that they play.
 import random
 import /share/sound { Sample, silence }
 import /share/wire { Join, RoomName, Welcome }
-import ./evening { Evening, Network, Queue, Room, bad_wifi, quiet_network }
-import ./house { House, Program }
-import ./mixer { Command, Mixer }
-import ./panel { Panel }
-import ./recordings { numbered_samples }
-import ./speaker/player { Player }
+import ./evening { Evening, Network, Queue, Room, bad_wifi, chapel, lounge, quiet_network }
+import /src/house { House, Program }
+import /src/mixer { Command, Mixer }
+import /src/panel { Panel }
+import /src/recordings { numbered_samples }
+import /src/speaker/player { Player }
 
 const rate = 48_000
 const files: List<Size> = [60 * rate, 20 * rate, 10 * rate]
@@ -17,8 +17,6 @@ const fade = 96_000
 const block_size = 2001
 
 const names: List<RoomName> = ["chapel", "lounge"]
-const chapel = 0
-const lounge = 1
 
 // What a speaker played for one block of its source. Only its size is kept if it was all silence.
 data Block { position: Int, size: Int, samples: List<Sample> }

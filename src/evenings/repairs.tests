@@ -2,9 +2,9 @@
 import random { Rng }
 import /share/sound { SampleRate }
 import /share/wire { FromServer, Packet, packet_size }
-import ./evening { Evening, Network, Queue, quiet_network }
+import ./evening { Evening, Network, Queue, lounge, quiet_network }
 import ./link { Link, Slowdown }
-import ./recordings { numbered_samples }
+import /src/recordings { numbered_samples }
 
 fn on_link(take link: Link, rooms: Size, network: Network, rate: SampleRate = 48_000) -> Evening {
   var evening = Evening.new(rate, 1h, List.filled_by(rooms, i => [50, -80][i % 2]), network)
@@ -96,8 +96,6 @@ test "five seconds after any link has a quarter to spare again, every room is wh
   play_until(edit evening, until + 30s)
   expect evening.rooms.map(room => room.silences) == silences
 }
-
-const lounge = 1
 
 // From 20 seconds in, the lounge's network is slower. Later, what's sent for a while is lost.
 fn behind_a_queue(
