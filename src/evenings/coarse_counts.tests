@@ -1,12 +1,11 @@
 // A speaker rounds its count down, so that it moves in steps.
 import /share/sound { SampleRate }
-import ./evening { Evening, bad_wifi, lounge, quiet_network }
-import ./glances { expect_drift, expect_together, expect_true_reports, since, watch_until }
+import ./evening { Evening, bad_wifi, chapel_and_lounge, lounge, quiet_network }
+import ./glances { expect_drift, expect_together, expect_true_reports, glances_until, since }
 
 // The lounge rounds its count down to a whole buffer.
 fn coarse_lounge(step: Int, rate: SampleRate = 48_000) -> Evening {
-  var evening = Evening.new(rate, 5m, [50, -80], quiet_network)
-  for edit room in evening.rooms { room.wander_ppm = 0.0 }
+  var evening = chapel_and_lounge([], length: 5m, rate: rate)
   evening.rooms[lounge].step = step
   evening
 }
@@ -15,7 +14,7 @@ test "a count that moves in steps spoils neither the drift nor the report" {
   set_time_limit(120s)
   (step, tolerance, limit) = each((64, 23.0, 2.4ms), (256, 89.0, 6.4ms), (1024, 356.0, 22.4ms))
   var evening = coarse_lounge(step)
-  glances = since(watch_until(edit evening, forever), 120s)
+  glances = since(glances_until(edit evening, forever), 120s)
   expect_drift(glances, -80, tolerance)
   expect_together(glances, limit)
   expect_true_reports(glances)
@@ -26,7 +25,7 @@ test "a stall is still a hiccup when the count moves in steps" {
   set_time_limit(120s)
   var evening = coarse_lounge(256)
   evening.rooms[lounge].mishaps = [(130s, :stall(30ms))]
-  glances = watch_until(edit evening, forever)
+  glances = glances_until(edit evening, forever)
   expect_true_reports(since(glances, 150s))
   expect_together(since(glances, 250s), 6.4ms)
   expect_drift(since(glances, 120s), -80, tolerance: 89.0)
@@ -39,7 +38,7 @@ test "two rooms whose counts both move in steps are within one step of each othe
   var evening = Evening.new(8000, 10m, each([50, -80], [80, -89], [-190, 7]), quiet_network)
   step = each(80, 171, 200)
   for edit room in evening.rooms { room.step = step }
-  glances = since(watch_until(edit evening, forever), 120s)
+  glances = since(glances_until(edit evening, forever), 120s)
   expect_together(glances, 1s * step / 8000 + 1ms)
   expect_true_reports(glances)
   evening.expect_all_was_heard()
@@ -51,7 +50,7 @@ test "steps are still allowed for on a bad network, or if they're up to 85 ms" {
     each((43, bad_wifi), (200, bad_wifi), (341, quiet_network), (683, quiet_network))
   var evening = coarse_lounge(step, rate: 8000)
   evening.network = network
-  glances = since(watch_until(edit evening, forever), 120s)
+  glances = since(glances_until(edit evening, forever), 120s)
   expect_together(glances, 1s * step / 8000 + 1ms)
   expect_true_reports(glances)
   evening.expect_all_was_heard()

@@ -1,19 +1,19 @@
 // The lounge's network gets slower, in one direction or both.
 import random
 import ./evening { Evening, Mishap, Queue, bad_wifi, chapel_and_lounge, lounge, quiet_network }
-import ./glances { expect_no_overshoot, expect_together, expect_true_reports, since, watch_until }
+import ./glances { expect_no_overshoot, expect_together, expect_true_reports, glances_until, since }
 
 test "a long stall isn't overlooked because the network has become a little slower" {
   var evening = chapel_and_lounge([(135s, :stall(300ms))])
   evening.rooms[lounge].queue = Queue { from: 130s, until: forever, back: 2ms }
-  _ = watch_until(edit evening, 155s)
-  expect evening.house.take_notices() == [:music_started, :left("1", :out_of_step)]
+  evening.run_until(155s)
+  expect evening.house.take_notices() == [:music_started, :left("lounge", :out_of_step)]
 }
 
 test "a room is still followed if its network slows just before its drift would be known" {
   var evening = Evening.new(16_000, 1m, [150, -250], quiet_network)
   evening.rooms[lounge].queue = Queue { from: 9s, until: forever, back: 2ms }
-  glances = watch_until(edit evening, forever)
+  glances = glances_until(edit evening, forever)
   evening.expect_all_was_heard()
   expect_true_reports(glances)
 
@@ -28,7 +28,7 @@ test "a hiccup during congestion is made up, and the queue doesn't push the room
   (out, back) = each((queue, 0s), (0s, queue))
   var evening = chapel_and_lounge([(140s, hiccup)])
   evening.rooms[lounge].queue = Queue { from: 130s, until: 200s, out, back }
-  glances = since(watch_until(edit evening, forever), 140s)
+  glances = since(glances_until(edit evening, forever), 140s)
   evening.expect_all_was_heard()
   expect_no_overshoot(glances, hiccup, 1ms)
   expect_true_reports(since(glances, 160s))
@@ -41,7 +41,7 @@ test "a queue that lasts for twenty minutes doesn't move a room" {
   (out, back) = each((0s, delay), (delay, 0s))
   var evening = chapel_and_lounge([], length: 130s + 23m)
   evening.rooms[lounge].queue = Queue { from: 130s, until: 130s + 20m, out, back }
-  glances = since(watch_until(edit evening, forever), 60s)
+  glances = since(glances_until(edit evening, forever), 60s)
   expect_together(glances, 2ms)
   expect_true_reports(glances)
   evening.expect_all_was_heard()
@@ -51,7 +51,7 @@ test "nor does a network that's slower both ways for good" {
   set_time_limit(120s)
   var evening = chapel_and_lounge([], length: 130s + 20m)
   evening.rooms[lounge].queue = Queue { from: 130s, until: forever, out: 20ms, back: 20ms }
-  glances = since(watch_until(edit evening, forever), 60s)
+  glances = since(glances_until(edit evening, forever), 60s)
   expect_together(glances, 2ms)
   expect_true_reports(glances)
   evening.expect_all_was_heard()
@@ -62,13 +62,13 @@ test "a speaker that stalls for 300 ms during a long queue is started again, onc
   (out, back) = each((0s, 80ms), (80ms, 0s))
   var evening = chapel_and_lounge([(280s, :stall(300ms))], length: 130s + 24m)
   evening.rooms[lounge].queue = Queue { from: 130s, until: 130s + 20m, out, back }
-  _ = watch_until(edit evening, 280s)
+  evening.run_until(280s)
   expect evening.house.take_notices() == [:music_started]
-  _ = watch_until(edit evening, 300s)
-  expect evening.house.take_notices() == [:left("1", :out_of_step)]
-  evening.rejoin_lounge()
-  glances = watch_until(edit evening, forever)
-  expect evening.house.take_notices() == [:joined("1")]
+  evening.run_until(300s)
+  expect evening.house.take_notices() == [:left("lounge", :out_of_step)]
+  evening.restart_lounge()
+  glances = glances_until(edit evening, forever)
+  expect evening.house.take_notices() == [:joined("lounge")]
   expect_true_reports(glances)
   expect_together(since(glances, 130s + 23m), 1ms)
 }
@@ -76,7 +76,7 @@ test "a speaker that stalls for 300 ms during a long queue is started again, onc
 test "a speaker that joins during a queue is off by half of it, until it clears" {
   var evening = chapel_and_lounge([])
   evening.rooms[lounge].queue = Queue { from: 0s, until: 130s, back: 40ms }
-  glances = watch_until(edit evening, forever)
+  glances = glances_until(edit evening, forever)
   evening.expect_all_was_heard()
   expect_true_reports(glances)
   expect_together(glances, 21ms)
@@ -90,7 +90,7 @@ test "on a bad network too, a queue that lasts doesn't move a room" {
   var evening = Evening.new(8000, 130s + 23m, [50, -80], bad_wifi)
   evening.rng = random.new(u64(each(0..3)))
   evening.rooms[lounge].queue = Queue { from: 130s, until: 130s + 20m, out, back }
-  glances = since(watch_until(edit evening, forever), 60s)
+  glances = since(glances_until(edit evening, forever), 60s)
   evening.expect_all_was_heard()
   expect_together(glances, 3ms)
   expect_true_reports(glances)
@@ -99,7 +99,7 @@ test "on a bad network too, a queue that lasts doesn't move a room" {
 test "a room plays on when its reports take longer than a repair could wait" {
   var evening = chapel_and_lounge([])
   evening.rooms[lounge].queue = Queue { from: 130s, until: 300s, back: each(1.2s, 2.8s) }
-  glances = since(watch_until(edit evening, forever), 60s)
+  glances = since(glances_until(edit evening, forever), 60s)
   evening.expect_all_was_heard()
   expect_together(glances, 2ms)
   expect_true_reports(glances)

@@ -2,7 +2,7 @@
 import /share/sound { SampleRate }
 import /src/mixer { DelayMs }
 import ./evening { Evening, Mishap, Network, bad_wifi, lounge, quiet_network }
-import ./glances { Glance, expect_together, expect_true_reports, since, watch_until }
+import ./glances { Glance, expect_together, expect_true_reports, glances_until, since }
 
 // The music starts as soon as the rooms are ready, with the lounge that far behind.
 fn delayed_lounge(
@@ -18,12 +18,12 @@ fn delayed_lounge(
 }
 
 fn delay_lounge(edit evening: Evening, ms: DelayMs) {
-  evening.house.obey(:delay(ms, "1"), evening.now)
+  evening.house.obey(:delay(ms, "lounge"), evening.now)
 }
 
 // Plays until the music has ended. No room may have missed any, or started again.
 fn watch_service(edit evening: Evening) -> List<Glance> {
-  glances = watch_until(edit evening, 1s * evening.program.length / evening.program.rate + 6s)
+  glances = glances_until(edit evening, 1s * evening.program.length / evening.program.rate + 6s)
   expect evening.house.take_notices() == [:rooms_ready]
   for room in evening.rooms {
     expect room.silences == 0 and room.position == evening.program.length - 1
@@ -54,7 +54,7 @@ test "a delay that's changed in the music slides there, and the report says how 
   (before, after) = each((0, 200), (200, 0), (10, 40))
   var evening = delayed_lounge(before, 8000, 15m, [50, each(-200, -80, 80, 200)])
   evening.rooms[lounge].network = each(quiet_network, bad_wifi)
-  _ = watch_until(edit evening, 1m)
+  evening.run_until(1m)
   delay_lounge(edit evening, after)
   glances = less_delay(watch_service(edit evening), after)
   expect_true_reports(since(glances, 62s))
@@ -69,14 +69,14 @@ test "while a delay slides, a hiccup is made up, and a long stall still starts a
     each((Mishap.stall(40ms), true), (Mishap.skip(40ms), true), (Mishap.stall(300ms), false))
   var evening = delayed_lounge(0, 8000, 11m)
   evening.rooms[lounge].mishaps = [(130s, mishap)]
-  _ = watch_until(edit evening, 1m)
+  evening.run_until(1m)
   delay_lounge(edit evening, 200)
   if is_made_up {
     expect_together(less_delay(since(watch_service(edit evening), 10m), 200), 2ms)
   } else {
-    _ = watch_until(edit evening, 150s)
-    expect evening.house.take_notices() == [:rooms_ready, :left("1", :out_of_step)]
-    evening.rejoin_lounge()
-    expect_together(less_delay(watch_until(edit evening, 3m), 200), 2ms)
+    evening.run_until(150s)
+    expect evening.house.take_notices() == [:rooms_ready, :left("lounge", :out_of_step)]
+    evening.restart_lounge()
+    expect_together(less_delay(glances_until(edit evening, 3m), 200), 2ms)
   }
 }

@@ -6,11 +6,15 @@ import /share/sound { Sample, SampleRate }
 import /share/wire { Count, FromServer, Join, Packet, Report, RoomName, Welcome }
 import /src/feed { tick_length }
 import /src/house { House, Letter, Notice, Program }
-import ./link { Link }
 import /src/mixer { Mixer }
 import /src/recordings { number_of, numbered_samples }
 import /src/speaker/player { Player }
 import /src/stream { AllowedRate }
+import ./link { Link }
+
+// The first two rooms. A room's index is also its speaker's address and its session.
+pub const chapel = 0
+pub const lounge = 1
 
 pub data Network {
   delay: Duration = 500us,  // at least, each way
@@ -18,9 +22,9 @@ pub data Network {
   loss: F64 = 0.0,
   copies: F64 = 0.0,
   wild_counts: F64 = 0.0,
-  outage: (Duration, Duration) = (0s, 0s),
 }
 
+pub const quiet_network = Network { delay: 50us, jitter: 50us }
 pub const bad_wifi = Network { jitter: 5ms, loss: 0.05, copies: 0.01, wild_counts: 0.01 }
 
 pub type Mishap = stall(Duration) | skip(Duration) | speed_up(ppm: Int)
@@ -28,15 +32,28 @@ pub type Mishap = stall(Duration) | skip(Duration) | speed_up(ppm: Int)
 // Extra delay on the way to one room and back, for a while.
 pub data Queue { from: Duration, until: Duration, out: Duration = 0s, back: Duration = 0s }
 
+// Which of a room's datagrams an outage loses.
+pub type Lost = everything | all_to_speaker
+
+pub data Outage { from: Duration, until: Duration, lost: Lost = :everything }
+
+fn Outage.loses(self, datagram: Datagram, sent: Duration) -> Bool {
+  @from <= sent < @until and match @lost {
+    :everything => true
+    :all_to_speaker => datagram is :to_speaker(_)
+  }
+}
+
 pub data Room {
+  name: RoomName,
   drift_ppm: Int,
   player: Player,
   wander_ppm: F64 = 10.0,  // A crystal wanders every hour or so, as its room warms and cools.
   mishaps: List<(Duration, Mishap)> = [],  // each with the time when it happens
   network: Network? = none,  // if it isn't the evening's
   queue: Queue? = none,
-  cut_off: (Duration, Duration) = (0s, 0s),  // All that's sent to it between these times is lost.
-  step: Int = 1,                             // It rounds its count down to a multiple of this.
+  outage: Outage? = none,
+  step: Int = 1,  // It rounds its count down to a multiple of this.
   next_report_short_by: Duration = 0s,
   recent_packets: Map<Int, Packet> = Map(),
   awaited: Set<Size> = Set(),  // the `play_at` of each packet that hasn't arrived in time so far
@@ -112,6 +129,7 @@ pub data Evening {
   resent: Int = 0,
 }
 
+// Every room's speaker joins at time 0.
 pub fn Evening.new(
   rate: SampleRate,
   length: Duration,
@@ -120,27 +138,70 @@ pub fn Evening.new(
   allowed_rate: AllowedRate = 500,
   takes_commands: Bool = false,
 ) -> Evening {
-  program = Program { rate, length: length.seconds() * rate, allowed_rate }
-  names = List.filled_by(drifts.size, i => RoomName.of("{i}") else panic("a bad name"))
-  mixer: Mixer? = if takes_commands { Mixer.new(rate, [program.length], names) } else { none }
-  var house = House.new<Size>(names, program, mixer), rooms = List<Room>()
-  for i, drift_ppm in drifts {
-    for _ in 0..2 {
-      _ = house.join(i, Join { session: u64(i), room: names[i] }, u64(i), 0s)
-    }
+  files: List<Size> = [length.seconds() * rate]
+  var evening = Evening.unseated(rate, files, drifts, network, allowed_rate, takes_commands)
+  for room in 0..drifts.size { evening.seat(room) }
+  _ = evening.house.take_notices()
+  evening
+}
 
-    rooms.push(Room { drift_ppm, player: Player.new(Welcome { session: u64(i), rate }) })
+// There's a room for each drift, and no speaker has joined yet.
+pub fn Evening.unseated(
+  rate: SampleRate,
+  file_lengths: [Size],
+  drifts: [Int],
+  network: Network,
+  allowed_rate: AllowedRate = 500,
+  takes_commands: Bool = false,
+) -> Evening {
+  rooms = List.filled_by(drifts.size, i => {
+    Room { name: room_name(i), drift_ppm: drifts[i], player: new_player(i, rate) }
+  })
+
+  names = rooms.map(room => room.name)
+  program = Program { rate, length: file_lengths.sum(), allowed_rate }
+  mixer: Mixer? = if takes_commands { Mixer.new(rate, file_lengths, names) } else { none }
+  Evening { program, network, house: House.new<Size>(names, program, mixer), rooms }
+}
+
+fn room_name(index: Size) -> RoomName {
+  match index {
+    0 => "chapel"
+    1 => "lounge"
+    else => RoomName.of("room {index}") else panic("a bad name")
   }
+}
 
-  _ = house.take_notices()
-  Evening { program, network, house, rooms }
+fn new_player(index: Size, rate: SampleRate) -> Player {
+  Player.new(Welcome { session: u64(index), rate })
+}
+
+// The room's speaker joins, or starts again. It ignores whatever was on its way.
+pub fn Evening.seat(edit self, index: Size) {
+  edit room = @rooms[index]
+  room.player = new_player(index, @program.rate)
+  room.recent_packets.clear()
+  join = Join { session: u64(index), room: room.name }
+  for _ in 0..2 { _ = @house.join(index, join, join.session, @now) }
+
+  for flight in replace(edit @in_flight, Heap()).unordered() {
+    if flight.room != index { @in_flight.push(flight, is_sooner) }
+  }
+}
+
+// The lounge's speaker starts again, and is judged afresh from its first sample.
+pub fn Evening.restart_lounge(edit self) {
+  @seat(lounge)
+  @rooms[lounge].position = none
+}
+
+pub fn Evening.cut_off_every_room(edit self, outage: Outage) {
+  for edit room in @rooms { room.outage = outage }
 }
 
 fn Evening.post(edit self, sent: Duration, room: Size, datagram: Datagram) {
   network = @rooms[room].network else @network
-  if network.outage.0 <= sent < network.outage.1 { return }
-  (cut_from, cut_until) = @rooms[room].cut_off
-  if datagram is :to_speaker(_) and cut_from <= sent < cut_until { return }
+  if @rooms[room].outage is some(outage) and outage.loses(datagram, sent) { return }
   var delay = network.delay
   if edit @link is some(link) and datagram is :to_speaker(message) {
     delay += link.carry(sent, message.encode().size) else return
@@ -178,7 +239,7 @@ fn Evening.deliver(edit self, flight: InFlight) {
   }
 }
 
-pub fn Evening.tick(edit self) {
+fn Evening.tick(edit self) {
   length = @program.length
   letters = @house.play(@now, (start, count) => {
     numbered_samples(start, min(count, max(length - start, 0)))
@@ -208,29 +269,24 @@ pub fn Evening.tick(edit self) {
   for edit room in @rooms { room.listen_until(@now, @program) }
 }
 
+// Plays until then, or until the music ends.
+pub fn Evening.run_until(edit self, end: Duration) {
+  @watch_until(end, _ => {})
+}
+
+// As `run_until`, but shows the evening to `watch` after each tick.
+pub fn Evening.watch_until(edit self, end: Duration, watch: fn(edit Evening)) {
+  while @now < end and not @house.is_over(@now) {
+    @tick()
+    watch(edit self)
+  }
+}
+
 // Returns how far apart the rooms really are, or none unless all are in the middle of the music.
 pub fn Evening.spread(self) -> Duration? {
   positions = @rooms.filter_map(room => room.position)
   if positions.size < @rooms.size or positions.has(@program.length - 1) { return none }
   1s * ((try positions.max()) - (try positions.min())) / @program.rate
-}
-
-// Returns the widest spread until then, or until the music ends. The server's report has to be
-// right to within its own margin, and a sample at each end.
-pub fn Evening.run_until(edit self, end: Duration) -> Duration {
-  var widest = 0s
-  while @now < end and not @house.is_over(@now) {
-    @tick()
-    spread = @spread() else continue
-    widest = max(widest, spread)
-    if @now.ms() % 1000 != 0 { continue }
-    status = @house.status(@now)
-    if status.spread() is some(reported) {
-      expect (reported - spread).abs() <= status.uncertainty() + 2s / @program.rate
-    }
-  }
-
-  widest
 }
 
 pub fn Evening.expect_all_was_heard(edit self) {
@@ -244,37 +300,15 @@ pub fn Evening.expect_all_was_heard(edit self) {
   }
 }
 
-pub const chapel = 0
-pub const lounge = 1
-
-pub const quiet_network = Network { delay: 50us, jitter: 50us }
-
 // Both speakers join at time 0, and only the lounge misbehaves.
 pub fn chapel_and_lounge(
   mishaps: [(Duration, Mishap)],
   allowed_rate: AllowedRate = 500,
   length: Duration = 6m,
+  rate: SampleRate = 16_000,
 ) -> Evening {
-  var evening = Evening.new(16_000, length, [50, -80], quiet_network, allowed_rate)
+  var evening = Evening.new(rate, length, [50, -80], quiet_network, allowed_rate)
   for edit room in evening.rooms { room.wander_ppm = 0.0 }
   evening.rooms[lounge].mishaps = mishaps
   evening
-}
-
-// The room's speaker starts again, and ignores whatever was on its way.
-pub fn Evening.rejoin(edit self, index: Size) {
-  room = RoomName.of("{index}") else panic("a bad name")
-  for _ in 0..2 { _ = @house.join(index, Join { session: 9, room }, 9, @now) }
-
-  for flight in replace(edit @in_flight, Heap()).unordered() {
-    if flight.room != index { @in_flight.push(flight, is_sooner) }
-  }
-
-  @rooms[index].player = Player.new(Welcome { session: 9, rate: @program.rate })
-  @rooms[index].recent_packets.clear()
-}
-
-pub fn Evening.rejoin_lounge(edit self) {
-  @rejoin(lounge)
-  @rooms[lounge].position = none
 }

@@ -25,12 +25,11 @@ fn glance_at(evening: Evening) -> Glance? {
 }
 
 // Plays until then, or until the music ends, and glances at the rooms ten times a second.
-pub fn watch_until(edit evening: Evening, end: Duration) -> List<Glance> {
+pub fn glances_until(edit evening: Evening, end: Duration) -> List<Glance> {
   var glances = List<Glance>()
-  while evening.now < end and not evening.house.is_over(evening.now) {
-    evening.tick()
-    if evening.now.ms() % 100 == 0 and glance_at(evening) is some(glance) { glances.push(glance) }
-  }
+  evening.watch_until(end, seen => {
+    if seen.now.ms() % 100 == 0 and glance_at(seen) is some(glance) { glances.push(glance) }
+  })
 
   glances
 }

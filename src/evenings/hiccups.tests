@@ -3,12 +3,12 @@ import random
 import /src/stream { AllowedRate }
 import ./evening { Evening, Mishap, bad_wifi, chapel_and_lounge, lounge }
 import ./glances {
-  expect_drift, expect_no_overshoot, expect_together, expect_true_reports, since, watch_until,
+  expect_drift, expect_no_overshoot, expect_together, expect_true_reports, glances_until, since,
 }
 
 // Plays to the end, and judges the evening from the time of the lounge's hiccup.
 fn expect_recovery(edit evening: Evening, at: Duration, hiccup: Mishap, made_up_after: Duration) {
-  glances = since(watch_until(edit evening, forever), at)
+  glances = since(glances_until(edit evening, forever), at)
   evening.expect_all_was_heard()
   expect_drift(glances, -80, tolerance: 10.0)
   expect_together(since(glances, at + made_up_after), 1ms)
@@ -52,7 +52,7 @@ test "on a bad network too, a hiccup is believed within 20 seconds and made up" 
   var evening = chapel_and_lounge([(130s, hiccup)])
   evening.network = bad_wifi
   evening.rng = random.new(u64(100 * ms + each(0..10)))
-  glances = since(watch_until(edit evening, forever), 130s)
+  glances = since(glances_until(edit evening, forever), 130s)
   evening.expect_all_was_heard()
   expect_true_reports(since(glances, 150s))
   expect_drift(glances, -80, tolerance: 25.0)
@@ -69,8 +69,8 @@ test "the reported gap is the one that's being heard, however fast a room catche
   hiccup: Mishap = if is_stall { :stall(40ms) } else { :skip(40ms) }
   var evening = chapel_and_lounge([(40s, hiccup)], allowed_rate)
   evening.rng = random.new(seed)
-  expect_true_reports(since(watch_until(edit evening, 39.9s), 20s))
-  expect_true_reports(since(watch_until(edit evening, 90s), 60s))
+  expect_true_reports(since(glances_until(edit evening, 39.9s), 20s))
+  expect_true_reports(since(glances_until(edit evening, 90s), 60s))
 }
 
 test "a second stall, while the first is being made up, is made up too" {
@@ -82,24 +82,24 @@ test "a second stall, while the first is being made up, is made up too" {
 test "a jump that's only just over 50 ms still starts a new stream" {
   at = each(20s, 130s)
   var evening = chapel_and_lounge([(at, each(Mishap.stall(51ms), Mishap.skip(51ms)))])
-  _ = watch_until(edit evening, at + 20s)
-  expect evening.house.take_notices() == [:music_started, :left("1", :out_of_step)]
+  evening.run_until(at + 20s)
+  expect evening.house.take_notices() == [:music_started, :left("lounge", :out_of_step)]
 }
 
 test "a speaker that stalls for 300 ms is started again, where the music has got to" {
   var evening = chapel_and_lounge([(130s, :stall(300ms))])
-  _ = watch_until(edit evening, 150s)
-  expect evening.house.take_notices() == [:music_started, :left("1", :out_of_step)]
-  evening.rejoin_lounge()
-  glances = watch_until(edit evening, forever)
+  evening.run_until(150s)
+  expect evening.house.take_notices() == [:music_started, :left("lounge", :out_of_step)]
+  evening.restart_lounge()
+  glances = glances_until(edit evening, forever)
   expect glances[0].time < 155s
   expect_together(glances, 2ms)
-  expect evening.house.take_notices() == [:joined("1")]
+  expect evening.house.take_notices() == [:joined("lounge")]
 }
 
 test "a real change of speed is followed" {
   var evening = chapel_and_lounge([(130s, :speed_up(40))])
-  glances = watch_until(edit evening, forever)
+  glances = glances_until(edit evening, forever)
   evening.expect_all_was_heard()
   expect_together(glances, 2ms)
   expect_drift(since(glances, 280s), -40, tolerance: 5.0)
@@ -109,9 +109,9 @@ test "one report that's 20 ms short changes nothing" {
   var evening = chapel_and_lounge([])
 
   // Only the quickest report in a second is used, so this tries a whole second's worth.
-  _ = watch_until(edit evening, 130s + 100ms * each(0..11))
+  evening.run_until(130s + 100ms * each(0..11))
   evening.rooms[lounge].next_report_short_by = 20ms
-  glances = watch_until(edit evening, forever)
+  glances = glances_until(edit evening, forever)
   evening.expect_all_was_heard()
   expect_together(glances, 1ms)
   expect_drift(glances, -80, tolerance: 5.0)

@@ -2,18 +2,14 @@
 import random { Rng }
 import /share/sound { SampleRate }
 import /share/wire { FromServer, Packet, packet_size }
-import ./evening { Evening, Network, Queue, lounge, quiet_network }
-import ./link { Link, Slowdown }
 import /src/recordings { numbered_samples }
+import ./evening { Evening, Network, Outage, Queue, lounge, quiet_network }
+import ./link { Link, Slowdown }
 
 fn on_link(take link: Link, rooms: Size, network: Network, rate: SampleRate = 48_000) -> Evening {
   var evening = Evening.new(rate, 1h, List.filled_by(rooms, i => [50, -80][i % 2]), network)
   evening.link = link
   evening
-}
-
-fn play_until(edit evening: Evening, end: Duration) {
-  while evening.now < end { evening.tick() }
 }
 
 // No room may have missed a packet since then, or ever have started again.
@@ -31,11 +27,11 @@ test "after an outage on a busy link, the music comes back and the resends stop"
     (2, 5_000_000, 250_000, 3_500_000),
     (6, 15_000_000, 750_000, 10_500_000),
   )
-  network = Network { ..quiet_network, outage: (30s, 31s) }
-  var evening = on_link(Link.new(bits_per_second, queue_bytes), rooms, network)
+  var evening = on_link(Link.new(bits_per_second, queue_bytes), rooms, quiet_network)
+  evening.cut_off_every_room(Outage { from: 30s, until: 31s })
   var bits_sent = List<Int>()
   for second in 36..=336 {
-    play_until(edit evening, 1s * second)
+    evening.run_until(1s * second)
     bits_sent.push(8 * (evening.link else panic("there's a link")).offered_bytes)
   }
 
@@ -48,7 +44,7 @@ test "the music comes back after five seconds of a link that's too slow for it" 
   link =
     Link.new(6_000_000, 200_000, Slowdown { from: 30s, until: 35s, bits_per_second: 2_500_000 })
   var evening = on_link(link, 2, each(quiet_network, Network { jitter: 5ms, loss: 0.05 }))
-  play_until(edit evening, 2m)
+  evening.run_until(2m)
   expect_whole_since(edit evening, 40s)
 }
 
@@ -75,25 +71,27 @@ test "five seconds after any link has a quarter to spare again, every room is wh
   from = 5s + 10ms * rng.below(1500)
   until = from + 10ms * [draw(edit rng, 10, 250), draw(edit rng, 250, 800)][rng.below(2)]
   slow_speed = rooms * music_needs(rate) * draw(edit rng, 40, 120) / 100
-  var evening = if rng.below(2) == 0 {
-    network = Network { ..quiet_network, outage: (from, until) }
-    on_link(Link.new(speed, queue_bytes), rooms, network, rate)
+  is_outage = rng.below(2) == 0
+  slowdown: Slowdown? = if is_outage {
+    none
   } else {
-    link = Link.new(speed, queue_bytes, Slowdown { from, until, bits_per_second: slow_speed })
-    on_link(link, rooms, quiet_network, rate)
+    Slowdown { from, until, bits_per_second: slow_speed }
   }
+
+  var evening = on_link(Link.new(speed, queue_bytes, slowdown), rooms, quiet_network, rate)
+  if is_outage { evening.cut_off_every_room(Outage { from, until }) }
 
   // A speaker that has lost its room tries for it again four times a second.
   while evening.now < until + 5s {
-    play_until(edit evening, min(evening.now + 250ms, until + 5s))
-    if evening.network.outage.0 <= evening.now < evening.network.outage.1 { continue }
+    evening.run_until(min(evening.now + 250ms, until + 5s))
+    if is_outage and from <= evening.now < until { continue }
     for i, room in evening.house.status(evening.now).rooms {
-      if room.activity is :no_speaker { evening.rejoin(i) }
+      if room.activity is :no_speaker { evening.seat(i) }
     }
   }
 
   silences = evening.rooms.map(room => room.silences)
-  play_until(edit evening, until + 30s)
+  evening.run_until(until + 30s)
   expect evening.rooms.map(room => room.silences) == silences
 }
 
@@ -107,8 +105,8 @@ fn behind_a_queue(
 ) -> Evening {
   var evening = Evening.new(rate, 1h, [50, -80], quiet_network)
   evening.rooms[lounge].queue = Queue { from: 20s, until: forever, out, back }
-  evening.rooms[lounge].cut_off = (from, until)
-  play_until(edit evening, until + 5s)
+  evening.rooms[lounge].outage = Outage { from, until, lost: :all_to_speaker }
+  evening.run_until(until + 5s)
   evening
 }
 
@@ -146,8 +144,8 @@ test "a speaker that joins behind a queue of over a second is whole five seconds
   (queue, clears) = (each(1.1s, 2s, 2.9s), 20s + 250ms * each(0..4))
   var evening = Evening.new(8000, 1h, [50, -80], quiet_network)
   evening.rooms[lounge].queue = Queue { from: 0s, until: clears, out: queue }
-  play_until(edit evening, clears + 5s)
+  evening.run_until(clears + 5s)
   expect evening.rooms[lounge].heard > 0
-  play_until(edit evening, clears + 30s)
+  evening.run_until(clears + 30s)
   expect_whole_since(edit evening, clears + 5s)
 }

@@ -1,13 +1,13 @@
 // Runs whole services through drifting speakers, and checks every sample that they play.
 import random
 import /share/sound { Sample, silence }
-import /share/wire { Join, RoomName, Welcome }
-import ./evening { Evening, Network, Queue, Room, bad_wifi, chapel, lounge, quiet_network }
-import /src/house { House, Program }
+import /share/wire { RoomName }
+import /src/feed { tick_length }
 import /src/mixer { Command, Mixer }
 import /src/panel { Panel }
 import /src/recordings { numbered_samples }
-import /src/speaker/player { Player }
+import /src/stream { Stream }
+import ./evening { Evening, Network, Outage, Room, bad_wifi, chapel, lounge, quiet_network }
 
 const rate = 48_000
 const files: List<Size> = [60 * rate, 20 * rate, 10 * rate]
@@ -43,18 +43,13 @@ fn Service.new(
   seated: [Size] = [chapel, lounge],
   early: [Str] = [],
 ) -> Service {
-  program = Program { rate, length: files.sum(), allowed_rate: 500 }
-  house = House.new<Size>(names, program, Mixer.new(rate, files, names))
-  rooms = [50, -80].map(drift_ppm => {
-    Room {
-      drift_ppm,
-      player: Player.new(Welcome { session: 7, rate }),
-      wander_ppm: 0.0,
-      unjudged: [],
-    }
-  })
+  var evening = Evening.unseated(rate, files, [50, -80], network, takes_commands: true)
+  for edit room in evening.rooms {
+    room.wander_ppm = 0.0
+    room.unjudged = []
+  }
 
-  var service = Service { evening: Evening { program, network, house, rooms } }
+  var service = Service { evening }
   for text in early { expect service.send(text) == "ok" }
   for room in seated { service.seat(room) }
   service.wait(if seated.size == names.size { 5s } else { 15s })
@@ -62,40 +57,40 @@ fn Service.new(
   service
 }
 
+// Seats the room's speaker, with someone new to listen to it.
 fn Service.seat(edit self, room: Size) {
-  for _ in 0..2 {
-    _ = @evening.house.join(room, Join { session: 7, room: names[room] }, 7, @evening.now)
-  }
-
-  edit speaker = @evening.rooms[room]
-  speaker.recent_packets.clear()
-  @listeners[room] = Listener { count: speaker.player.played }
-  speaker.unjudged = []
+  @evening.seat(room)
+  @evening.rooms[room].unjudged = []
+  @listeners[room] = Listener {}
 }
 
-fn Service.position_at(self, time: Duration) -> Int {
-  (time - (@start else panic("the rooms aren't ready"))).ms() * rate / 1000
+fn position_at(start: Duration?, time: Duration) -> Int {
+  (time - (start else panic("the rooms aren't ready"))).ms() * rate / 1000
 }
 
-fn Service.tick(edit self) {
-  now = @evening.now
-  @evening.tick()
-  for room, status in @evening.house.status(now).rooms {
-    :playing(playing) = status.activity else continue
-    if @start is none { @start = now + 1s }
-    position = @position_at(now + 1s)
-    edit listener = @listeners[room]
-    if listener.first_position is none { listener.first_position = position }
-    if playing.stream.length > listener.sent {
-      listener.block_sizes.push_back(playing.stream.length - listener.sent)
-      listener.sent = playing.stream.length
+// Lets the evening run for that long, while the listeners follow each tick.
+fn Service.wait(edit self, time: Duration) {
+  @evening.watch_until(@evening.now + time, evening => {
+    now = evening.now - tick_length
+    for room, status in evening.house.status(now).rooms {
+      :playing(playing) = status.activity else continue
+      if @start is none { @start = now + 1s }
+      edit listener = @listeners[room]
+      if listener.first_position is none { listener.first_position = position_at(@start, now + 1s) }
+      listener.note_sent(playing.stream)
+      listener.listen(edit evening.rooms[room])
     }
+  })
+}
 
-    made = listener.blocks.size + listener.block_sizes.size
-    expect playing.stream.used == made * block_size
-    expect listener.sent == playing.stream.used + playing.stream.inserted - playing.stream.dropped
-    listener.listen(edit @evening.rooms[room])
+fn Listener.note_sent(edit self, stream: Stream) {
+  if stream.length > @sent {
+    @block_sizes.push_back(stream.length - @sent)
+    @sent = stream.length
   }
+
+  expect stream.used == (@blocks.size + @block_sizes.size) * block_size
+  expect @sent == stream.used + stream.inserted - stream.dropped
 }
 
 fn Listener.listen(edit self, edit room: Room) {
@@ -122,14 +117,9 @@ fn Listener.listen(edit self, edit room: Room) {
   }
 }
 
-fn Service.wait(edit self, time: Duration) {
-  end = @evening.now + time
-  while @evening.now < end { @tick() }
-}
-
 fn Service.unplug_for_ten_seconds(edit self, room: Size) {
   now = @evening.now
-  @evening.rooms[room].queue = Queue { from: now, until: now + 10s, out: 1000h }
+  @evening.rooms[room].outage = Outage { from: now, until: now + 10s, lost: :all_to_speaker }
   @wait(10s)
   expect @evening.house.take_notices().last() == :left(names[room], :silent)
   @seat(room)
@@ -142,7 +132,7 @@ fn Service.send(edit self, text: Str) -> Text {
 // Returns the position where it should take effect, after the 1.05 seconds that README.md gives.
 fn Service.press(edit self, text: Str) -> Int {
   expect @send(text) == "ok"
-  @position_at(@evening.now) + 50_257
+  position_at(@start, @evening.now) + 50_257
 }
 
 // Returns how far apart the rooms really are, if each hears what's expected at each position.
@@ -160,7 +150,7 @@ fn Service.gap(self) -> Duration {
 fn Service.expect_sound(self, room: Size, sound: fn(Int) -> List<Sample>) {
   blocks = @listeners[room].blocks
   expect (blocks.last() else panic("nothing was heard")).position
-    > @position_at(@evening.now - 0.1s)
+    > position_at(@start, @evening.now - 0.1s)
   for block in blocks {
     source = sound(block.position)
     heard = if block.samples.is_empty() { List.filled(block.size, silence) } else { block.samples }
