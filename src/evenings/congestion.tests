@@ -1,6 +1,8 @@
 // The lounge's network gets slower, in one direction or both.
 import random
-import ./evening { Evening, Mishap, Queue, bad_wifi, chapel_and_lounge, lounge, quiet_network }
+import ./evening {
+  Evening, Mishap, Queue, bad_wifi, chapel, chapel_and_lounge, lounge, quiet_network,
+}
 import ./glances { expect_no_overshoot, expect_together, expect_true_reports, glances_until, since }
 
 test "a long stall isn't overlooked because the network has become a little slower" {
@@ -103,4 +105,26 @@ test "a room plays on when its reports take longer than a repair could wait" {
   evening.expect_all_was_heard()
   expect_together(glances, 2ms)
   expect_true_reports(glances)
+}
+
+test "a speaker whose answers take over a second keeps its room, and waits until they're quicker" {
+  set_time_limit(120s)
+  length = 70 * 48_000
+  var evening = Evening.unseated(48_000, [length], [0, 0], quiet_network)
+  for edit room in evening.rooms { room.wander_ppm = 0.0 }
+  evening.rooms[lounge].queue = Queue { from: 0s, until: 35s, back: 1.2s }
+  evening.seat(chapel)
+  evening.run_until(2.4s)  // Both of the lounge's joins wait in the queue too.
+  evening.seat(lounge)
+  for time in [10s, 14s, 15s, 20s, 30s] {
+    evening.run_until(time)
+    expect evening.house.status(time).lines()[2] == "  lounge: measuring its clock"
+    expect (evening.rooms[chapel].heard > 0) == (time >= 15s)
+  }
+
+  glances = glances_until(edit evening, forever)
+  expect glances[0].time <= 40s
+  expect_together(glances, 1ms)
+  for room in evening.rooms { expect room.silences == 0 and room.position == length - 1 }
+  expect evening.house.take_notices() == [:joined("chapel"), :joined("lounge"), :music_started]
 }

@@ -33,7 +33,7 @@ pub type Mishap = stall(Duration) | skip(Duration) | speed_up(ppm: Int)
 pub data Queue { from: Duration, until: Duration, out: Duration = 0s, back: Duration = 0s }
 
 // Which of a room's datagrams an outage loses.
-pub type Lost = everything | all_to_speaker
+pub type Lost = everything | all_to_speaker | audio
 
 pub data Outage { from: Duration, until: Duration, lost: Lost = :everything }
 
@@ -41,6 +41,7 @@ fn Outage.loses(self, datagram: Datagram, sent: Duration) -> Bool {
   @from <= sent < @until and match @lost {
     :everything => true
     :all_to_speaker => datagram is :to_speaker(_)
+    :audio => datagram is :to_speaker(:audio(_, _))
   }
 }
 

@@ -3,7 +3,9 @@ import random { Rng }
 import /share/sound { SampleRate }
 import /share/wire { FromServer, Packet, packet_size }
 import /src/recordings { numbered_samples }
-import ./evening { Evening, Network, Outage, Queue, lounge, quiet_network }
+import ./evening {
+  Evening, Network, Outage, Queue, chapel, chapel_and_lounge, lounge, quiet_network,
+}
 import ./link { Link, Slowdown }
 
 fn on_link(take link: Link, rooms: Size, network: Network, rate: SampleRate = 48_000) -> Evening {
@@ -148,4 +150,28 @@ test "a speaker that joins behind a queue of over a second is whole five seconds
   expect evening.rooms[lounge].heard > 0
   evening.run_until(clears + 30s)
   expect_whole_since(edit evening, clears + 5s)
+}
+
+fn resent_to(evening: Evening, room: Size) -> Int {
+  :playing(playing) =
+    evening.house.status(evening.now).rooms[room].activity else panic("it isn't playing")
+  playing.resent
+}
+
+test "a room that gets no audio is still reported as in step, and only its resends show it" {
+  set_time_limit(120s)
+  var evening = chapel_and_lounge([], length: 70s, rate: 48_000), resent = Map<Int, Int>()
+  evening.rooms[lounge].outage = Outage { from: 20s, until: 45s, lost: :audio }
+  for second in 20..=80 {
+    evening.run_until(1s * second)
+    expect evening.house.status(evening.now).spread() is some(reported) and reported < 1ms
+    expect resent_to(evening, chapel) == 0
+    resent[second] = resent_to(evening, lounge)
+  }
+
+  expect resent.get(30) is some(before) and resent.get(40) is some(after) and after - before > 3000
+  expect evening.rooms[chapel].missed_since(0s) == 0 and evening.rooms[chapel].silences == 0
+  expect evening.rooms[lounge].silences > 23 * 48_000
+  expect evening.rooms.all(room => room.position == 70 * 48_000 - 1)
+  expect_whole_since(edit evening, 46s)
 }
