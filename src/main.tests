@@ -1,32 +1,71 @@
 // These tests run the real main on a simulated network and clock.
 import server/scenarios {
-  HostProcess, checkpoint, kill, main_host, run_command, send_sigterm, start_command,
-  udp_connect_to, wait, write_bytes,
+  HostProcess, checkpoint, main_host, run_command, send_sigterm, start_command, udp_connect_to,
+  wait, write_bytes,
 }
-import /share/sound
+import /share/sound { Sample, silence }
 import /share/wire { FromServer, Join }
 import ./recordings { number_of, numbered_samples, wav_file }
 import ./speaker/main as speaker
 
 with scenarios
 
-const server_arguments = "--listen 127.0.0.1:8090 --room chapel --room lounge a.wav b.wav"
-const rate = 8000
+const rate = 8000  // of the short music
 const music_length = 20 * rate + 100
+const full_rate = 48_000
 
-fn with_server(scene: fn()) { with_arguments(server_arguments, scene) }
+// The files on the disk, and the list that the server is given.
+data Music { files: List<(Text, List<u8>)>, list: Text }
 
-fn with_arguments(arguments: Str, scene: fn()) {
-  scenarios.run(
-    main,
-    settings: arguments.words().list(),
+fn short_music() -> Music {
+  Music {
     files: [
       ("a.wav", wav_file(rate, numbered_samples(0, 1000))),
       ("b.wav", wav_file(rate, numbered_samples(1000, music_length - 1000))),
     ],
+    list: "a.wav b.wav",
+  }
+}
+
+// They last 6, 10 and 10 seconds, and their samples are numbered from the start of the first.
+fn three_files() -> Music {
+  Music {
+    files: [
+      ("1.wav", wav_file(full_rate, numbered_samples(0, 6 * full_rate))),
+      ("2.wav", wav_file(full_rate, numbered_samples(6 * full_rate, 10 * full_rate))),
+      ("3.wav", wav_file(full_rate, numbered_samples(16 * full_rate, 10 * full_rate))),
+    ],
+    list: "1.wav 2.wav 3.wav",
+  }
+}
+
+const control = "--control 127.0.0.1:8091"
+
+fn server_arguments(options: Str, music: Music) -> Text {
+  "{options} --listen 127.0.0.1:8090 --room chapel --room lounge {music.list}"
+}
+
+// A scene that reads the server's output turns `autostart` off and calls `start_server`, which
+// keeps that output apart from the speakers'.
+fn with_server(
+  options: Str = "",
+  music: Music = short_music(),
+  autostart: Bool = true,
+  scene: fn(),
+) {
+  arguments = server_arguments(options, music)
+  scenarios.run(
+    main,
+    autostart,
+    settings: if autostart { arguments.words().list() } else { [] },
+    files: music.files.map(file => (file.0[..], file.1[..])),
     other_programs: _ => speaker.main(),
     scene,
   )
+}
+
+fn start_server(options: Str = "", music: Music = short_music()) -> HostProcess {
+  start_command(server_arguments(options, music))
 }
 
 // Returns the next message that arrives within the time limit.
@@ -144,14 +183,32 @@ fn start_speaker(options: Str) -> HostProcess {
   main_host().start_command("--server 127.0.0.1:8090 {options}", program: "speaker")
 }
 
-// Waits for a speaker to end, and returns where in the music each sample that it played came from.
-fn played_by(process: HostProcess) -> List<Int> {
-  expect process.wait_for_exit(1m) == 0
-  sound.from_stereo_pcm(process.stdout_bytes()).filter_map(sample => number_of(sample))
+fn start_speakers() -> List<HostProcess> {
+  ["chapel", "lounge"].map(room => start_speaker("--room {room}"))
 }
 
-fn steps_of(positions: [Int]) -> List<Int> {
-  List.filled_by(positions.size - 1, i => positions[i + 1] - positions[i])
+// Waits for a speaker to be told that the music is over.
+fn finished(process: HostProcess) -> HostProcess {
+  expect process.wait_for_exit(1m) == 0
+  process
+}
+
+// Stops a speaker, and returns what it played, apart from any silence at the start and the end.
+fn sound_from(process: HostProcess) -> List<Sample> {
+  process.signal(:kill)
+  samples = sound.from_stereo_pcm(process.stdout_bytes())
+  first = samples.find_where(sample => sample != silence) else return []
+  last = samples.find_last_where(sample => sample != silence) else panic("there's a first")
+  samples[first..last + 1]
+}
+
+// Returns where in the music each sample came from.
+fn places_of(samples: [Sample]) -> List<Int> {
+  samples.map(sample => number_of(sample) else panic("there's a gap in the music"))
+}
+
+fn steps_of(places: [Int]) -> List<Int> {
+  List.filled_by(places.size - 1, i => places[i + 1] - places[i])
 }
 
 test "two drifting speakers play all of the music, though they lose packets" {
@@ -159,9 +216,10 @@ test "two drifting speakers play all of the music, though they lose packets" {
     since = checkpoint()
     fast = start_speaker("--room chapel --drift-ppm 200 --loss 10")
     slow = start_speaker("--room lounge --drift-ppm -200 --loss 10")
-    for (positions, correction) in [(played_by(fast), 0), (played_by(slow), 2)] {
-      expect positions.first() == 0 and positions.last() == music_length - 1
-      steps = steps_of(positions)
+    for (process, correction) in [(fast, 0), (slow, 2)] {
+      places = places_of(sound_from(finished(process)))
+      expect places.first() == 0 and places.last() == music_length - 1
+      steps = steps_of(places)
       expect steps.all(step => step == 1 or step == correction)
 
       // The drift adds up to 32 samples, and the urgent limit is 4.
@@ -174,12 +232,11 @@ test "two drifting speakers play all of the music, though they lose packets" {
 }
 
 test "the rooms are reported every ten seconds, and at the end" {
-  with_server(() => {
-    kill()
-    server = start_command(server_arguments)  // This keeps its output apart from the speakers'.
+  with_server(autostart: false, () => {
+    server = start_server()
     wait(12s)
     _ = start_speaker("--room lounge --drift-ppm -250")
-    samples = played_by(start_speaker("--room chapel --drift-ppm 250")).size
+    samples = places_of(sound_from(finished(start_speaker("--room chapel --drift-ppm 250")))).size
     expect server.wait_for_exit(1s) == 0
     lines = copy server.stdout().lines()[1..]
     expect lines[..3] == ["waiting for speakers", "  chapel: no speaker", "  lounge: no speaker"]
@@ -194,23 +251,21 @@ test "the rooms are reported every ten seconds, and at the end" {
 }
 
 test "the music goes on when the reports' reader has gone, and the exit code then says so" {
-  with_server(() => {
-    kill()
-    server = start_command("--report-every 1s {server_arguments}")
+  with_server(autostart: false, () => {
+    server = start_server("--report-every 1s")
     wait(2s)
     server.close_output()
     _ = start_speaker("--room lounge")
-    expect played_by(start_speaker("--room chapel")).size == music_length
+    expect sound_from(finished(start_speaker("--room chapel"))) == numbered_samples(0, music_length)
     expect server.wait_for_exit(1s) == 101
   })
 }
 
 test "--max-ppm limits the corrections, though a speaker needs more" {
-  with_server(() => {
-    kill()
-    _ = start_command("--max-ppm 100 {server_arguments}")
+  with_server("--max-ppm 100", () => {
     _ = start_speaker("--room lounge")
-    steps = steps_of(played_by(start_speaker("--room chapel --drift-ppm 400")))
+    chapel = finished(start_speaker("--room chapel --drift-ppm 400"))
+    steps = steps_of(places_of(sound_from(chapel)))
     expect 12 <= steps.count(step => step != 1) <= 16
   })
 }
@@ -221,8 +276,8 @@ test "a speaker that's restarted comes back in where the music has got to" {
     first = start_speaker("--room chapel")
     wait(8s)
     first.signal(:kill)
-    positions = played_by(start_speaker("--room chapel"))
-    expect 11 * rate <= positions[0] <= 12 * rate and positions.last() == music_length - 1
+    places = places_of(sound_from(finished(start_speaker("--room chapel"))))
+    expect 11 * rate <= places[0] <= 12 * rate and places.last() == music_length - 1
   })
 }
 
@@ -236,7 +291,7 @@ test "a speaker is told that its room is unknown" {
 test "a recording that's cut short while it plays ends the server, with the reason" {
   with_server(() => {
     since = checkpoint()
-    for room in ["chapel", "lounge"] { _ = start_speaker("--room {room}") }
+    _ = start_speakers()
     wait(5s)
     main_host().edit_disk(disk => { disk.files["b.wav"] = [] })
     wait(1s)
@@ -244,22 +299,13 @@ test "a recording that's cut short while it plays ends the server, with the reas
   })
 }
 
-const control_arguments = "--control 127.0.0.1:8091 {server_arguments}"
-
 fn press(datagram: [u8], client: Str = "panel") -> Text {
   udp_connect_to(client, 8091)
   write_bytes(client, datagram, 50ms).bytes().utf8_lossy()
 }
 
-// Stops a speaker, and returns each sample that it played that wasn't silence.
-fn music_from(process: HostProcess) -> List<sound.Sample> {
-  process.signal(:kill)
-  sound.from_stereo_pcm(process.stdout_bytes())
-    .filter(sample => sample.left != 0 or sample.right != 0)
-}
-
 test "with --control, the server starts paused, and waits at the start again after the last file" {
-  with_arguments(control_arguments, () => {
+  with_server(control, () => {
     since = checkpoint()
     chapel = start_speaker("--room chapel")
     lounge = start_speaker("--room lounge")
@@ -272,16 +318,15 @@ test "with --control, the server starts paused, and waits at the start again aft
     expect press("status") == "playing 2 0:00:05\n"
     wait(30s)
     expect press("status") == "paused 1 0:00:00\n" and since.exit_codes() == []
-    expect music_from(chapel) == numbered_samples(0, music_length) and music_from(lounge) == []
+    expect sound_from(chapel) == numbered_samples(0, music_length) and sound_from(lounge) == []
   })
 }
 
 test "with --control, each report ends with the status" {
-  with_server(() => {
-    kill()
-    server = start_command(control_arguments)
+  with_server(autostart: false, () => {
+    server = start_server(control)
     wait(11s)
-    for room in ["chapel", "lounge"] { _ = start_speaker("--room {room}") }
+    _ = start_speakers()
     _ = press("only 2")
     wait(10.5s)
     server.signal(:term)
@@ -294,8 +339,8 @@ test "with --control, each report ends with the status" {
 }
 
 test "only the control address takes commands, and it takes nothing else" {
-  with_arguments(control_arguments, () => {
-    for room in ["chapel", "lounge"] { _ = start_speaker("--room {room}") }
+  with_server(control, () => {
+    _ = start_speakers()
     _ = press("play")
     wait(6s)
     expect send("a", "pause") is none
@@ -311,7 +356,7 @@ test "only the control address takes commands, and it takes nothing else" {
 }
 
 test "panels that press at once each get their own answer" {
-  with_arguments(control_arguments, () => {
+  with_server(control, () => {
     replies = simulate(only: [], () => {
       tasks.map(["play 2", "play 2\n", "play 3", "status"], text => press(text, client: text))
     })
@@ -328,12 +373,11 @@ test "a control address that can't be opened stops the server from starting" {
 }
 
 test "a delayed speaker plays all of the music, and its line of the report gives the delay" {
-  with_server(() => {
-    kill()
-    server = start_command(control_arguments)
+  with_server(autostart: false, () => {
+    server = start_server(control)
     wait(1s)
     expect press("delay 200 lounge") == "ok\n" and press("play") == "ok\n"
-    speakers = ["chapel", "lounge"].map(room => start_speaker("--room {room}"))
+    speakers = start_speakers()
     wait(30s)
     server.signal(:term)
     expect server.wait_for_exit(1s) == 0
@@ -341,27 +385,9 @@ test "a delayed speaker plays all of the music, and its line of the report gives
     expect lines[0].contains("the rooms are 0.0")
     expect lines[1].ends_with(" resent") and lines[2].ends_with(" resent, delay 200 ms")
     for process in speakers {
-      expect music_from(process) == numbered_samples(0, music_length)
+      expect sound_from(process) == numbered_samples(0, music_length)
     }
   })
-}
-
-const full_rate = 48_000
-
-// Three files of 6, 10 and 10 seconds, whose samples are numbered from the start of the first.
-fn with_three_files(options: Str, scene: fn()) {
-  scenarios.run(
-    main,
-    settings: "{options} --listen 127.0.0.1:8090 --room chapel --room lounge 1.wav 2.wav 3.wav".words()
-      .list(),
-    files: [
-      ("1.wav", wav_file(full_rate, numbered_samples(0, 6 * full_rate))),
-      ("2.wav", wav_file(full_rate, numbered_samples(6 * full_rate, 10 * full_rate))),
-      ("3.wav", wav_file(full_rate, numbered_samples(16 * full_rate, 10 * full_rate))),
-    ],
-    other_programs: _ => speaker.main(),
-    scene,
-  )
 }
 
 const new_recording = 100 * full_rate  // the number of its first sample
@@ -371,23 +397,10 @@ fn copy_over_file_2(seconds: Size, file_rate: u32 = full_rate, first: Int = new_
   main_host().edit_disk(disk => { disk.files["2.wav"] = bytes })
 }
 
-fn start_speakers() -> List<HostProcess> {
-  ["chapel", "lounge"].map(room => start_speaker("--room {room}"))
-}
-
-// Stops a speaker, and returns what it played, apart from any silence at the start and the end.
-fn sound_from(process: HostProcess) -> List<sound.Sample> {
-  process.signal(:kill)
-  samples = sound.from_stereo_pcm(process.stdout_bytes())
-  first = samples.find_where(sample => sample != sound.silence) else return []
-  last = samples.find_last_where(sample => sample != sound.silence) else panic("there's a first")
-  samples[first..last + 1]
-}
-
 test "with --control, a changed file is refused, and is silence for its old length" {
   set_time_limit(120s)
   (seconds, file_rate) = each((4, u32(full_rate)), (14, u32(full_rate)), (12, u32(44_100)))
-  with_three_files("--control 127.0.0.1:8091", () => {
+  with_server(control, three_files(), () => {
     since = checkpoint()
     speakers = start_speakers()
     wait(5s)
@@ -401,7 +414,7 @@ test "with --control, a changed file is refused, and is silence for its old leng
     for process in speakers {
       expect sound_from(process)
         == numbered_samples(0, 6 * full_rate)
-          + List.filled(10 * full_rate, sound.silence)
+          + List.filled(10 * full_rate, silence)
           + numbered_samples(16 * full_rate, 10 * full_rate)
     }
   })
@@ -410,7 +423,7 @@ test "with --control, a changed file is refused, and is silence for its old leng
 test "a file is played again once it has its old format and length, whatever its sound" {
   set_time_limit(120s)
   first = each(6 * full_rate, new_recording)
-  with_three_files("--control 127.0.0.1:8091", () => {
+  with_server(control, three_files(), () => {
     speakers = start_speakers()
     wait(5s)
     copy_over_file_2(4)
@@ -427,7 +440,7 @@ test "a file is played again once it has its old format and length, whatever its
 }
 
 test "without --control, a changed file ends the server when the music comes to it" {
-  with_three_files("", () => {
+  with_server(music: three_files(), () => {
     since = checkpoint()
     speakers = start_speakers()
     wait(4.5s)
