@@ -1,11 +1,11 @@
 // These tests run the real main on a simulated network and clock.
 import server/scenarios {
-  HostProcess, checkpoint, main_host, run_command, send_sigterm, start_command, udp_connect_to,
-  wait, write_bytes,
+  Checkpoint, HostProcess, checkpoint, main_host, run_command, send_sigterm, start_command,
+  udp_connect_to, wait, write_bytes,
 }
 import /share/sound { Sample, silence }
-import /share/wire { FromServer, Join }
-import ./recordings { number_of, numbered_samples, wav_file }
+import /share/wire { FromServer, Join, Report }
+import ./recordings { chunk, format_fields, number_of, numbered_samples, riff, wav_file }
 import ./speaker/main as speaker
 
 with scenarios
@@ -59,7 +59,7 @@ fn with_server(
     autostart,
     settings: if autostart { arguments.words().list() } else { [] },
     files: music.files.map(file => (file.0[..], file.1[..])),
-    other_programs: _ => speaker.main(),
+    other_programs: name => if name == "speaker" { speaker.main() } else { wait_for_bye(name) },
     scene,
   )
 }
@@ -183,6 +183,29 @@ fn start_speaker(options: Str) -> HostProcess {
   main_host().start_command("--server 127.0.0.1:8090 {options}", program: "speaker")
 }
 
+// A speaker with an exact clock that plays nothing. It exits with the reason in its `bye`, which
+// the stand-in doesn't tell.
+fn wait_for_bye(name: Str) -> u8 {
+  room = RoomName.of(name) else panic("a bad name")
+  :ok(socket) = Udp.connect("127.0.0.1", 8090) else panic("it can't reach the server")
+  started = Clock.monotonic()
+  _ = Udp.write(socket, FromSpeaker.join(Join { session: 0, room }).encode())
+  loop {
+    var bytes = List<u8>()
+    :ok(_, _) = Udp.receive(socket, edit bytes, wire.max_datagram_size) else panic("no datagram")
+    played = (Clock.monotonic() - started).micros() * full_rate / 1_000_000
+    reply: FromSpeaker = match FromServer.decode(bytes) {
+      some(:welcome(welcome)) => :join(Join { session: welcome.session, room })
+      some(:ask(ask)) =>
+        :report(Report { session: ask.session, number: ask.number, played, missing: [] })
+      some(:bye(_, reason)) => return u8(Int(reason))
+      else => continue
+    }
+
+    _ = Udp.write(socket, reply.encode())
+  }
+}
+
 fn start_speakers() -> List<HostProcess> {
   ["chapel", "lounge"].map(room => start_speaker("--room {room}"))
 }
@@ -227,7 +250,7 @@ test "two drifting speakers play all of the music, though they lose packets" {
     }
 
     wait(100ms)  // The server is still repeating its goodbye.
-    expect since.exit_codes() == [0, 0, 0]
+    expect since.exit_codes() == [0, 0, 0] and since.was_logged("the music is starting")
   })
 }
 
@@ -452,6 +475,126 @@ test "without --control, a changed file ends the server when the music comes to 
     for process in speakers {
       heard = sound_from(process)
       expect heard.size > 4 * full_rate and heard == numbered_samples(0, heard.size)
+    }
+  })
+}
+
+test "a changed file ends the server with 1 and a goodbye, even if its last report is lost" {
+  music = three_files()
+  with_server(music: music, autostart: false, () => {
+    server = start_server(music: music)
+    wait(100ms)
+    server.close_output()
+    speakers = ["chapel", "lounge"].map(room => main_host().start_command("", program: room))
+    wait(4.5s)
+    copy_over_file_2(14)
+    expect server.wait_for_exit(10s) == 1 and server.stderr().contains("2.wav")
+    for process in speakers { expect process.wait_for_exit(1s) == 1 }
+  })
+}
+
+// A press takes some time too, so this is more exact than a `wait`.
+fn wait_until(since: Checkpoint, time: Duration) { wait(time - 1ms * (checkpoint().at - since.at)) }
+
+test "a file that changes back and forth as it plays keeps its place, and is named each time" {
+  set_time_limit(120s)
+  with_server(control, three_files(), () => {
+    speakers = start_speakers()
+    wait(5s)
+    since = checkpoint()
+    expect press("play 2") == "ok\n"
+    wait_until(since, 2s)
+    copy_over_file_2(14)
+    wait(2s)
+    copy_over_file_2(10, first: 6 * full_rate)
+    wait(2s)
+    copy_over_file_2(14)
+    wait(17s)
+    expect since.log_lines().count(line => line.contains("2.wav")) == 2
+    for process in speakers {
+      heard = sound_from(process)
+      music = numbered_samples(6 * full_rate, 20 * full_rate)
+      expect heard.size == music.size
+      var changes = List<Int>()  // between sound and silence
+      for i in 0..heard.size {
+        expect heard[i] == music[i] or heard[i] == silence
+        if i > 0 and (heard[i] == silence) != (heard[i - 1] == silence) { changes.push(i) }
+      }
+
+      expect changes.size == 4 and changes[3] == 480_000
+      for i, seconds in [2, 4, 6] {
+        expect (changes[i] - seconds * full_rate).abs() < full_rate / 10
+      }
+    }
+  })
+}
+
+test "a changed file that's listed twice is silence both times, and is named once" {
+  set_time_limit(120s)
+  with_server(control, Music { ..three_files(), list: "1.wav 2.wav 3.wav 2.wav 1.wav" }, () => {
+    since = checkpoint()
+    speakers = start_speakers()
+    wait(5s)
+    copy_over_file_2(14)
+    expect press("play 4") == "error: that file has changed, or can't be read\n"
+    expect press("play 6") == "error: there's no such file\n"
+    expect press("play") == "ok\n"
+    wait(45s)
+    expect since.log_lines().count(line => line.contains("2.wav")) == 1
+    (first, gap) = (numbered_samples(0, 6 * full_rate), List.filled(10 * full_rate, silence))
+    for process in speakers {
+      expect sound_from(process)
+        == first + gap + numbered_samples(16 * full_rate, 10 * full_rate) + gap + first
+    }
+  })
+}
+
+test "an `only` whose file changes as it starts runs its length in silence, and then pauses" {
+  set_time_limit(120s)
+  with_server(control, three_files(), () => {
+    speakers = start_speakers()
+    wait(5s)
+    since = checkpoint()
+    expect press("only 2") == "ok\n"
+    wait_until(since, 200ms)
+    copy_over_file_2(14)
+    wait_until(since, 5.5s)
+    expect press("status") == "playing 2 0:00:04\n"
+    wait_until(since, 12s)
+    expect press("status") == "paused 3 0:00:00\n" and press("play") == "ok\n"
+    wait(12s)
+    for process in speakers {
+      heard = sound_from(process)
+      start = heard.find(silence) else panic("there's no silence")
+      expect start < full_rate / 4
+      expect heard
+        == numbered_samples(6 * full_rate, start)
+          + List.filled(heard.size - start - 10 * full_rate, silence)
+          + numbered_samples(16 * full_rate, 10 * full_rate)
+    }
+  })
+}
+
+test "mono and stereo files follow each other with no gap, and mono plays in both channels" {
+  stereo = numbered_samples(0, 2 * full_rate)
+  levels = List.filled_by(2 * full_rate, i => i16(1 + i % 30_000))
+  data = chunk("data", levels.flat_map(level => copy u16(level).le_bytes()[..]))
+  music = Music {
+    files: [
+      ("mono.wav", riff(chunk("fmt ", format_fields(full_rate, channels: 1)) + data)),
+      ("stereo.wav", wav_file(full_rate, stereo)),
+    ],
+    list: "mono.wav stereo.wav mono.wav",
+  }
+
+  with_server(music: music, autostart: false, () => {
+    server = start_server(music: music)
+    wait(100ms)
+    mono = levels.map(level => Sample { left: level, right: level })
+    for process in start_speakers() { expect sound_from(finished(process)) == mono + stereo + mono }
+    expect server.wait_for_exit(1s) == 0
+    for line in server.stdout().lines().last_items(2) {
+      expect line.contains("288000 samples = 288000 used + 0 inserted - 0 dropped")
     }
   })
 }
