@@ -1,5 +1,5 @@
 #!/bin/sh
-# Runs test/unread.py at the ticket's full length, which takes about four minutes.
+# Runs test/unread.py with one report a second, which takes about four minutes.
 # First run `stet build && stet build src/speaker`.
 set -e
 project=$(cd "$(dirname "$0")/.." && pwd)

@@ -430,7 +430,8 @@ fn any_coarse_trial(seed: Int) -> Trial {
 
 fn Trial.step_in_ms(self) -> F64 { F64(@step) * 1000.0 / F64(rate) }
 
-// The other rooms and the wait for a lull may take up the ticket's extra millisecond.
+// A room has to be within a step and 1 ms of the others. They, and the wait for a lull, may take up
+// that millisecond.
 fn Trial.expect_within_a_step(self) {
   expect @error_in_ms() <= min(@step_in_ms(), @margin_in_ms()) + 0.25
 }

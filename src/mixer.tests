@@ -11,7 +11,7 @@ fn music(start: Size, count: Size) -> List<Sample> {
   List.filled_by(count, i => Sample { left: i16(start + i - 32_768), right: 32_767 })
 }
 
-// The ticket's rules, a sample at a time. It shares nothing with the mixer.
+// What README.md says that commands do, a sample at a time. It shares nothing with the mixer.
 type Model {
   file: Int = 1,
   offset: Int = 0,

@@ -98,7 +98,8 @@ fn Layout.length(self) -> Int {
   (if @is_size_stated { @sound_size } else { @sound_size + @extra }) / (2 * Int(@channels))
 }
 
-// The ticket's rule.
+// A file has changed if its format, or the place or length of its sound, is different, or if it's
+// too short to hold that sound. This shares nothing with `Recording.has_changed`.
 fn Layout.is_changed_from(self, was: Layout) -> Bool {
   (@rate, @channels, @bits) != (was.rate, was.channels, was.bits)
     or @tag_before != was.tag_before

@@ -1,24 +1,23 @@
 #!/usr/bin/env python3
 # Runs the service in README.md as it's written, apart from its ports.
-import array
 import os
 import pathlib
 import re
 import subprocess
 
-PORT = int(os.environ["PORT"])
+from harness import PORT, SERVER, SPEAKER, heard_in
+
 readme = (pathlib.Path(__file__).resolve().parent.parent / "README.md").read_text()
 service = re.search("```bash\n(.*?)```", readme, re.DOTALL)[1]
 replies = re.findall("panel .* # ([^,\n]*)", service)
 
 os.mkdir("tmp")
-os.symlink(os.environ["PROGRAM"], "tmp/main")
-os.symlink(os.path.join(os.environ["BIN"], "speaker"), "tmp/speaker")
+os.symlink(SERVER, "tmp/main")
+os.symlink(SPEAKER, "tmp/speaker")
 script = re.sub("740([01])", lambda port: str(PORT + int(port[1])), service) + "wait\n"
 
 # When its time is up, `timeout` also ends all that the script started.
 printed = subprocess.check_output(["timeout", "120", "bash", "-c", script], text=True)
 assert len(replies) == 7 and printed.splitlines() == replies, printed
 for room, loudest in [("chapel", 10_000), ("family", 4000)]:
-    sound = pathlib.Path(f"tmp/{room}.pcm").read_bytes()
-    assert max(array.array("h", sound)) in (loudest - 1, loudest), room
+    assert max(heard_in(f"tmp/{room}.pcm", "h")) in (loudest - 1, loudest), room
