@@ -32,7 +32,6 @@ pub type Feed {
   pub readonly tape: Tape,
   block_ends: Deque<Mark> = Deque(),  // those that aren't yet due
   pacer: Pacer,
-  way_out: Duration = 0s,  // how long a packet takes to reach the speaker
   pub readonly resent: Size = 0,
 }
   // What the packets really hold is the source samples used, plus inserted, minus dropped.
@@ -41,8 +40,8 @@ pub type Feed {
   // The tape holds the stream, and nothing else.
   claim @tape.history == @stream.output()
 
-  // Only a tick takes more of the music, or ends it.
-  claim every method except [tick] {
+  // Only making a block takes more of the music, or ends it.
+  claim every method except [make_blocks, add_block] {
     @stream.source() == (old @stream).source() and @tape.is_finished == old @tape.is_finished
   }
 
@@ -212,51 +211,19 @@ fn Feed.first_packet_at(self, time: Duration) -> Size {
   max(max(in_stream, 0).ceil_div(packet_size), @tape.first_kept)
 }
 
-// Returns the packets that have been sent and could still be repaired then, as a first and an end.
-pub fn Feed.repairable_at(self, time: Duration) -> (Size, Size) {
-  (@first_repair_at(time), @pacer.next)
+// Whether a packet that's due within the lead has still to be made.
+pub fn Feed.needs_block(self, now: Duration) -> Bool {
+  not @tape.is_finished and @tape.packet_count() < @first_packet_at(now + lead)
 }
 
-// Returns the first packet that would arrive in time if it were sent then.
-fn Feed.first_repair_at(self, time: Duration) -> Size {
-  max(@first_packet_at(time), @first_packet_at(time + @way_out))
-}
-
-pub fn Feed.note_missing(edit self, missing: [Size], asked_at: Duration, way_out: Duration) {
-  @pacer.note_missing(missing, asked_at)
-  @way_out = way_out
-}
-
-// Returns the packets to send. `read` takes a position and a count, and returns that much music, or
-// all that's left.
-pub fn Feed.tick<E>(
+// Makes the stream as far as the lead. `read` takes a position and a count, and returns that much
+// music, or all that's left.
+pub fn Feed.make_blocks<E>(
   edit self,
   now: Duration,
   estimate: Estimate,
   read: fn(Size, Size) -> List<Sample> fails E,
-) -> List<Packet> fails E {
-  // Each packet, new or resent, has the samples that the tape fixed for its number.
-  claim if succeeds {
-    every packet in result { @gave(packet) }
-  }
-
-  // A repair that's still in time is among them, unless it's left waiting for the next tick.
-  claim if succeeds {
-    every number in old @pacer.repairs {
-      if number >= @first_repair_at(now) {
-        result.any(packet => packet.number == number) or @pacer.repairs.has(number)
-      }
-    }
-  }
-
-  // They include a full share of repairs if any is left waiting, and none of those is due later.
-  claim if succeeds {
-    every waiting in @pacer.repairs {
-      result.size >= 2 * @pacer.packets_per_tick
-        and every i in 0..2 * @pacer.packets_per_tick { result[i].number <= waiting }
-    }
-  }
-
+) fails E {
   // The tape goes on with the music from just where it had got to, whatever the estimate is.
   claim every music: List<Sample> {
     if (old self).follows(music) and reads_are_of(music) { @follows(music) }
@@ -267,7 +234,10 @@ pub fn Feed.tick<E>(
     if (old self).keeps(music) and reads_are_of(music) { @keeps(music) }
   }
 
-  while not @tape.is_finished and @tape.packet_count() < @first_packet_at(now + lead) {
+  // No repair that's waiting is forgotten.
+  claim identical(@pacer, old @pacer)
+
+  while @needs_block(now) {
     invariant every music: List<Sample> {
       if (old self).follows(music) and reads_are_of(music) { @follows(music) }
     }
@@ -277,32 +247,83 @@ pub fn Feed.tick<E>(
     }
 
     @move_toward_delay(estimate)
-    padding = min(@playhead.padding, @stream.block_size())
-    count = @playhead.readable(@stream.block_size() - padding)
-    part = read_block(@playhead.position, count, read)
-    block = List.filled(padding, silence) + part
-    prove every music: List<Sample> {
-      if @keeps(music) and reads_are_of(music) {
-        audible(@stream.source() + block) == audible(
-          excerpt(music, @first_position, @playhead.position + part.size - @first_position)
-        )
-      }
-    } by {
-      padding_is_not_heard(
-        @stream.source(),
-        padding,
-        music,
-        @first_position,
-        @playhead.position,
-        count,
+    @add_block(estimate, read)
+  }
+}
+
+fn Feed.add_block<E>(edit self, estimate: Estimate, read: fn(Size, Size) -> List<Sample> fails E)
+    fails E {
+  require not @tape.is_finished
+  claim every music: List<Sample> {
+    if (old self).follows(music) and reads_are_of(music) { @follows(music) }
+  }
+
+  claim every music: List<Sample> {
+    if (old self).keeps(music) and reads_are_of(music) { @keeps(music) }
+  }
+
+  padding = min(@playhead.padding, @stream.block_size())
+  count = @playhead.readable(@stream.block_size() - padding)
+  part = read_block(@playhead.position, count, read)
+  block = List.filled(padding, silence) + part
+  prove every music: List<Sample> {
+    if @keeps(music) and reads_are_of(music) {
+      audible(@stream.source() + block) == audible(
+        excerpt(music, @first_position, @playhead.position + part.size - @first_position)
       )
     }
-
-    @tape.add(@stream.extend(block, @lateness(estimate)))
-    @playhead.advance(padding, part.size)
-    @block_ends.push_back(@end())
-    if part.size < count { @tape.finish() }
+  } by {
+    padding_is_not_heard(
+      @stream.source(),
+      padding,
+      music,
+      @first_position,
+      @playhead.position,
+      count,
+    )
   }
+
+  @tape.add(@stream.extend(block, @lateness(estimate)))
+  @playhead.advance(padding, part.size)
+  @block_ends.push_back(@end())
+  if part.size < count { @tape.finish() }
+}
+
+// Returns the first packet that would arrive in time if it were sent then. Here and below,
+// `way_out` is how long a packet takes to reach the speaker.
+fn Feed.first_repair_at(self, time: Duration, way_out: Duration) -> Size {
+  max(@first_packet_at(time), @first_packet_at(time + way_out))
+}
+
+// Returns the packets that have been sent and could still be repaired then, as a first and an end.
+pub fn Feed.repairable_at(self, time: Duration, way_out: Duration) -> (Size, Size) {
+  (@first_repair_at(time, way_out), @pacer.next)
+}
+
+pub fn Feed.note_missing(edit self, missing: [Size], asked_at: Duration) {
+  @pacer.note_missing(missing, asked_at)
+}
+
+// Returns the packets to send now, of those that have been made, and forgets what's past.
+pub fn Feed.release_packets(edit self, now: Duration, way_out: Duration) -> List<Packet> {
+  // Each packet, new or resent, has the samples that the tape fixed for its number.
+  claim every packet in result { @gave(packet) }
+
+  // A repair that's still in time is among them, unless it's left waiting for the next tick.
+  claim every number in old @pacer.repairs {
+    if number >= @first_repair_at(now, way_out) {
+      result.any(packet => packet.number == number) or @pacer.repairs.has(number)
+    }
+  }
+
+  // They include a full share of repairs if any is left waiting, and none of those is due later.
+  claim every waiting in @pacer.repairs {
+    result.size >= 2 * @pacer.packets_per_tick
+      and every i in 0..2 * @pacer.packets_per_tick { result[i].number <= waiting }
+  }
+
+  // Sending changes nothing that's to be heard.
+  claim identical(@playhead, old @playhead) and identical(@stream, old @stream)
 
   position = @timeline.position_at(now)
   @block_ends.retain(mark => mark.position > position)
@@ -310,7 +331,7 @@ pub fn Feed.tick<E>(
   sent_before = @pacer.next
   first = @first_packet_at(now)
   end = min(@first_packet_at(now + lead), @tape.packet_count())
-  numbers = @pacer.release(now, first, @first_repair_at(now), end)
+  numbers = @pacer.release(now, first, @first_repair_at(now, way_out), end)
   @resent += numbers.count(number => number < sent_before)
   numbers.map(number => @tape.packet(number))
 }

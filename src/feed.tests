@@ -24,12 +24,17 @@ fn feed_at(now: Duration, estimate: Estimate) -> Feed {
   start(music, 500, estimate, now) else panic("no feed")
 }
 
+fn Feed.tick(edit self, now: Duration, estimate: Estimate) -> List<Packet> {
+  @make_blocks(now, estimate, read_music)
+  @release_packets(now, way_out: 0s)
+}
+
 test "a perfect speaker gets exactly the music, each packet a second before it's due" {
   estimate = clock(0, at_zero: 5)
   var feed = feed_at(20s, estimate), heard = List<Sample>()
   for tick in 0..1200 {
     now = 20s + tick_length * tick
-    for packet in feed.tick(now, estimate, read_music) {
+    for packet in feed.tick(now, estimate) {
       expect packet.play_at == 5 + 21 * rate + heard.size
       expect lead - tick_length <= music.time_of(heard.size) - now <= lead
       heard.extend(packet.samples)
@@ -44,9 +49,7 @@ test "a fast speaker gets extra samples, and a slow one fewer" {
   estimate = clock(drift_ppm)
   var feed = feed_at(20s, estimate), length = 0
   for tick in 0..1200 {
-    for packet in feed.tick(20s + tick_length * tick, estimate, read_music) {
-      length += packet.samples.size
-    }
+    for packet in feed.tick(20s + tick_length * tick, estimate) { length += packet.samples.size }
   }
 
   expect length == music_length + feed.stream.inserted - feed.stream.dropped
@@ -57,31 +60,26 @@ test "a fast speaker gets extra samples, and a slow one fewer" {
 
 test "a speaker that joins late starts where the music has got to" {
   var feed = feed_at(25s, clock(0))
-  expect feed.tick(25.01s, clock(0), read_music)
+  expect feed.tick(25.01s, clock(0))
     == [Packet { number: 0, play_at: 26 * rate, samples: read_music(5 * rate, packet_size) }]
 }
 
 test "a lost packet is resent as it was, whatever has been learned since, until it's due" {
   var feed = feed_at(20s, clock(250)), sent = List<Packet>()
-  for tick in 0..300 {
-    sent.append(feed.tick(20s + tick_length * tick, clock(250), read_music))
-  }
+  for tick in 0..300 { sent.append(feed.tick(20s + tick_length * tick, clock(250))) }
 
-  (first, end) = feed.repairable_at(23s)
-  feed.note_missing([first - 1, first, end - 1, end + 5], asked_at: 23s, way_out: 0s)
-  resent =
-    feed.tick(23s, clock(-250, at_zero: 9999), read_music).filter(packet => packet.number < end)
+  (first, end) = feed.repairable_at(23s, way_out: 0s)
+  feed.note_missing([first - 1, first, end - 1, end + 5], asked_at: 23s)
+  resent = feed.tick(23s, clock(-250, at_zero: 9999)).filter(packet => packet.number < end)
   expect resent == [sent[first], sent[end - 1]] and feed.resent == 2
 }
 
 test "a wild estimate changes neither the allowed rate nor the pace" (at_zero: Count) {
   wild = clock(0, at_zero)
   var feed = feed_at(20s, clock(0))
-  for tick in 0..300 {
-    expect feed.tick(20s + tick_length * tick, wild, read_music).size <= 1
-  }
+  for tick in 0..300 { expect feed.tick(20s + tick_length * tick, wild).size <= 1 }
 
-  expect feed.repairable_at(23s).1 == 94
+  expect feed.repairable_at(23s, way_out: 0s).1 == 94
   expect (feed.stream.inserted + feed.stream.dropped) * 2000 <= feed.stream.length
 }
 
@@ -92,7 +90,7 @@ test "a delayed speaker gets silence and then the music, each packet a second be
   var heard = List<Sample>()
   for tick in 0..1200 {
     now = 20s + tick_length * tick
-    for packet in feed.tick(now, clock(0), read_music) {
+    for packet in feed.tick(now, clock(0)) {
       expect packet.play_at == 21 * rate + heard.size
       expect lead - tick_length <= music.time_of(heard.size) - now <= lead
       heard.extend(packet.samples)
@@ -107,12 +105,10 @@ test "a delayed speaker gets silence and then the music, each packet a second be
 test "a delayed speaker's lost packet is resent until its own time, and not just the others'" {
   var feed = start(music, 500, clock(0), 25s, delay: 1600) else panic("no feed")
   expect feed.first_position == 5 * rate - 1600
-  for tick in 0..100 {
-    _ = feed.tick(25s + tick_length * tick, clock(0), read_music)
-  }
+  for tick in 0..100 { _ = feed.tick(25s + tick_length * tick, clock(0)) }
 
-  feed.note_missing([0], asked_at: 26s, way_out: 0s)
-  expect feed.tick(26s, clock(0), read_music)[0]
+  feed.note_missing([0], asked_at: 26s)
+  expect feed.tick(26s, clock(0))[0]
     == Packet { number: 0, play_at: 26 * rate, samples: read_music(38_400, packet_size) }
 }
 
@@ -120,7 +116,7 @@ test "a delay in the music is made by corrections, and what's left of it is repo
   var feed = feed_at(20s, clock(0))
   for tick in 0..600 {
     feed.hold_back(1600, [])
-    _ = feed.tick(20s + tick_length * tick, clock(0), read_music)
+    _ = feed.tick(20s + tick_length * tick, clock(0))
     expect feed.lateness(clock(0)).abs() <= 625us
   }
 

@@ -205,7 +205,7 @@ pub fn House.hear<Address: Plain + Equal>(
   }
 }
 
-// Call this on each tick, and then `ask`. `read` is as for `Feed.tick`.
+// Call this on each tick, and then `ask`. `read` is as for `Feed.make_blocks`.
 pub fn House.play<Address: Plain, E>(
   edit self,
   now: Duration,

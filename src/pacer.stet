@@ -80,11 +80,13 @@ pub fn Pacer.release(
 
   claim @next >= min(end, max(first, old @next) + 4 * @packets_per_tick)
 
-  // Every repair is noted, and uses up credit that only new packets can earn.
+  // Every repair is noted.
   claim every number in result {
     if number < old @next { @resent_at.get(number) == now }
   }
 
+  // Each new packet earns one credit, and each repair costs six. `result.size` gives one to the
+  // repairs too, so seven are taken off for each.
   claim @credit
     <= max(old @credit + result.size - 7 * result.count(number => number < old @next), 0)
 

@@ -28,6 +28,7 @@ pub type Session {
   next_ask: OpenAsk,
   open_asks: List<OpenAsk> = [],
   round_trip: Duration = 0s,  // of the last ask that was answered
+  way_out: Duration = 0s,     // how much of that it took to reach the speaker, once it's playing
 
   // An ask covers only the packets sent before the previous one, since it might overtake the rest.
   sent_by_last_ask: Size = 0,
@@ -93,7 +94,7 @@ pub fn Session.ask(edit self, now: Duration) -> Ask? {
 
   // A report lists only so many packets, so it isn't asked about any that it would come too late
   // to save.
-  (first, sent) = @feed?.repairable_at(now + @round_trip) else (0, 0)
+  (first, sent) = @feed?.repairable_at(now + @round_trip, @way_out) else (0, 0)
   end = max(first, replace(edit @sent_by_last_ask, sent))
   Ask { session: @id, number, first, end }
 }
@@ -112,8 +113,8 @@ pub fn Session.hear(edit self, report: Report, now: Duration) {
   @meter.add(Reading { asked_at, answered_at: now, played: report.played })
   if edit @feed is some(playing) and @meter.estimate is some(estimate) {
     // The count says when the ask arrived. A wild one can't put that outside the round trip.
-    way_out = estimate.time_until(report.played, asked_at).clamp(0s, @round_trip)
-    playing.note_missing(report.missing, asked_at, way_out)
+    @way_out = estimate.time_until(report.played, asked_at).clamp(0s, @round_trip)
+    playing.note_missing(report.missing, asked_at)
   }
 }
 
@@ -188,5 +189,6 @@ pub fn Session.play<E>(
   }
 
   edit playing = @feed else return []
-  playing.tick(now, estimate, read)
+  playing.make_blocks(now, estimate, read)
+  playing.release_packets(now, @way_out)
 }
