@@ -4,7 +4,7 @@ import /share/sound { Sample, silence }
 import /share/wire { Count, Packet, packet_size }
 import ./drift { Estimate }
 import ./pacer { Pacer }
-import ./playhead { Pause, Playhead }
+import ./playhead { DelayPlan, Playhead, are_silent_in }
 import ./stream { AllowedRate, Stream }
 import ./tape { Tape }
 import ./timeline { Timeline }
@@ -66,8 +66,7 @@ spec fn excerpt(music: [Sample], start: Int, count: Int) -> [Sample] {
 // Whether the stream has no delay, and was made from this music, from where the feed began, with
 // nothing skipped or read twice, and is finished only if it has reached the end.
 pub spec fn Feed.follows(self, music: [Sample]) -> Bool {
-  @playhead.wanted == 0
-    and @playhead.delay == 0
+  @playhead.reached_delay == 0
     and @playhead.position == @first_position + @stream.used
     and @stream.source() == excerpt(music, @first_position, @stream.used)
     and (not @tape.is_finished or @first_position + @stream.used >= music.size)
@@ -79,7 +78,6 @@ spec fn audible(samples: [Sample]) -> [Sample] { samples.filter(sample => sample
 // out.
 pub spec fn Feed.keeps(self, music: [Sample]) -> Bool {
   @first_position <= @playhead.position
-    and playhead.are_silent_in(@playhead.pauses, music)
     and audible(@stream.source())
       == audible(excerpt(music, @first_position, @playhead.position - @first_position))
 }
@@ -135,7 +133,7 @@ pub fn start(
 ) -> Feed? {
   claim if result is some(feed) {
     feed.first_position == max(timeline.position_at(now + lead) - delay, 0)
-      and feed.playhead.delay == delay
+      and feed.playhead.reached_delay == delay
       and feed.stream.allowed_rate == allowed_rate
       and every music: List<Sample> { feed.keeps(music) and (delay > 0 or feed.follows(music)) }
   }
@@ -153,54 +151,19 @@ pub fn start(
   }
 }
 
-// Call this before each tick. The parameters are as for `Playhead.hold_back`.
-pub fn Feed.hold_back(edit self, delay: Size, pauses: [Pause]) {
-  claim every music: List<Sample> {
-    if (old self).follows(music) and delay == 0 { @follows(music) }
-  }
-
-  claim every music: List<Sample> {
-    if (old self).keeps(music) and playhead.are_silent_in(pauses, music) { @keeps(music) }
-  }
-
-  claim @playhead.due() == (old @playhead).due() and @stream.length == old @stream.length
-
-  @playhead.hold_back(delay, pauses)
-}
-
-// Call this before each block.
-fn Feed.move_toward_delay(edit self, estimate: Estimate) {
-  claim identical(self, Feed { ..old self, playhead: @playhead })
-  claim every music: List<Sample> {
-    if (old self).follows(music) { @follows(music) }
-  }
-
-  claim every music: List<Sample> {
-    if (old self).keeps(music) { @keeps(music) }
-  }
-
-  @playhead.use_pause()
-  @playhead.slide(@lateness(estimate))
-}
-
-fn Feed.end(self) -> Mark {
-  Mark {
-    position: @playhead.due(),
-    goal: @playhead.due() + @playhead.wanted - @playhead.delay,
-    count: @tape.first_count + @stream.length,
-  }
-}
+// Returns the speaker's count at the end of the stream so far.
+fn Feed.end_count(self) -> Size { @tape.first_count + @stream.length }
 
 // Returns how far behind the music the room will be when it reaches the end of the stream so far.
 // It allows for as much of a delay as has been reached, so a new one doesn't put it out of step.
 pub fn Feed.lateness(self, estimate: Estimate) -> Duration {
-  estimate.time_until(@end().count, @timeline.time_of(@end().position))
+  estimate.time_until(@end_count(), @timeline.time_of(@playhead.due()))
 }
 
 // Returns how far behind its delayed time it is in the block that's playing, without the
 // corrections to come.
 pub fn Feed.audible_lateness(self, estimate: Estimate) -> Duration {
-  mark = @block_ends.first() else @end()
+  mark = @block_ends.first() else return @lateness(estimate)
   estimate.time_until(mark.count, @timeline.time_of(mark.goal))
 }
 
@@ -222,38 +185,76 @@ pub fn Feed.make_blocks<E>(
   edit self,
   now: Duration,
   estimate: Estimate,
+  plan: DelayPlan,
   read: fn(Size, Size) -> List<Sample> fails E,
 ) fails E {
   // The tape goes on with the music from just where it had got to, whatever the estimate is.
   claim every music: List<Sample> {
-    if (old self).follows(music) and reads_are_of(music) { @follows(music) }
+    if (old self).follows(music) and plan.wanted_delay == 0 and reads_are_of(music) {
+      @follows(music)
+    }
   }
 
-  // A delay only ever adds silence to it.
+  // A delay only ever adds silence to it, or cuts a pause short.
   claim every music: List<Sample> {
-    if (old self).keeps(music) and reads_are_of(music) { @keeps(music) }
+    if (old self).keeps(music) and are_silent_in(plan.pauses, music) and reads_are_of(music) {
+      @keeps(music)
+    }
+  }
+
+  // A new delay leaves the stream so far on time. Only the blocks that come after it move toward
+  // it.
+  claim if not (old self).needs_block(now) {
+    @playhead.due() == (old @playhead).due() and @stream.length == old @stream.length
   }
 
   // No repair that's waiting is forgotten.
   claim identical(@pacer, old @pacer)
 
+  @playhead.drop_spare_padding(plan)
   while @needs_block(now) {
+    invariant not @playhead.has_spare_padding(plan)
     invariant every music: List<Sample> {
-      if (old self).follows(music) and reads_are_of(music) { @follows(music) }
+      if (old self).follows(music) and plan.wanted_delay == 0 and reads_are_of(music) {
+        @follows(music)
+      }
     }
 
     invariant every music: List<Sample> {
-      if (old self).keeps(music) and reads_are_of(music) { @keeps(music) }
+      if (old self).keeps(music) and are_silent_in(plan.pauses, music) and reads_are_of(music) {
+        @keeps(music)
+      }
     }
 
-    @move_toward_delay(estimate)
-    @add_block(estimate, read)
+    @move_toward_delay(estimate, plan)
+    @add_block(estimate, plan, read)
   }
 }
 
-fn Feed.add_block<E>(edit self, estimate: Estimate, read: fn(Size, Size) -> List<Sample> fails E)
-    fails E {
+fn Feed.move_toward_delay(edit self, estimate: Estimate, plan: DelayPlan) {
+  proved require not @playhead.has_spare_padding(plan)
+  claim not @playhead.has_spare_padding(plan)
+  claim identical(self, Feed { ..old self, playhead: @playhead })
+  claim every music: List<Sample> {
+    if (old self).follows(music) and plan.wanted_delay == 0 { @follows(music) }
+  }
+
+  claim every music: List<Sample> {
+    if (old self).keeps(music) and are_silent_in(plan.pauses, music) { @keeps(music) }
+  }
+
+  @playhead.move_toward(plan, @lateness(estimate))
+}
+
+fn Feed.add_block<E>(
+  edit self,
+  estimate: Estimate,
+  plan: DelayPlan,
+  read: fn(Size, Size) -> List<Sample> fails E,
+) fails E {
   require not @tape.is_finished
+  claim @playhead.reached_delay == old @playhead.reached_delay
+  claim @playhead.padding <= old @playhead.padding and identical(@pacer, old @pacer)
   claim every music: List<Sample> {
     if (old self).follows(music) and reads_are_of(music) { @follows(music) }
   }
@@ -263,7 +264,7 @@ fn Feed.add_block<E>(edit self, estimate: Estimate, read: fn(Size, Size) -> List
   }
 
   padding = min(@playhead.padding, @stream.block_size())
-  count = @playhead.readable(@stream.block_size() - padding)
+  count = @playhead.readable(plan, @stream.block_size() - padding)
   part = read_block(@playhead.position, count, read)
   block = List.filled(padding, silence) + part
   prove every music: List<Sample> {
@@ -285,7 +286,9 @@ fn Feed.add_block<E>(edit self, estimate: Estimate, read: fn(Size, Size) -> List
 
   @tape.add(@stream.extend(block, @lateness(estimate)))
   @playhead.advance(padding, part.size)
-  @block_ends.push_back(@end())
+  due = @playhead.due()
+  goal = due + plan.wanted_delay - @playhead.reached_delay
+  @block_ends.push_back(Mark { position: due, goal, count: @end_count() })
   if part.size < count { @tape.finish() }
 }
 

@@ -24,8 +24,8 @@ fn feed_at(now: Duration, estimate: Estimate) -> Feed {
   start(music, 500, estimate, now) else panic("no feed")
 }
 
-fn Feed.tick(edit self, now: Duration, estimate: Estimate) -> List<Packet> {
-  @make_blocks(now, estimate, read_music)
+fn Feed.tick(edit self, now: Duration, estimate: Estimate, delay: Size = 0) -> List<Packet> {
+  @make_blocks(now, estimate, DelayPlan { wanted_delay: delay, pauses: [] }, read_music)
   @release_packets(now, way_out: 0s)
 }
 
@@ -90,7 +90,7 @@ test "a delayed speaker gets silence and then the music, each packet a second be
   var heard = List<Sample>()
   for tick in 0..1200 {
     now = 20s + tick_length * tick
-    for packet in feed.tick(now, clock(0)) {
+    for packet in feed.tick(now, clock(0), delay: 1600) {
       expect packet.play_at == 21 * rate + heard.size
       expect lead - tick_length <= music.time_of(heard.size) - now <= lead
       heard.extend(packet.samples)
@@ -105,18 +105,19 @@ test "a delayed speaker gets silence and then the music, each packet a second be
 test "a delayed speaker's lost packet is resent until its own time, and not just the others'" {
   var feed = start(music, 500, clock(0), 25s, delay: 1600) else panic("no feed")
   expect feed.first_position == 5 * rate - 1600
-  for tick in 0..100 { _ = feed.tick(25s + tick_length * tick, clock(0)) }
+  for tick in 0..100 {
+    _ = feed.tick(25s + tick_length * tick, clock(0), delay: 1600)
+  }
 
   feed.note_missing([0], asked_at: 26s)
-  expect feed.tick(26s, clock(0))[0]
+  expect feed.tick(26s, clock(0), delay: 1600)[0]
     == Packet { number: 0, play_at: 26 * rate, samples: read_music(38_400, packet_size) }
 }
 
 test "a delay in the music is made by corrections, and what's left of it is reported" {
   var feed = feed_at(20s, clock(0))
   for tick in 0..600 {
-    feed.hold_back(1600, [])
-    _ = feed.tick(20s + tick_length * tick, clock(0))
+    _ = feed.tick(20s + tick_length * tick, clock(0), delay: 1600)
     expect feed.lateness(clock(0)).abs() <= 625us
   }
 

@@ -4,6 +4,7 @@ import /share/sound { Sample, SampleRate }
 import /share/wire { Ending, FromServer, Join, Report, RoomName, Welcome }
 import ./feed
 import ./mixer { Command, Mixer, Progress }
+import ./playhead { DelayPlan, Pause }
 import ./session { Session }
 import ./status { RoomStatus, Status }
 import ./stream { AllowedRate }
@@ -62,7 +63,7 @@ pub type House<Address> {
   }
 
   // Only a tick takes more of the music.
-  claim every method except [play, hold_back_rooms, feed_rooms] {
+  claim every method except [play, feed_rooms] {
     every music: List<Sample> {
       if (old self).follows(music) { @follows(music) }
     }
@@ -235,7 +236,6 @@ pub fn House.play<Address: Plain, E>(
 
   goodbyes = @end_sessions(session => session.ending(now))
   @start_if_ready(now)
-  @hold_back_rooms(now)
   goodbyes + @feed_rooms(now, read)
 }
 
@@ -249,16 +249,24 @@ fn House.feed_rooms<Address: Plain, E>(
   }
 
   claim every music: List<Sample> {
-    if (old self).follows(music) and feed.reads_are_of(music) { @follows(music) }
+    if (old self).follows(music) and (old self).has_no_delays() and feed.reads_are_of(music) {
+      @follows(music)
+    }
   }
 
   claim if old @mixer is none { Mixer.read never called }
 
   :playing(timeline) = @phase else return []
+
+  // No command can change these pauses any more.
+  end = @command_position(now)
+  pauses = if edit @mixer is some(mixer) { mixer.pauses_before(end) } else { List<Pause>() }
   var letters = List<Letter<Address>>()
   for name, edit seat in @rooms {
     if edit seat is :taken(address, session) {
-      packets = session.play(timeline, @program.allowed_rate, now, (start, count) => {
+      wanted_delay = (@mixer?.delay_of(name) else 0) * @program.rate / 1000
+      plan = DelayPlan { wanted_delay, pauses }
+      packets = session.play(timeline, @program.allowed_rate, now, plan, (start, count) => {
         if edit @mixer is some(mixer) {
           mixer.read(name, start, count, read)
         } else {
@@ -275,28 +283,6 @@ fn House.feed_rooms<Address: Plain, E>(
   // This comes last, since after a long wait the feeds may have had to catch up.
   if edit @mixer is some(mixer) { mixer.forget_before(max(timeline.position_at(now), 0)) }
   letters
-}
-
-// Gives each speaker its room's delay, and the pauses that no command can change any more.
-fn House.hold_back_rooms<Address: Plain>(edit self, now: Duration) {
-  claim if old @mixer is none { identical(self, old self) }
-  claim every music: List<Sample> {
-    if (old self).follows(music) and (old self).has_no_delays() { @follows(music) }
-  }
-
-  end = @command_position(now)
-  pauses = if edit @mixer is some(mixer) { mixer.pauses_before(end) } else { return }
-  for name, edit seat in @rooms {
-    invariant @has_no_delays() == (old self).has_no_delays()
-    invariant every music: List<Sample> {
-      if (old self).follows(music) and (old self).has_no_delays() { @follows(music) }
-    }
-
-    if edit seat is :taken(_, session) and @mixer is some(mixer) {
-      delay = mixer.delay_of(name) * @program.rate / 1000
-      session.hold_back(delay, pauses)
-    }
-  }
 }
 
 // A command takes effect just beyond what any room can have read, or else when the rooms start.

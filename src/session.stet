@@ -3,7 +3,7 @@ import /share/sound { Sample, SampleRate }
 import /share/wire { Ask, Ending, Packet, Report }
 import ./drift { DriftMeter, Reading }
 import ./feed { Feed }
-import ./playhead { Pause }
+import ./playhead { DelayPlan }
 import ./status { Activity, Playing }
 import ./stream { AllowedRate }
 import ./timeline { Timeline }
@@ -23,7 +23,6 @@ pub type Session {
   pub readonly id: u64,
   meter: DriftMeter,
   feed: Feed? = none,
-  delay: Size = 0,  // for the feed to start with
   last_heard: Duration,
   next_ask: OpenAsk,
   open_asks: List<OpenAsk> = [],
@@ -45,7 +44,7 @@ pub type Session {
     }
   }
 
-  claim every method except [play, hold_back] {
+  claim every method except [play] {
     every music: List<Sample> { @follows(music) == (old self).follows(music) }
   }
 
@@ -61,7 +60,7 @@ pub spec fn Session.continues(self, earlier: Session) -> Bool {
 }
 
 pub spec fn Session.follows(self, music: [Sample]) -> Bool {
-  @delay == 0 and if @feed is some(playing) { playing.follows(music) } else { true }
+  if @feed is some(playing) { playing.follows(music) } else { true }
 }
 
 // A number never stands for two different packets, however much later it's sent again.
@@ -145,29 +144,13 @@ pub fn Session.ending(self, now: Duration) -> Ending? {
   if (try @lateness()).abs() > tolerance { :out_of_step } else { none }
 }
 
-// Call this before each `play`. The parameters are as for `Playhead.hold_back`.
-pub fn Session.hold_back(edit self, delay: Size, pauses: [Pause]) {
-  claim every music: List<Sample> {
-    if (old self).follows(music) and delay == 0 { @follows(music) }
-  }
-
-  // A new delay doesn't make the speaker start again.
-  claim every now: Duration {
-    if (old self).ending(now) returns before {
-      if @ending(now) returns after { after == before }
-    }
-  }
-
-  @delay = delay
-  if edit @feed is some(playing) { playing.hold_back(delay, pauses) }
-}
-
 // Returns the packets to send on this tick.
 pub fn Session.play<E>(
   edit self,
   timeline: Timeline,
   allowed_rate: AllowedRate,
   now: Duration,
+  plan: DelayPlan,
   read: fn(Size, Size) -> List<Sample> fails E,
 ) -> List<Packet> fails E {
   claim if succeeds {
@@ -175,20 +158,33 @@ pub fn Session.play<E>(
   }
 
   claim every music: List<Sample> {
-    if (old self).follows(music) and feed.reads_are_of(music) { @follows(music) }
+    if (old self).follows(music) and plan.wanted_delay == 0 and feed.reads_are_of(music) {
+      @follows(music)
+    }
+  }
+
+  // A new delay doesn't make the speaker start again. Only a new block can change how far off it
+  // is.
+  claim if old @feed is some(was) and not was.needs_block(now) {
+    every time: Duration {
+      if (old self).ending(time) returns before {
+        if @ending(time) returns after { after == before }
+      }
+    }
   }
 
   claim if old @feed is none and @feed is some(playing) {
     playing.stream.allowed_rate == allowed_rate
-      and playing.first_position == max(timeline.position_at(now + feed.lead) - @delay, 0)
+      and playing.first_position
+        == max(timeline.position_at(now + feed.lead) - plan.wanted_delay, 0)
   }
 
   estimate = @meter.estimate else return []
   if @feed is none {
-    @feed = feed.start(timeline, allowed_rate, estimate, now, @delay)
+    @feed = feed.start(timeline, allowed_rate, estimate, now, plan.wanted_delay)
   }
 
   edit playing = @feed else return []
-  playing.make_blocks(now, estimate, read)
+  playing.make_blocks(now, estimate, plan, read)
   playing.release_packets(now, @way_out)
 }

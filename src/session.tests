@@ -11,7 +11,7 @@ fn Session.run(edit self, from: Duration, end: Duration, offset_ms: Size = 0) ->
   for tick in from / feed.tick_length..end / feed.tick_length {
     now = feed.tick_length * tick
     if @ending(now) is not none { return now }
-    _ = @play(music, 500, now, numbered_samples)
+    _ = @play(music, 500, now, DelayPlan { wanted_delay: 0, pauses: [] }, numbered_samples)
     if @ask(now) is some(ask) { @hear(report(ask.number, (now.ms() + offset_ms) * 8), now) }
   }
 
