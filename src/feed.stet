@@ -2,9 +2,10 @@
 // packet a little before it's due.
 import /share/sound { Sample, silence }
 import /share/wire { Count, Packet, packet_size }
+import ./delay { DelayPlan, are_silent_in }
 import ./drift { Estimate }
 import ./pacer { Pacer }
-import ./playhead { DelayPlan, Playhead, are_silent_in }
+import ./playhead { Playhead }
 import ./stream { AllowedRate, Stream }
 import ./tape { Tape }
 import ./timeline { Timeline }

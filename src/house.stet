@@ -2,9 +2,8 @@
 // Here and in the modules below, a time is how long the server has been running.
 import /share/sound { Sample, SampleRate }
 import /share/wire { Ending, FromServer, Join, Report, RoomName, Welcome }
+import ./delay { DelayMs, DelayPlan, Pause }
 import ./feed
-import ./mixer { Command, Mixer, Progress }
-import ./playhead { DelayPlan, Pause }
 import ./session { Session }
 import ./status { RoomStatus, Status }
 import ./stream { AllowedRate }
@@ -19,7 +18,8 @@ const wait_for_rooms = 10s
 // Lets a room that's a little late play its last samples.
 const wait_after_music = 500ms
 
-pub data Program { rate: SampleRate, length: Size, allowed_rate: AllowedRate }
+// It has no length if it goes on for good, as it does when the music can be paused.
+pub data Program { rate: SampleRate, length: Size?, allowed_rate: AllowedRate }
 
 // A datagram to send.
 pub data Letter<Address> { to: Address, message: FromServer }
@@ -44,12 +44,11 @@ type Phase = nobody_ready | some_ready(since: Duration) | playing(Timeline)
 pub type House<Address> {
   program: Program,
   rooms: Map<Text, Seat<Address>>,
-  pub readonly mixer: Mixer?,  // Without one, the music is played once, as it is.
   phase: Phase = :nobody_ready,
   notices: List<Notice> = [],
 }
   // Only a tick or closing the house can take a speaker's room from it.
-  claim every method except [play, close, end_sessions] {
+  claim every method except [play, play_as_is, close, end_sessions] {
     every room: Text {
       if (old self).seat(room) is :taken(_, _) { @seat(room) is :taken(_, _) }
     }
@@ -63,7 +62,7 @@ pub type House<Address> {
   }
 
   // Only a tick takes more of the music.
-  claim every method except [play, feed_rooms] {
+  claim every method except [play, play_as_is, feed_rooms] {
     every music: List<Sample> {
       if (old self).follows(music) { @follows(music) }
     }
@@ -97,8 +96,8 @@ spec fn House.follows<Address: Plain>(self, music: [Sample]) -> Bool {
   }
 }
 
-spec fn House.has_no_delays<Address: Plain>(self) -> Bool {
-  if @mixer is some(mixer) { mixer.has_no_delays() } else { true }
+spec fn are_all_zero(delays: Map<Text, DelayMs>) -> Bool {
+  every _, ms in delays { ms == 0 }
 }
 
 // Whether the letter goes to a room's speaker, under its session. Music has to be from its own
@@ -116,16 +115,12 @@ spec fn House.may_send<Address: Plain>(self, letter: Letter<Address>) -> Bool {
   }
 }
 
-pub fn House.new<Address: Plain + Equal>(
-  names: [RoomName],
-  program: Program,
-  take mixer: Mixer? = none,
-) -> House<Address> {
+pub fn House.new<Address: Plain + Equal>(names: [RoomName], program: Program) -> House<Address> {
   claim every room: Text { result.seat(room) is :vacant }
 
   var rooms = Map<Text, Seat<Address>>()
   for name in names { rooms[name] = :vacant }
-  House { program, rooms, mixer }
+  House { program, rooms }
 }
 
 // Returns the reply, if there is one. Nobody else may be able to guess `new_session`.
@@ -206,11 +201,28 @@ pub fn House.hear<Address: Plain + Equal>(
   }
 }
 
-// Call this on each tick, and then `ask`. `read` is as for `Feed.make_blocks`.
-pub fn House.play<Address: Plain, E>(
+// Plays one tick in which every room has the same music, and no delay. `read` is as for
+// `Feed.make_blocks`.
+pub fn House.play_as_is<Address: Plain, E>(
   edit self,
   now: Duration,
   read: fn(Size, Size) -> List<Sample> fails E,
+) -> List<Letter<Address>> fails E {
+  claim every music: List<Sample> {
+    if (old self).follows(music) and feed.reads_are_of(music) { @follows(music) }
+  }
+
+  @play(now, Map(), [], (_, start, count) => read(start, count))
+}
+
+// Plays one tick. A room has no delay unless it's in `delays`, and `pauses` is as in a DelayPlan.
+// `read` takes a room's name, a position and a count, and returns that much of the room's sound.
+pub fn House.play<Address: Plain, E>(
+  edit self,
+  now: Duration,
+  delays: Map<Text, DelayMs>,
+  pauses: [Pause],
+  read: fn(Str, Size, Size) -> List<Sample> fails E,
 ) -> List<Letter<Address>> fails E {
   claim if succeeds {
     every letter in result {
@@ -219,13 +231,10 @@ pub fn House.play<Address: Plain, E>(
   }
 
   claim every music: List<Sample> {
-    if (old self).follows(music) and (old self).has_no_delays() and feed.reads_are_of(music) {
+    if (old self).follows(music) and are_all_zero(delays) and feed.reads_are_of(music) {
       @follows(music)
     }
   }
-
-  // Only a house that takes commands has its music mixed.
-  claim if old @mixer is none { Mixer.read never called }
 
   // A speaker loses its room only by its own silence, or its own reports.
   claim every room: Text {
@@ -236,42 +245,33 @@ pub fn House.play<Address: Plain, E>(
 
   goodbyes = @end_sessions(session => session.ending(now))
   @start_if_ready(now)
-  goodbyes + @feed_rooms(now, read)
+  goodbyes + @feed_rooms(now, delays, pauses, read)
 }
 
 fn House.feed_rooms<Address: Plain, E>(
   edit self,
   now: Duration,
-  read: fn(Size, Size) -> List<Sample> fails E,
+  delays: Map<Text, DelayMs>,
+  pauses: [Pause],
+  read: fn(Str, Size, Size) -> List<Sample> fails E,
 ) -> List<Letter<Address>> fails E {
   claim if succeeds {
     every letter in result { letter.message is :audio(_, _) and @may_send(letter) }
   }
 
   claim every music: List<Sample> {
-    if (old self).follows(music) and (old self).has_no_delays() and feed.reads_are_of(music) {
+    if (old self).follows(music) and are_all_zero(delays) and feed.reads_are_of(music) {
       @follows(music)
     }
   }
 
-  claim if old @mixer is none { Mixer.read never called }
-
   :playing(timeline) = @phase else return []
-
-  // No command can change these pauses any more.
-  end = @command_position(now)
-  pauses = if edit @mixer is some(mixer) { mixer.pauses_before(end) } else { List<Pause>() }
   var letters = List<Letter<Address>>()
   for name, edit seat in @rooms {
     if edit seat is :taken(address, session) {
-      wanted_delay = (@mixer?.delay_of(name) else 0) * @program.rate / 1000
-      plan = DelayPlan { wanted_delay, pauses }
+      plan = DelayPlan { wanted_delay: (delays.get(name) else 0) * @program.rate / 1000, pauses }
       packets = session.play(timeline, @program.allowed_rate, now, plan, (start, count) => {
-        if edit @mixer is some(mixer) {
-          mixer.read(name, start, count, read)
-        } else {
-          read(start, count)
-        }
+        read(name, start, count)
       })
 
       for packet in take packets {
@@ -280,39 +280,19 @@ fn House.feed_rooms<Address: Plain, E>(
     }
   }
 
-  // This comes last, since after a long wait the feeds may have had to catch up.
-  if edit @mixer is some(mixer) { mixer.forget_before(max(timeline.position_at(now), 0)) }
   letters
 }
 
-// A command takes effect just beyond what any room can have read, or else when the rooms start.
-fn House.command_position<Address: Plain>(self, now: Duration) -> Size {
-  match @phase {
-    :playing(timeline) =>
-      timeline.position_at(now + feed.lead) + feed.overrun(@program.allowed_rate)
-    :nobody_ready | :some_ready(_) => 0
-  }
+// Returns a position just beyond what any room can have read, which is 0 until the rooms start.
+pub fn House.unread_position<Address: Plain>(self, now: Duration) -> Size {
+  :playing(timeline) = @phase else return 0
+  timeline.position_at(now + feed.lead) + feed.overrun(@program.allowed_rate)
 }
 
-pub fn House.obey<Address: Plain>(edit self, command: Command, now: Duration) {
-  // A command disturbs no speaker, and one that's refused changes nothing.
-  claim identical(self, House { ..old self, mixer: @mixer })
-  claim if fails { identical(self, old self) }
-
-  position = @command_position(now)
-  edit mixer = @mixer else panic("only a house with a mixer is given commands")
-  mixer.obey(command, position)
-}
-
-// Returns what's being heard, if there's a mixer.
-pub fn House.progress<Address: Plain>(self, now: Duration) -> Progress? {
-  position: Size? = if @phase is :playing(timeline) {
-    Size.of(timeline.position_at(now))
-  } else {
-    none
-  }
-
-  (try @mixer).progress(position)
+// Returns the position that a room with no delay is playing, or none before the first sample.
+pub fn House.heard_position<Address: Plain>(self, now: Duration) -> Size? {
+  :playing(timeline) = @phase else return none
+  Size.of(timeline.position_at(now))
 }
 
 // This is apart from `play` so that reading and sending music isn't counted in a round trip.
@@ -342,9 +322,9 @@ fn House.start_if_ready<Address: Plain>(edit self, now: Duration) {
   } else if ready < @rooms.size and now < since + wait_for_rooms {
     @phase = :some_ready(since)
   } else {
-    length: Size? = if @mixer is none { @program.length } else { none }
+    length = @program.length
     @phase = :playing(Timeline { start: now + feed.lead, rate: @program.rate, length })
-    @notices.push(if @mixer is none { :music_started } else { :rooms_ready })
+    @notices.push(if length is none { :rooms_ready } else { :music_started })
   }
 }
 
@@ -365,10 +345,10 @@ pub fn House.status<Address: Plain>(self, now: Duration) -> Status {
       status.Activity.no_speaker
     }
 
-    RoomStatus { name, activity, delay_ms: @mixer?.delay_of(name) else 0 }
+    RoomStatus { name, activity }
   })
 
-  Status { elapsed, rooms, progress: @progress(now) }
+  Status { elapsed, rooms }
 }
 
 // Says goodbye to every speaker.

@@ -7,6 +7,7 @@ import serving
 import tasks
 import /share/sound { silence }
 import /share/wire { FromSpeaker, RoomName }
+import ./controls { Controls }
 import ./feed { tick_length }
 import ./house { House, Letter, Notice, Program }
 import ./mixer { Mixer }
@@ -25,7 +26,7 @@ const largest_datagram = 65_535
 const commands_per_tick = 200
 
 // The house decides all that's sent, and to whom. A reply to a join goes back to its sender.
-claim never uses Udp except [net.listen_udp, Udp.receive, Server.send, Server.answer_panel]
+claim never uses Udp except [net.listen_udp, Udp.receive, Server.send, Operator.answer_panel]
 
 claim before Server.send(_, letters) {
   House<net.Peer>.play returned letters
@@ -63,7 +64,8 @@ claim before volume.scaled(_, _, _) {
 }
 
 // Nothing that's sent to the speakers' socket is a command.
-claim never uses Mixer.obey except [Server.answer_panel]
+claim never uses Controls.obey except [Operator.answer_panel]
+claim never uses Mixer.obey except [Operator.answer_panel]
 
 // A print holds up every task until it's read. `write_stdout` holds up only its own.
 claim never uses Console except [cli.read, cli.report, io.write_stdout]
@@ -84,12 +86,14 @@ data Options {
 
 Options is cli.Cli { rooms as "--room NAME", files as "FILE" }
 
+// All that a server with --control has, and one without it hasn't.
+type Operator { socket: net.Socket, controls: Controls, panel: Panel = Panel.new() }
+
 type Server {
   socket: net.Socket,
-  control_socket: net.Socket?,
   music: Playlist,
   house: House<net.Peer>,
-  panel: Panel = Panel.new(),
+  operator: Operator?,
   started: MonotonicTime,
 }
 
@@ -140,24 +144,22 @@ fn Server.receive_until(edit self, deadline: Duration) {
 }
 
 // Answers the commands that have arrived since the last tick.
-fn Server.answer_panel(edit self) {
+fn Operator.answer_panel(edit self, house: House<net.Peer>, music: Playlist, now: Duration) {
   // It uses only the control socket, and all that it sends is an answer to whoever has just asked.
   claim never uses Udp except [Udp.receive_now, Udp.reply]
-  claim before Udp.receive_now(socket, _, _) { identical(old @control_socket, some(socket)) }
+  claim before Udp.receive_now(socket, _, _) { identical(socket, old @socket) }
   claim before Udp.reply(socket, to, bytes) {
-    identical(old @control_socket, some(socket))
+    identical(socket, old @socket)
       and (last Udp.receive_now returned :ok(_, from) and from == to)
       and (last Panel.answer<net.Peer> returned line and bytes == line.bytes)
   }
 
-  some(socket) = @control_socket else return
-  now = @now()
   for _ in 0..commands_per_tick {
     var bytes = List<u8>()
-    match Udp.receive_now(socket, edit bytes, largest_datagram) {
+    match Udp.receive_now(@socket, edit bytes, largest_datagram) {
       :ok(_, sender) => {
-        line = @panel.answer(edit @house, bytes, now, file => @music.is_spoiled(file))
-        _ = Udp.reply(socket, sender, line)
+        line = @panel.answer(edit @controls, house, bytes, now, file => music.is_spoiled(file))
+        _ = Udp.reply(@socket, sender, line)
       }
       :refused => {}
       :empty => return
@@ -175,7 +177,26 @@ fn log_notice(notice: Notice) {
   }
 }
 
-fn Server.post_report(self) { printer.post(@house.status(@now()).lines()) }
+// Returns this tick's music and goodbyes.
+fn Server.play(edit self, now: Duration) -> List<Letter<net.Peer>> {
+  // Only a server that takes commands has its music mixed.
+  claim if old @operator is none { Mixer.read never called }
+
+  if edit @operator is some(operator) {
+    operator.controls.play(edit @house, now, (start, count) => @music.read(start, count))
+  } else {
+    @house.play_as_is(now, (start, count) => @music.read(start, count))
+  }
+}
+
+fn Server.take_commands(edit self, now: Duration) {
+  if edit @operator is some(operator) { operator.answer_panel(@house, @music, now) }
+}
+
+fn Server.post_report(self) {
+  status = @operator?.controls.status(@house, @now()) else @house.status(@now())
+  printer.post(status.lines())
+}
 
 // Returns when the music is over, or the task is canceled.
 fn Server.run(edit self, report_every: Duration) {
@@ -184,8 +205,8 @@ fn Server.run(edit self, report_every: Duration) {
 
   var next_report = report_every
   while not @house.is_over(@now()) and not tasks.is_canceled() {
-    @send(@house.play(@now(), (start, count) => @music.read(start, count)))
-    @answer_panel()
+    @send(@play(@now()))
+    @take_commands(@now())
     for notice in @house.take_notices() { log_notice(notice) }
     if @now() >= next_report {
       @post_report()
@@ -237,16 +258,23 @@ fn Server.serve_and_print(edit self, options: Options) -> u8 {
 // failure.
 fn main() -> u8 {
   options = cli.read<Options>("nodrift") catch e { return cli.report(e) }
-  if_changed: IfChanged = if options.control is none { :refuse } else { :give_silence }
+
+  // With --control, the music can be paused, so the server goes on until it's stopped.
+  is_service = options.control is not none
+  if_changed: IfChanged = if is_service { :give_silence } else { :refuse }
   music = playlist.open(options.files.map(file => file.path()), if_changed)
-  program = Program { rate: music.rate, length: music.length(), allowed_rate: options.max_ppm }
-  mixer = options.control.map(_ => Mixer.new(music.rate, music.file_lengths(), options.rooms))
-  house = House.new<net.Peer>(options.rooms, program, mixer)
+  length: Size? = if is_service { none } else { music.length() }
+  program = Program { rate: music.rate, length, allowed_rate: options.max_ppm }
+  house = House.new<net.Peer>(options.rooms, program)
 
   _serving = serving.begin()
   socket = net.listen_udp(options.listen.host, options.listen.port)
-  control_socket = options.control.map(address => net.listen_udp(address.host, address.port))
-  var server = Server { socket, control_socket, music, house, started: Clock.monotonic() }
+  operator = options.control.map(address => Operator {
+    socket: net.listen_udp(address.host, address.port),
+    controls: Controls.new(music.rate, music.file_lengths(), options.rooms),
+  })
+
+  var server = Server { socket, music, house, operator, started: Clock.monotonic() }
   if printer.terminal_log() is some(log) {
     with Log = log { server.serve_and_print(options) }
   } else {

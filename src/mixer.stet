@@ -6,10 +6,8 @@
 import /share/sound { Sample, SampleRate, silence }
 import /share/wire { RoomName }
 import ./deck { Deck, Passage }
-import ./playhead { Pause }
+import ./delay { Pause }
 import ./volume { Percent, Volume }
-
-pub type DelayMs = Int where 0 <= it <= 200
 
 // Files count from 1.
 pub type Command =
@@ -18,7 +16,6 @@ pub type Command =
   | play_from(file: Size)
   | only(file: Size)
   | volume(percent: Percent, room: Text)
-  | delay(ms: DelayMs, room: Text)
 
 pub type Unknown = no_such_file | no_such_room
 
@@ -32,7 +29,6 @@ pub type Mixer {
   rate: SampleRate,
   files: List<Passage>,
   cues: List<Cue>,
-  delays: Map<Text, DelayMs>,          // These change no sound, and are left to each room's feed.
   pub readonly fixed_until: Size = 0,  // No command can change the sound before this position.
 }
   claim not @cues.is_empty() and every cue in @cues { cue.at <= @fixed_until }
@@ -49,10 +45,6 @@ pub type Mixer {
   }
 
 spec fn Mixer.cue_at(self, position: Int) -> Cue? { @cues.last_where(cue => cue.at <= position) }
-
-pub spec fn Mixer.has_no_delays(self) -> Bool {
-  every _, ms in @delays { ms == 0 }
-}
 
 // Whether the music is paused there, or the room's volume is 0.
 spec fn Cue.is_silent(self, room: Str, position: Int) -> Bool {
@@ -102,18 +94,11 @@ pub fn Mixer.new(rate: SampleRate, file_lengths: [Size], rooms: [RoomName]) -> M
     end += length
   }
 
-  var volumes = Map<Text, Volume>(), delays = Map<Text, DelayMs>()
-  for room in rooms {
-    volumes[room] = Volume.new(100, rate)
-    delays[room] = 0
-  }
+  var volumes = Map<Text, Volume>()
+  for room in rooms { volumes[room] = Volume.new(100, rate) }
 
   deck = Deck.new(Passage { start: 0, end }, volume.fade_length(rate))
-  Mixer { rate, files, cues: [Cue { at: 0, deck, volumes }], delays }
-}
-
-pub fn Mixer.delay_of(self, room: Str) -> DelayMs {
-  @delays.get(room) else panic("every room has a delay")
+  Mixer { rate, files, cues: [Cue { at: 0, deck, volumes }] }
 }
 
 fn Mixer.cue_index(self, position: Size) -> Size {
@@ -129,22 +114,7 @@ fn Mixer.file(self, number: Size) -> Passage {
 // The command takes effect at `position`, or as soon after as the sound can still be changed.
 pub fn Mixer.obey(edit self, command: Command, position: Size) {
   claim if fails { identical(self, old self) }
-  claim if succeeds and command is not :delay(_, _) {
-    @fixed_until == max(position, old @fixed_until)
-  }
-
-  // A delay replaces that room's, and changes no sound and no other room's delay. No other command
-  // changes one.
-  claim if command is :delay(ms, named) {
-    succeeds == (old @delays).has(named)
-      and identical(self, Mixer { ..old self, delays: @delays })
-      and (fails or @delays.get(named) == ms)
-      and every room: Text {
-        room == named or @delays.get(room) == (old @delays).get(room)
-      }
-  } else {
-    identical(@delays, old @delays)
-  }
+  claim if succeeds { @fixed_until == max(position, old @fixed_until) }
 
   // Unless it chooses a file, a command leaves the music's place, its stop and its level as they
   // were.
@@ -181,11 +151,6 @@ pub fn Mixer.obey(edit self, command: Command, position: Size) {
 
       // Before the first sample, there's no earlier level to slide from.
       if at == 0 { level = Volume.new(percent, @rate) } else { level.slide_to(percent, at) }
-    }
-    :delay(ms, room) => {
-      if not @delays.has(room) { fail Unknown.no_such_room }
-      @delays[room] = ms
-      return
     }
   }
 

@@ -21,7 +21,6 @@ type Model {
   level: Int = 0,
   volumes: List<F64> = [1.0, 1.0],
   wanted_volumes: List<F64> = [1.0, 1.0],
-  delays: List<Int> = [0, 0],
   has_begun: Bool = false,
 }
 
@@ -39,7 +38,6 @@ fn Model.obey(edit self, command: Command) {
       @wanted_volumes[if room == "chapel" { 0 } else { 1 }] = F64(percent) / 100.0
       if not @has_begun { @volumes = @wanted_volumes }
     }
-    :delay(ms, room) => @delays[if room == "chapel" { 0 } else { 1 }] = ms
   }
 
   @start_chosen_if_silent()
@@ -98,12 +96,11 @@ fn expect_scaled(heard: Sample, source: Sample, gain: F64) {
 const gaps: List<Size> = [0, 0, 1, 3999, 4000, 4000, 8000, 15_999, 16_000, 20_000, 1234]
 
 fn random_command(edit rng: random.Rng) -> Command {
-  match rng.below(8) {
+  match rng.below(7) {
     0 | 1 => :pause
     2 | 3 => :play
     4 => :play_from(1 + rng.below(3))
     5 => :only(1 + rng.below(3))
-    6 => :delay(rng.below(201), rooms[rng.below(2)])
     else => :volume([0, 100, rng.below(101)][rng.below(3)], rooms[rng.below(2)])
   }
 }
@@ -119,7 +116,6 @@ test "whatever the commands, and however the rooms read, they hear what the mode
     mixer.obey(command, position)
     model.obey(command)
     expect mixer.progress(position) == model.progress()
-    expect rooms.map(room => Int(mixer.delay_of(room))) == model.delays
     for _ in 0..gaps[rng.below(gaps.size)] {
       was_paused.push(model.progress().is_paused)
       expected.push(model.step())
@@ -168,7 +164,6 @@ test "an unknown file or room changes nothing" {
   var mixer = Mixer.new(rate, lengths, rooms)
   expect mixer.obey(each(Command.play_from(0), Command.only(4)), 9) fails :no_such_file
   expect mixer.obey(:volume(40, "attic"), 9) fails :no_such_room
-  expect mixer.obey(:delay(30, "attic"), 9) fails :no_such_room
   expect mixer == Mixer.new(rate, lengths, rooms)
 }
 

@@ -1,6 +1,7 @@
 // Answers a wall panel: each datagram is one command, and gets one line back.
+import ./controls { Command, Controls }
+import ./delay { DelayMs }
 import ./house { House }
-import ./mixer { Command, DelayMs, Unknown }
 import ./status
 import ./volume { Percent }
 
@@ -25,15 +26,16 @@ pub type Panel { last_accepted: Press? = none }
 
 pub fn Panel.new() -> Panel { Panel {} }
 
-// The house has to have a mixer. `is_spoiled` says whether the file with a number can't be played.
+// `is_spoiled` says whether the file with a number can't be played.
 pub fn Panel.answer<Address: Plain>(
   edit self,
-  edit house: House<Address>,
+  edit controls: Controls,
+  house: House<Address>,
   datagram: [u8],
   now: Duration,
   is_spoiled: fn(Size) -> Bool,
 ) -> Text {
-  line = @carry_out(edit house, datagram, now, is_spoiled) catch refusal {
+  line = @carry_out(edit controls, house, datagram, now, is_spoiled) catch refusal {
     "error: {refusal.reason}"
   }
 
@@ -42,21 +44,24 @@ pub fn Panel.answer<Address: Plain>(
 
 fn Panel.carry_out<Address: Plain>(
   edit self,
-  edit house: House<Address>,
+  edit controls: Controls,
+  house: House<Address>,
   datagram: [u8],
   now: Duration,
   is_spoiled: fn(Size) -> Bool,
 ) -> Text fails Refusal {
-  claim if fails { identical(self, old self) and identical(house, old house) }
+  claim if fails {
+    identical(self, old self) and identical(controls, old controls)
+  }
 
-  :command(command) = parse(datagram)
-    else return status.progress_line(house.progress(now) else panic("the house has no mixer"))
-  if command is :play_from(file) | :only(file) and is_spoiled(file) { fail :spoiled_file }
+  :command(command) =
+    parse(datagram) else return status.progress_line(controls.progress(house, now))
+  if command is :mix(:play_from(file) | :only(file)) and is_spoiled(file) { fail :spoiled_file }
   if @last_accepted is some(last) and last.command == command and now - last.at <= double_press {
     return "ok"
   }
 
-  house.obey(command, now) catch unknown {
+  controls.obey(command, house, now) catch unknown {
     fail match unknown {
       :no_such_file => Refusal.no_such_file
       :no_such_room => Refusal.no_such_room
@@ -72,14 +77,14 @@ fn parse(datagram: [u8]) -> Request fails Refusal {
   line = text.strip_suffix("\r\n") else text.trim_suffix("\n")
   match line.cut(' ') {
     ("status", none) => :status
-    ("pause", none) => :command(:pause)
-    ("play", none) => :command(:play)
-    ("play", some(file)) => :command(:play_from(parse_file(file)))
-    ("only", some(file)) => :command(:only(parse_file(file)))
+    ("pause", none) => :command(:mix(:pause))
+    ("play", none) => :command(:mix(:play))
+    ("play", some(file)) => :command(:mix(:play_from(parse_file(file))))
+    ("only", some(file)) => :command(:mix(:only(parse_file(file))))
     ("volume", some(rest)) => {
       (number, room) = rest.cut(' ')
       percent = Percent.of(number.to_u64() else fail :bad_volume) else fail :bad_volume
-      :command(:volume(percent, room else fail :no_such_room))
+      :command(:mix(:volume(percent, room else fail :no_such_room)))
     }
     ("delay", some(rest)) => {
       (number, room) = rest.cut(' ')

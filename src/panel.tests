@@ -1,42 +1,47 @@
 import /share/wire { RoomName }
 import ./house { Program }
-import ./mixer { Mixer }
 
-fn new_house() -> House<u8> {
+// A panel, and what it's wired to.
+type Rig { panel: Panel = Panel.new(), controls: Controls, house: House<u8> }
+
+fn Rig.new() -> Rig {
   rooms: List<RoomName> = ["lounge", "family room"]
-  program = Program { rate: 8000, length: 60, allowed_rate: 500 }
-  House.new<u8>(rooms, program, Mixer.new(8000, [10, 20, 30], rooms))
+  Rig {
+    controls: Controls.new(8000, [10, 20, 30], rooms),
+    house: House.new<u8>(rooms, Program { rate: 8000, length: none, allowed_rate: 500 }),
+  }
+}
+
+fn Rig.press(edit self, datagram: [u8], now: Duration, spoiled: [Size] = []) -> Text {
+  @panel.answer(edit @controls, @house, datagram, now, file => spoiled.has(file))
 }
 
 test "each command is read, with or without a newline" {
   (text, request) = each(
     ("status", Request.status),
-    ("pause", Request.command(:pause)),
-    ("play", Request.command(:play)),
-    ("play 3", Request.command(:play_from(3))),
-    ("only 02", Request.command(:only(2))),
-    ("volume 0 lounge", Request.command(:volume(0, "lounge"))),
-    ("volume 100 family room", Request.command(:volume(100, "family room"))),
+    ("pause", Request.command(:mix(:pause))),
+    ("play", Request.command(:mix(:play))),
+    ("play 3", Request.command(:mix(:play_from(3)))),
+    ("only 02", Request.command(:mix(:only(2)))),
+    ("volume 0 lounge", Request.command(:mix(:volume(0, "lounge")))),
+    ("volume 100 family room", Request.command(:mix(:volume(100, "family room")))),
     ("delay 0 lounge", Request.command(:delay(0, "lounge"))),
     ("delay 200 family room", Request.command(:delay(200, "family room"))),
   )
   datagram = text + each("", "\n", "\r\n")
   expect parse(datagram) == request
 
-  var panel = Panel.new(), house = new_house()
-  expect panel.answer(edit house, datagram, 0s, _ => false)
-    == if text == "status" { "paused 1 0:00:00\n" } else { "ok\n" }
+  var rig = Rig.new()
+  expect rig.press(datagram, 0s) == if text == "status" { "paused 1 0:00:00\n" } else { "ok\n" }
 }
 
 fn expect_errors(reason: Str, texts: [Str]) {
-  var panel = Panel.new(), house = new_house()
-  _ = panel.answer(edit house, "play 2", 0s, _ => false)
-  (panel_before, mixer_before) = (copy panel, copy house.mixer)
-  for text in texts {
-    expect panel.answer(edit house, text, 1s, _ => false) == "error: {reason}\n"
-  }
+  var rig = Rig.new()
+  _ = rig.press("play 2", 0s)
+  before = copy rig
+  for text in texts { expect rig.press(text, 1s) == "error: {reason}\n" }
 
-  expect panel == panel_before and house.mixer == mixer_before
+  expect rig.panel == before.panel and rig.controls == before.controls
 }
 
 test "an error gives its reason, and changes nothing" {
@@ -65,32 +70,32 @@ test "an error gives its reason, and changes nothing" {
 }
 
 test "a file that has changed is refused, even in a double press, and nothing else is" {
-  var panel = Panel.new(), house = new_house()
+  var rig = Rig.new()
   text = each("play 2", "only 2")
-  _ = panel.answer(edit house, text, 0s, _ => false)
-  (panel_before, mixer_before) = (copy panel, copy house.mixer)
-  expect panel.answer(edit house, text, each(1s, 9s), file => file == 2)
+  _ = rig.press(text, 0s)
+  before = copy rig
+  expect rig.press(text, each(1s, 9s), spoiled: [2])
     == "error: that file has changed, or can't be read\n"
-  expect panel == panel_before and house.mixer == mixer_before
-  expect panel.answer(edit house, each("play", "play 1", "only 3"), 9s, file => file == 2) == "ok\n"
+  expect rig.panel == before.panel and rig.controls == before.controls
+  expect rig.press(each("play", "play 1", "only 3"), 9s, spoiled: [2]) == "ok\n"
 }
 
 test "any datagram gets one line back" (start: u8, rest: List<u8>) {
-  var panel = Panel.new(), house = new_house()
+  var rig = Rig.new()
   datagram = concat([
     ["", "play ", "only ", "volume ", "volume 40 ", "delay ", "delay 30 "][start % 7],
     rest,
   ])
-  reply = panel.answer(edit house, datagram, 0s, _ => false)
+  reply = rig.press(datagram, 0s)
   expect reply.ends_with("\n") and reply.count("\n") == 1 and reply.size <= 50
 }
 
 // Returns when each command that was obeyed was sent.
 fn obeyed(presses: [(Duration, Str)]) -> List<Duration> {
-  var panel = Panel.new(), house = new_house(), times = List<Duration>()
+  var rig = Rig.new(), times = List<Duration>()
   for (now, text) in presses {
-    _ = panel.answer(edit house, text, now, _ => false)
-    if panel.last_accepted?.at == now { times.push(now) }
+    _ = rig.press(text, now)
+    if rig.panel.last_accepted?.at == now { times.push(now) }
   }
 
   times
@@ -105,11 +110,9 @@ test "a command that repeats the last accepted one within two seconds does nothi
 }
 
 test "a delay replaces the room's last one, and is reported though it has no speaker" {
-  var panel = Panel.new(), house = new_house()
-  for now in [0s, 5s] {
-    expect panel.answer(edit house, "delay 30 family room", now, _ => false) == "ok\n"
-  }
+  var rig = Rig.new()
+  for now in [0s, 5s] { expect rig.press("delay 30 family room", now) == "ok\n" }
 
-  expect house.status(5s).lines()[1..3]
+  expect rig.controls.status(rig.house, 5s).lines()[1..3]
     == ["  lounge: no speaker", "  family room: no speaker, delay 30 ms"]
 }

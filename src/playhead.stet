@@ -4,14 +4,8 @@
 // A delay can't jump during the music, which would lose some or leave a gap. So it changes at once
 // only in a pause, and otherwise slides as fast as the stream's corrections can follow.
 import /share/sound { Sample, silence }
+import ./delay { DelayPlan, Pause, are_silent_in }
 import ./stream { urgent }
-
-// The positions from `start` up to `end`.
-pub data Pause { start: Size, end: Size }
-
-// The delay that a room was given, and the pauses in which it may change at once. They're in order,
-// no two touch, and they reach as far as the stream may be read on this tick.
-pub data DelayPlan { wanted_delay: Size, pauses: [Pause] }
 
 pub type Playhead {
   pub readonly position: Size,       // the next sample to read
@@ -23,12 +17,6 @@ pub type Playhead {
 // Whether it's still to play silence that the wanted delay doesn't need.
 pub spec fn Playhead.has_spare_padding(self, plan: DelayPlan) -> Bool {
   @padding > 0 and @reached_delay > plan.wanted_delay
-}
-
-pub spec fn are_silent_in(pauses: [Pause], music: [Sample]) -> Bool {
-  every pause in pauses {
-    pause.end <= music.size and every at in pause.start..pause.end { music[at] == silence }
-  }
 }
 
 // The stream's first sample is to be played at position `due`.

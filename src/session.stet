@@ -1,9 +1,9 @@
 // One speaker's stay in its room: asking for its reports, and feeding it once its clock is known.
 import /share/sound { Sample, SampleRate }
 import /share/wire { Ask, Ending, Packet, Report }
+import ./delay { DelayPlan }
 import ./drift { DriftMeter, Reading }
 import ./feed { Feed }
-import ./playhead { DelayPlan }
 import ./status { Activity, Playing }
 import ./stream { AllowedRate }
 import ./timeline { Timeline }

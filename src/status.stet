@@ -1,6 +1,7 @@
 // Tells the operator how far apart the rooms are.
+import ./delay { DelayMs }
 import ./drift { Estimate }
-import ./mixer { DelayMs, Progress }
+import ./mixer { Progress }
 import ./stream { Stream }
 
 pub data Playing { lateness: Duration, estimate: Estimate, stream: Stream, resent: Size }

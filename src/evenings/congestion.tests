@@ -118,7 +118,7 @@ test "a speaker whose answers take over a second keeps its room, and waits until
   evening.seat(lounge)
   for time in [10s, 14s, 15s, 20s, 30s] {
     evening.run_until(time)
-    expect evening.house.status(time).lines()[2] == "  lounge: measuring its clock"
+    expect evening.report()[2] == "  lounge: measuring its clock"
     expect (evening.rooms[chapel].heard > 0) == (time >= 15s)
   }
 

@@ -1,6 +1,6 @@
 // The lounge is held back by a delay, or slides to a new one.
 import /share/sound { SampleRate }
-import /src/mixer { DelayMs }
+import /src/delay { DelayMs }
 import ./evening { Evening, Mishap, Network, bad_wifi, lounge, quiet_network }
 import ./glances { Glance, expect_together, expect_true_reports, glances_until, since }
 
@@ -13,21 +13,21 @@ fn delayed_lounge(
 ) -> Evening {
   var evening = Evening.new(rate, length, drifts, quiet_network, takes_commands: true)
   delay_lounge(edit evening, ms)
-  evening.house.obey(:play, 0s)
+  expect evening.send("play") == "ok"
   evening
 }
 
 fn delay_lounge(edit evening: Evening, ms: DelayMs) {
-  evening.house.obey(:delay(ms, "lounge"), evening.now)
+  expect evening.send("delay {ms} lounge") == "ok"
 }
 
 // Plays until the music has ended. No room may have missed any, or started again.
 fn watch_service(edit evening: Evening) -> List<Glance> {
-  glances = glances_until(edit evening, 1s * evening.program.length / evening.program.rate + 6s)
+  glances = glances_until(edit evening, 1s * evening.settings.length / evening.settings.rate + 6s)
   expect evening.house.take_notices() == [:rooms_ready]
   for room in evening.rooms {
-    expect room.silences == 0 and room.position == evening.program.length - 1
-    expect room.heard == evening.program.length + room.inserted - room.dropped
+    expect room.silences == 0 and room.position == evening.settings.length - 1
+    expect room.heard == evening.settings.length + room.inserted - room.dropped
   }
 
   glances

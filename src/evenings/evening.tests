@@ -4,9 +4,10 @@
 import random { Rng }
 import /share/sound { Sample, SampleRate }
 import /share/wire { Count, FromServer, Join, Packet, Report, RoomName, Welcome }
+import /src/controls { Controls }
 import /src/feed { tick_length }
 import /src/house { House, Letter, Notice, Program }
-import /src/mixer { Mixer }
+import /src/panel { Panel }
 import /src/recordings { number_of, numbered_samples }
 import /src/speaker/player { Player }
 import /src/stream { AllowedRate }
@@ -15,6 +16,9 @@ import ./link { Link }
 // The first two rooms. A room's index is also its speaker's address and its session.
 pub const chapel = 0
 pub const lounge = 1
+
+// `length` is that of all the files, in samples.
+pub data Settings { rate: SampleRate, length: Size, allowed_rate: AllowedRate }
 
 pub data Network {
   delay: Duration = 500us,  // at least, each way
@@ -86,12 +90,12 @@ fn Room.count_at(self, time: Duration) -> Count {
   count.to_int(0, (1 << 48) - 1) else panic("out of range")
 }
 
-fn Room.listen_until(edit self, time: Duration, program: Program) {
+fn Room.listen_until(edit self, time: Duration, settings: Settings) {
   samples = @player.play_until(@count_at(time))
   if edit @unjudged is some(unjudged) { return unjudged.append(samples) }
   for sample in samples {
     position = number_of(sample) else {
-      if @position is some(last) and last < program.length - 1 { @silences += 1 }
+      if @position is some(last) and last < settings.length - 1 { @silences += 1 }
       continue
     }
 
@@ -100,7 +104,7 @@ fn Room.listen_until(edit self, time: Duration, program: Program) {
       if position == last { @inserted += 1 } else { @dropped += 1 }
 
       // This allows for the rest of the block, which hasn't been heard yet.
-      expect (@inserted + @dropped - 1) * 1_000_000 <= program.allowed_rate * @heard
+      expect (@inserted + @dropped - 1) * 1_000_000 <= settings.allowed_rate * @heard
     }
 
     @position = position
@@ -119,9 +123,11 @@ pub data InFlight { arrives: Duration, room: Size, datagram: Datagram }
 fn is_sooner(a: InFlight, b: InFlight) -> Bool { a.arrives < b.arrives }
 
 pub data Evening {
-  program: Program,
+  settings: Settings,
   network: Network,
   house: House<Size>,
+  controls: Controls? = none,
+  panel: Panel = Panel.new(),
   rooms: List<Room>,
   link: Link? = none,  // Everything that's sent to a speaker goes through it.
   rng: Rng = random.new(1),
@@ -160,9 +166,11 @@ pub fn Evening.unseated(
   })
 
   names = rooms.map(room => room.name)
-  program = Program { rate, length: file_lengths.sum(), allowed_rate }
-  mixer: Mixer? = if takes_commands { Mixer.new(rate, file_lengths, names) } else { none }
-  Evening { program, network, house: House.new<Size>(names, program, mixer), rooms }
+  settings = Settings { rate, length: file_lengths.sum(), allowed_rate }
+  length: Size? = if takes_commands { none } else { settings.length }
+  controls: Controls? = if takes_commands { Controls.new(rate, file_lengths, names) } else { none }
+  house = House.new<Size>(names, Program { rate, length, allowed_rate })
+  Evening { settings, network, house, controls, rooms }
 }
 
 fn room_name(index: Size) -> RoomName {
@@ -180,7 +188,7 @@ fn new_player(index: Size, rate: SampleRate) -> Player {
 // The room's speaker joins, or starts again. It ignores whatever was on its way.
 pub fn Evening.seat(edit self, index: Size) {
   edit room = @rooms[index]
-  room.player = new_player(index, @program.rate)
+  room.player = new_player(index, @settings.rate)
   room.recent_packets.clear()
   join = Join { session: u64(index), room: room.name }
   for _ in 0..2 { _ = @house.join(index, join, join.session, @now) }
@@ -194,6 +202,16 @@ pub fn Evening.seat(edit self, index: Size) {
 pub fn Evening.restart_lounge(edit self) {
   @seat(lounge)
   @rooms[lounge].position = none
+}
+
+// Returns the panel's reply, without its newline.
+pub fn Evening.send(edit self, command: Str) -> Text {
+  edit controls = @controls else panic("this evening takes no commands")
+  @panel.answer(edit controls, @house, command, @now, _ => false).trim_suffix("\n")
+}
+
+pub fn Evening.report(self) -> List<Text> {
+  (@controls?.status(@house, @now) else @house.status(@now)).lines()
 }
 
 pub fn Evening.cut_off_every_room(edit self, outage: Outage) {
@@ -222,7 +240,7 @@ fn Evening.post(edit self, sent: Duration, room: Size, datagram: Datagram) {
 
 fn Evening.deliver(edit self, flight: InFlight) {
   edit room = @rooms[flight.room]
-  room.listen_until(flight.arrives, @program)
+  room.listen_until(flight.arrives, @settings)
   match flight.datagram {
     :to_server(report) => @house.hear(flight.room, report, flight.arrives)
     :to_speaker(:audio(_, packet)) => {
@@ -232,7 +250,7 @@ fn Evening.deliver(edit self, flight: InFlight) {
     :to_speaker(:ask(ask)) => {
       var report = room.player.answer(ask)
       report.played -= report.played % room.step
-      report.played -= replace(edit room.next_report_short_by, 0s).ms() * @program.rate / 1000
+      report.played -= replace(edit room.next_report_short_by, 0s).ms() * @settings.rate / 1000
       if @rng.float() < @network.wild_counts { report.played = @rng.below(1 << @rng.below(49)) }
       @post(flight.arrives, flight.room, :to_server(report))
     }
@@ -240,11 +258,17 @@ fn Evening.deliver(edit self, flight: InFlight) {
   }
 }
 
+fn read_music(start: Size, count: Size, length: Size) -> List<Sample> {
+  numbered_samples(start, min(count, max(length - start, 0)))
+}
+
 fn Evening.tick(edit self) {
-  length = @program.length
-  letters = @house.play(@now, (start, count) => {
-    numbered_samples(start, min(count, max(length - start, 0)))
-  })
+  length = @settings.length
+  letters = if edit @controls is some(controls) {
+    controls.play(edit @house, @now, (start, count) => read_music(start, count, length))
+  } else {
+    @house.play_as_is(@now, (start, count) => read_music(start, count, length))
+  }
 
   for letter in letters + @house.ask(@now) {
     if letter.message is :audio(_, packet) {
@@ -267,7 +291,7 @@ fn Evening.tick(edit self) {
     @deliver(@in_flight.pop(is_sooner) else panic("it was just there"))
   }
 
-  for edit room in @rooms { room.listen_until(@now, @program) }
+  for edit room in @rooms { room.listen_until(@now, @settings) }
 }
 
 // Plays until then, or until the music ends.
@@ -286,15 +310,15 @@ pub fn Evening.watch_until(edit self, end: Duration, watch: fn(edit Evening)) {
 // Returns how far apart the rooms really are, or none unless all are in the middle of the music.
 pub fn Evening.spread(self) -> Duration? {
   positions = @rooms.filter_map(room => room.position)
-  if positions.size < @rooms.size or positions.has(@program.length - 1) { return none }
-  1s * ((try positions.max()) - (try positions.min())) / @program.rate
+  if positions.size < @rooms.size or positions.has(@settings.length - 1) { return none }
+  1s * ((try positions.max()) - (try positions.min())) / @settings.rate
 }
 
 pub fn Evening.expect_all_was_heard(edit self) {
   expect @house.take_notices() == [:music_started]
   for i, room in @rooms {
-    expect room.silences == 0 and room.position == @program.length - 1
-    expect room.heard == @program.length + room.inserted - room.dropped
+    expect room.silences == 0 and room.position == @settings.length - 1
+    expect room.heard == @settings.length + room.inserted - room.dropped
     :playing(playing) = @house.status(@now).rooms[i].activity else panic("it isn't playing")
     expect (playing.stream.length, playing.stream.inserted, playing.stream.dropped)
       == (room.heard, room.inserted, room.dropped)

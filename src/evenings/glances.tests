@@ -17,7 +17,7 @@ fn glance_at(evening: Evening) -> Glance? {
   :playing(playing) = status.rooms[lounge].activity else return none
   Glance {
     time: evening.now,
-    behind: 1s * samples_behind / evening.program.rate,
+    behind: 1s * samples_behind / evening.settings.rate,
     gap: try status.spread(),
     margin: status.uncertainty(),
     drift_ppm: playing.estimate.drift.map(drift => drift * 1e6),

@@ -4,7 +4,6 @@ import /share/sound { Sample, silence }
 import /share/wire { RoomName }
 import /src/feed { tick_length }
 import /src/mixer { Command, Mixer }
-import /src/panel { Panel }
 import /src/recordings { numbered_samples }
 import /src/stream { Stream }
 import ./evening { Evening, Network, Outage, Room, bad_wifi, chapel, lounge, quiet_network }
@@ -32,7 +31,6 @@ type Listener {
 
 type Service {
   evening: Evening,
-  panel: Panel = Panel.new(),
   listeners: List<Listener> = [Listener {}, Listener {}],
   start: Duration? = none,  // of the timeline
 }
@@ -50,7 +48,7 @@ fn Service.new(
   }
 
   var service = Service { evening }
-  for text in early { expect service.send(text) == "ok" }
+  for text in early { expect service.evening.send(text) == "ok" }
   for room in seated { service.seat(room) }
   service.wait(if seated.size == names.size { 5s } else { 15s })
   expect not service.listeners[chapel].blocks.is_empty()
@@ -125,13 +123,9 @@ fn Service.unplug_for_ten_seconds(edit self, room: Size) {
   @seat(room)
 }
 
-fn Service.send(edit self, text: Str) -> Text {
-  @panel.answer(edit @evening.house, text, @evening.now, _ => false).trim_suffix("\n")
-}
-
 // Returns the position where it should take effect, after the 1.05 seconds that README.md gives.
 fn Service.press(edit self, text: Str) -> Int {
-  expect @send(text) == "ok"
+  expect @evening.send(text) == "ok"
   position_at(@start, @evening.now) + 50_257
 }
 
@@ -204,10 +198,10 @@ fn Service.expect_in_each(edit self, in_chapel: [Part], in_lounge: [Part]) {
 test "it starts paused, plays everything untouched, and waits at the start again" {
   var service = Service.new()
   service.wait(30s)
-  expect service.send("status") == "paused 1 0:00:00"
+  expect service.evening.send("status") == "paused 1 0:00:00"
   play = service.press("play")
   service.wait(100s)
-  expect service.send("status") == "paused 1 0:00:00"
+  expect service.evening.send("status") == "paused 1 0:00:00"
   expect not service.evening.house.is_over(service.evening.now)
   service.expect_in_both([Part { at: play }, zeros(play + 4_320_000)])
 }
@@ -219,9 +213,9 @@ test "a pause of twenty minutes loses no music, and the rooms stay together" {
   service.wait(10s)
   pause = service.press("pause")
   service.wait(3s)
-  expect service.send("status") == "playing 1 0:00:11"
+  expect service.evening.send("status") == "playing 1 0:00:11"
   service.wait(20m)
-  expect service.send("status") == "paused 1 0:00:12"
+  expect service.evening.send("status") == "paused 1 0:00:12"
   resume = service.press("play")
   for _ in 0..40 {
     service.wait(100ms)
@@ -257,12 +251,12 @@ test "`only` stops exactly at its file's end, even if it's paused halfway" {
   }
 
   service.wait(30s)
-  expect service.send("status") == "paused 3 0:00:00"
+  expect service.evening.send("status") == "paused 3 0:00:00"
   third = service.press("play")
   service.wait(5s)
   last = service.press("only 3")
   service.wait(15s)
-  expect service.send("status") == "paused 1 0:00:00"
+  expect service.evening.send("status") == "paused 1 0:00:00"
   service.expect_in_both(
     parts + [
       zeros(end),
@@ -282,7 +276,7 @@ test "`play` during the fade for another file brings the music back" {
   service.wait(1s)
   back = service.press("play")
   service.wait(10s)
-  expect service.send("status") == "playing 1 0:00:19"
+  expect service.evening.send("status") == "playing 1 0:00:19"
   service.expect_in_both([
     Part { at: play },
     Part { at: dip, place: dip - play, slope: -1 },
@@ -362,7 +356,7 @@ test "a double press starts a file once, and a later press starts it again" {
   var service = Service.new()
   first = service.press("play 3")
   service.wait(100ms)
-  expect service.send("play 3") == "ok"
+  expect service.evening.send("play 3") == "ok"
   service.wait(5s)
   again = service.press("play 3")
   service.wait(8s)
@@ -378,7 +372,7 @@ test "errors don't disturb the music" {
   play = service.press("play")
   for text in ["play 0", "only 4", "volume 101 lounge", "volume 40 attic", "PAUSE", ""] {
     service.wait(1s)
-    expect service.send(text).starts_with("error: ")
+    expect service.evening.send(text).starts_with("error: ")
   }
 
   service.wait(5s)
@@ -388,8 +382,6 @@ test "errors don't disturb the music" {
 fn later(parts: [Part], samples: Int) -> List<Part> {
   parts.map(part => Part { ..part, at: part.at + samples })
 }
-
-fn Service.report(self) -> List<Text> { @evening.house.status(@evening.now).lines() }
 
 // All the while, the rooms have to keep time, and the report mustn't take a delay for a gap.
 fn Service.wait_in_step(edit self, time: Duration) {
@@ -403,8 +395,8 @@ fn Service.wait_in_step(edit self, time: Duration) {
 test "a delay that waited for the rooms is in place from the first sample" {
   var service = Service.new(early: ["delay 30 lounge", "play"])
   service.wait_in_step(1m)
-  expect service.report()[1].ends_with(" resent")
-  expect service.report()[2].ends_with(" resent, delay 30 ms")
+  expect service.evening.report()[1].ends_with(" resent")
+  expect service.evening.report()[2].ends_with(" resent, delay 30 ms")
   service.wait_in_step(35s)
   parts = [Part { at: 0 }, zeros(4_320_000)]
   service.expect_in_each(parts, later(parts, 1440))
@@ -442,7 +434,7 @@ test "a change of delay makes that room's pause longer or shorter by as much" {
 test "a delay belongs to its room, and each speaker comes in with it" {
   var service = Service.new(seated: [chapel])
   _ = service.press("delay 80 lounge")
-  expect service.report()[2] == "  lounge: no speaker, delay 80 ms"
+  expect service.evening.report()[2] == "  lounge: no speaker, delay 80 ms"
   play = service.press("play")
   service.wait(2s)
   service.seat(lounge)
@@ -462,12 +454,12 @@ test "a delayed room hears all of an `only`, and is with the other once its dela
   service.wait_in_step(3s)
   only = service.press("only 2")
   service.wait_in_step(22s)
-  expect service.send("status") == "paused 3 0:00:00"
+  expect service.evening.send("status") == "paused 3 0:00:00"
   _ = service.press("delay 0 chapel")
   service.wait_in_step(3s)
   play = service.press("play")
   service.wait_in_step(5s)
-  expect not service.report().any(line => line.contains("delay"))
+  expect not service.evening.report().any(line => line.contains("delay"))
 
   second: List<Part> = [Part { at: only, place: file_2 }, zeros(only + 960_000)]
   third: List<Part> = [Part { at: play, place: file_3 }]
@@ -478,7 +470,7 @@ test "a delayed room's volume slides at the same samples, and `status` goes by t
   var service = Service.new(early: ["delay 200 lounge"])
   play = service.press("play")
   service.wait(5.1s)
-  expect service.send("status") == "playing 1 0:00:04"
+  expect service.evening.send("status") == "playing 1 0:00:04"
   off = service.press("volume 0 lounge")
   service.wait(5s)
   service.expect_in_each(

@@ -12,7 +12,7 @@ fn widest_spread_until(edit evening: Evening, end: Duration) -> Duration {
     if seen.now.ms() % 1000 != 0 { return }
     status = seen.house.status(seen.now)
     if status.spread() is some(reported) {
-      expect (reported - spread).abs() <= status.uncertainty() + 2s / seen.program.rate
+      expect (reported - spread).abs() <= status.uncertainty() + 2s / seen.settings.rate
     }
   })
 
