@@ -15,6 +15,7 @@ import ./panel { Panel }
 import ./playlist { IfChanged, Playlist }
 import ./printer { Reports }
 import ./stream { AllowedRate }
+import ./terminal_log { TerminalLog }
 import ./volume
 
 const goodbye_copies = 8
@@ -227,35 +228,39 @@ fn Server.say_goodbye(edit self) {
   }
 }
 
-// Runs until the music is over or a signal comes, and returns the exit code.
-fn Server.serve(edit self, report_every: Duration) -> u8 {
-  exit_code = tasks.cancel_when(
+// It ends well when the music is over, or a signal comes.
+type Outcome = ended_well | failed
+
+// However it ends, there's a last report, and the speakers are told.
+fn Server.serve(edit self, report_every: Duration) -> Outcome {
+  outcome = tasks.cancel_when(
     () => {
       // A shutdown can interrupt a read, which isn't the file's fault.
       @run(report_every) catch e {
-        if not tasks.is_canceled() { return io.report(1, "{e}") }
+        if not tasks.is_canceled() {
+          Log.line("{e}")
+          return Outcome.failed
+        }
       }
 
-      0
+      Outcome.ended_well
     },
     () => { _ = Signal.wait_for_term() },
   )
 
   @post_report()
   @say_goodbye()
-  exit_code
+  outcome
 }
 
-fn Server.serve_and_print(edit self, options: Options) -> u8 {
-  with Reports = Queue<Text>.new(1) {
-    (exit_code, was_printed) =
-      printer.print_during("listening on {options.listen}", () => @serve(options.report_every))
-    if exit_code == 0 and not was_printed { 101 } else { exit_code }
-  }
+table exit_status(outcome: Outcome, was_last_report_printed: Bool) -> u8 {
+  :failed     | _     => 1
+  :ended_well | false => 101
+  :ended_well | true  => 0
 }
 
-// The exit code is 2 for a bad option, 101 if only the last report is lost, and 1 for any other
-// failure.
+// A bad option exits with 2, and a file or an address that can't be opened with 1. Once the server
+// is listening, `exit_status` decides.
 fn main() -> u8 {
   options = cli.read<Options>("nodrift") catch e { return cli.report(e) }
 
@@ -275,9 +280,10 @@ fn main() -> u8 {
   })
 
   var server = Server { socket, music, house, operator, started: Clock.monotonic() }
-  if printer.terminal_log() is some(log) {
-    with Log = log { server.serve_and_print(options) }
-  } else {
-    server.serve_and_print(options)
+  with Log = TerminalLog.new(), Reports = Queue<Text>.new(1) {
+    greeting = "listening on {options.listen}"
+    (outcome, was_printed) =
+      printer.print_during(greeting, () => server.serve(options.report_every))
+    exit_status(outcome, was_printed)
   }
 }

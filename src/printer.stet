@@ -1,11 +1,7 @@
 // Prints the reports from a task of its own, so that the music never waits for their reader.
-import exec
 import io
-import net
 import queue { Queue, Request, Response }
-import system { LogLevel, LogRecord }
 import tasks
-import unix
 
 // How long the end of the program waits for the last report to be read.
 const last_wait = 1s
@@ -54,20 +50,4 @@ pub fn print_during<R: Owned>(greeting: Str, work: fn() -> R) -> (R, Bool) {
       print_reports()
     },
   )
-}
-
-// The usual log waits a quarter of a second for a terminal that's stopped. This drops the line.
-pub type TerminalLog { terminal: net.ConnId }
-
-pub TerminalLog is Log {
-  fn line(self, line: LogLine) { _ = Net.write_some(@terminal, "{line}\n") }
-  fn record(self, record: LogRecord) { _ = Net.write_some(@terminal, "{record}\n") }
-  fn is_enabled(self, _level: LogLevel) -> Bool { true }
-}
-
-// Returns none unless standard error is a terminal.
-pub fn terminal_log() -> TerminalLog? {
-  if not Terminal.is_terminal(:error) { return none }
-  :ok(terminal) = Exec.standard_stream(:error) else return none
-  TerminalLog { terminal }
 }
