@@ -1,4 +1,5 @@
 import random { Rng }
+import ./estimate { unmeasured_drift }
 
 const rate = 48_000
 

@@ -3,7 +3,7 @@
 import /share/sound { Sample, silence }
 import /share/wire { Count, Packet, packet_size }
 import ./delay { DelayPlan, are_silent_in }
-import ./drift { Estimate }
+import ./estimate { Estimate }
 import ./pacer { Pacer }
 import ./playhead { Playhead }
 import ./stream { AllowedRate, Stream }

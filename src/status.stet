@@ -1,6 +1,6 @@
 // Tells the operator how far apart the rooms are.
 import ./delay { DelayMs }
-import ./drift { Estimate }
+import ./estimate { Estimate }
 import ./mixer { Progress }
 import ./stream { Stream }
 
