@@ -12,15 +12,17 @@
 // has been. While it's slower than that, the line goes on at its drift, and moves only as far as
 // the slow reports prove it wrong.
 //
-// A count may also move in steps. A slip of one step isn't a jump, and the margin allows for it.
+// A count may also move in steps. A slip of one step isn't a jump, and the margin allows for it. A
+// *step* is in samples. The *shortfall* is how much a step can take off a count, in seconds.
 //
 // This is the meter, which keeps the points and decides which to use. The line is in estimate.stet,
 // and the drift's statistics are in slope.stet.
 import /share/sound { SampleRate }
 import ./estimate { Estimate, fit_line }
 import ./points {
-  Point, alike, congested_beyond, is_coarse, median, middle_time, points_for_drift,
-  points_for_estimate, points_for_level_offset, points_for_offset, quick_round_trip, uncongested,
+  Point, congested_beyond, is_coarse, median, middle_time, points_for_drift, points_for_estimate,
+  points_for_level_offset, points_for_offset, quick_round_trip, without_unusually_quick,
+  without_unusually_slow,
 }
 import ./slope { Slope, overall_slope, steady_slope }
 import ./steps { StepFinder }
@@ -96,12 +98,12 @@ fn DriftMeter.keep(edit self, point: Point) {
   if @points.size > max_points { _ = @points.remove(0) }
   if @points.size < points_for_estimate { return }
   @slow_beyond = min(@slow_beyond, @typical_round_trip() + quick_round_trip.float_seconds())
-  step = @largest_step()
-  @estimate = @current_line(@measure_drift(step), step).allowing_for_steps(@points.size)
+  shortfall = @largest_shortfall()
+  @estimate = @current_line(@measure_drift(shortfall), shortfall).allowing_for_steps(@points.size)
 }
 
-// Returns how much shorter the count may be than an exact one.
-fn DriftMeter.largest_step(self) -> F64 {
+// Returns how many seconds shorter the count may be than an exact one.
+fn DriftMeter.largest_shortfall(self) -> F64 {
   sample = 1.0 / F64(@rate)
   if @steps.step() is some(step) { return F64(step - 1) * sample }
 
@@ -119,27 +121,32 @@ fn DriftMeter.typical_round_trip(self) -> F64 {
   min(typical, congested_beyond(median(@points.map(point => point.round_trip))))
 }
 
-fn DriftMeter.is_slow(self, point: Point) -> Bool { point.round_trip > @slow_beyond }
+// This goes by how quick the network has ever been, so every point can be slow. The two filters in
+// points.stet only compare the points with each other.
+fn DriftMeter.is_slower_than_remembered(self, point: Point) -> Bool {
+  point.round_trip > @slow_beyond
+}
 
-fn DriftMeter.measure_drift(edit self, step: F64) -> F64? {
+fn DriftMeter.measure_drift(edit self, shortfall: F64) -> F64? {
   known = @estimate?.drift
 
   // The start of a queue isn't drift, so once there are enough slow points, they're used alone.
-  slow_from = (@points.find_last_where(point => not @is_slow(point)) else -1) + 1
+  slow_from = (@points.find_last_where(point => not @is_slower_than_remembered(point)) else -1) + 1
   is_slow_now = @points.size - slow_from >= points_for_drift
-  points = alike(uncongested(@points[if is_slow_now { slow_from } else { 0 }..]))
+  start = if is_slow_now { slow_from } else { 0 }
+  points = without_unusually_quick(without_unusually_slow(@points[start..]))
 
   // Until the step is sure, a slip is taken for a jump, so that a jump is never taken for drift.
-  sure_step = if @steps.is_sure() { step } else { 0.0 }
+  sure_shortfall = if @steps.is_sure() { shortfall } else { 0.0 }
   Slope { drift, doubt } =
-    steady_slope(points, sure_step, step + 1.0 / F64(@rate)) else return known
-  if (is_slow_now or is_coarse(step)) and doubt > useless_doubt { return known }
+    steady_slope(points, sure_shortfall, shortfall + 1.0 / F64(@rate)) else return known
+  if (is_slow_now or is_coarse(shortfall)) and doubt > useless_doubt { return known }
 
   // Only the best slope so far is taken as it is. Another changes the drift as far as it proves it
   // wrong, allowing for a queue that's growing or shrinking, and for its doubt if that's far worse.
   var leeway = 0.0
   if doubt > @least_doubt {
-    leeway = overall_slope(points, sure_step, point => point.round_trip).abs()
+    leeway = overall_slope(points, sure_shortfall, point => point.round_trip).abs()
   }
 
   if doubt > 2.0 * @least_doubt { leeway += doubt }
@@ -147,23 +154,24 @@ fn DriftMeter.measure_drift(edit self, step: F64) -> F64? {
   (known else drift).clamp(drift - leeway, drift + leeway)
 }
 
-fn DriftMeter.current_line(self, drift: F64?, step: F64) -> Estimate {
+fn DriftMeter.current_line(self, drift: F64?, shortfall: F64) -> Estimate {
   count = if drift is none { points_for_level_offset } else { points_for_offset }
   var latest = @points.last_items(count)
-  previous =
-    @estimate else return fit_line(latest, drift, step, @rate).bounded_by(latest, is_fresh: true)
+  previous = @estimate
+    else return fit_line(latest, drift, shortfall, @rate).bounded_by(latest, is_fresh: true)
 
   // Older points stand in for congested ones, unless the line has had to leave them behind.
   trusted = @points.filter(point => {
-    not @is_slow(point) and (point.time >= latest[0].time or not previous.is_ruled_out_by(point))
+    not @is_slower_than_remembered(point)
+      and (point.time >= latest[0].time or not previous.is_ruled_out_by(point))
   })
 
-  quick = uncongested(trusted)
-  is_fresh = latest.count(point => not @is_slow(point)) >= points_for_estimate
+  quick = without_unusually_slow(trusted)
+  is_fresh = latest.count(point => not @is_slower_than_remembered(point)) >= points_for_estimate
   var line = if is_fresh {
-    fit_line(quick.last_items(count), drift, step, @rate)
+    fit_line(quick.last_items(count), drift, shortfall, @rate)
   } else {
-    previous.continued(drift, step, measured_at: middle_time(@points))
+    previous.continued(drift, shortfall, measured_at: middle_time(@points))
   }
 
   // A median moves when most of its points have, and those are only the quick ones, which could
@@ -172,7 +180,7 @@ fn DriftMeter.current_line(self, drift: F64?, step: F64) -> Estimate {
   if drift is not none and 2 * latest.count(point => line.is_ruled_out_by(point)) > latest.size {
     latest = latest[latest.size / 2..]
     newer = quick.filter(point => point.time >= latest[0].time)
-    if newer.size >= points_for_estimate { line = fit_line(newer, drift, step, @rate) }
+    if newer.size >= points_for_estimate { line = fit_line(newer, drift, shortfall, @rate) }
   }
 
   line.bounded_by(latest, is_fresh)

@@ -1,5 +1,5 @@
 import random { Rng }
-import ./estimate { unmeasured_drift }
+import ./estimate { level_line_error }
 
 const rate = 48_000
 
@@ -41,7 +41,7 @@ test "there's no estimate for the first three seconds" {
     meter.add(reading(0, 100ms * i, 1ms, 1ms))
   }
 
-  expect meter.estimate?.uncertainty == 1ms + unmeasured_drift
+  expect meter.estimate?.uncertainty == 1ms + level_line_error
   expect error_in_ms(meter, 0, 4s) < 0.03
 }
 
@@ -326,7 +326,7 @@ test "whatever the congestion, the line is as close as it says, from 20 seconds 
   congestion = any_congestion(edit rng)
   jump_at = congestion.from + rng.below(100) - 20
   jump_ms = any_size(edit rng, 9) * (rng.below(3) - 1)
-  drift_ppm = rng.below(501) - 250  // as much as `unmeasured_drift` allows for
+  drift_ppm = rng.below(501) - 250  // as much as `level_line_error` allows for
   var trial = Trial { rng, drift_ppm, congestion }
   for second in 0..congestion.until + 130 {
     if second == jump_at { trial.gained += F64(jump_ms) / 1000.0 }

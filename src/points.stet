@@ -17,20 +17,21 @@ pub const smallest_jump = 300us
 // All in seconds. `offset` is the sound that had been played, less the server's time.
 pub data Point { time: F64, offset: F64, round_trip: F64 }
 
-pub fn is_coarse(step: F64) -> Bool { step > smallest_jump.float_seconds() }
+// Whether a count's steps are large enough to pass for jumps. `shortfall` is in seconds.
+pub fn is_coarse(shortfall: F64) -> Bool { shortfall > smallest_jump.float_seconds() }
 
-// Leaves out the periods in which even the quickest round trip was slow. A queue usually builds up
-// in one direction only, which would look like a change in the speaker's clock.
-pub fn uncongested(points: [Point]) -> List<Point> {
+// Leaves out the points that are much slower than the quickest quarter of these. A queue usually
+// builds up in one direction only, which would look like a change in the speaker's clock.
+pub fn without_unusually_slow(points: [Point]) -> List<Point> {
   if points.size < points_for_estimate { return points }
   good_round_trip = sorted_round_trips(points)[max(points.size / 4, points_for_estimate - 1)]
   points.filter(point => point.round_trip <= congested_beyond(good_round_trip))
 }
 
 // A queue that lasts becomes the usual thing, and its points are no longer left out. Then this
-// leaves out the few that escaped it, since the step between the two kinds isn't drift. It takes a
+// leaves out the few that escaped it, since the shift between the two kinds isn't drift. It takes a
 // clear gap between their round trips, or the best points of a jittery network would go too.
-pub fn alike(points: [Point]) -> List<Point> {
+pub fn without_unusually_quick(points: [Point]) -> List<Point> {
   round_trips = sorted_round_trips(points)
   var least = 0.0
   for i in 0..points.size / 2 {
