@@ -182,3 +182,11 @@ test "only a changed file is silent, and it's named once each time that it chang
     expect playlist.read(1, 4) == numbered_samples(1, 4) and Log.line.calls.size == changes
   }
 }
+
+test "a file that only loses half a sample from its end hasn't changed, though it couldn't be opened" {
+  bytes = Layout { ..plain, sound_size: 14 }.bytes()
+  var playlist = open_file(bytes)
+  Fs.files["a.wav"] = bytes[..bytes.size - 2]
+  expect playlist.read(0, 9).size == 3
+  expect open(["a.wav"]) fails Unplayable { problem: :cut_off, .. }
+}

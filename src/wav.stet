@@ -90,6 +90,11 @@ fn read_header(file: io.File, end: Int) -> Header {
   fail Problem.no_sound
 }
 
+// Returns how many bytes of sound a header promises, whether or not the file has them.
+fn promised_size(stated: u32, rest_of_file: Int) -> Int {
+  if stated == unknown_size { rest_of_file } else { Int(stated) }
+}
+
 // Returns how many of the bytes that are left are sound, given the size that the header states.
 fn sound_size(stated: u32, rest_of_file: Int) -> Int fails Problem {
   // Whatever the header says, all that's played is there, and little that's there is left out.
@@ -100,7 +105,7 @@ fn sound_size(stated: u32, rest_of_file: Int) -> Int fails Problem {
     succeeds and result == stated
   }
 
-  size = if stated == unknown_size { rest_of_file } else { Int(stated) }
+  size = promised_size(stated, rest_of_file)
   if size > rest_of_file { fail :cut_off }
   if rest_of_file - size > most_bytes_after_sound { fail :outgrown }
   size
@@ -129,7 +134,11 @@ pub fn Recording.has_changed(self) -> Bool {
   header = read_header(@file, end: @data_offset) catch Problem(_) { return true }
   width = @format.channels.bytes_per_sample
   rest_of_file = @file.size() - @data_offset
-  size = if header.stated_size == unknown_size { rest_of_file } else { Int(header.stated_size) }
+
+  // This isn't `sound_size`, which judges whether a new file's header can be believed. A header
+  // that was believed still holds, however much is added after the sound, and only whole samples of
+  // that have to be there.
+  size = promised_size(header.stated_size, rest_of_file)
   (header.format, header.data_offset, size / width) != (@format, @data_offset, @length)
     or rest_of_file < @length * width
 }
