@@ -212,6 +212,12 @@ pub fn House.play_as_is<Address: Plain, E>(
     if (old self).follows(music) and feed.reads_are_of(music) { @follows(music) }
   }
 
+  claim every room: Text {
+    if (old self).seat(room) is :taken(_, session) and session.ending(now) is none {
+      @seat(room) is :taken(_, _)
+    }
+  }
+
   @play(now, Map(), [], (_, start, count) => read(start, count))
 }
 
