@@ -106,7 +106,7 @@ test "commands wait for the rooms, and a volume is then in place from the first 
   expect not rig.house.is_over(1000h)
 }
 
-test "a command's wait is the one in README.md, in rooms whose blocks don't line up" {
+test "a command's wait is the one in LIMITS.md, in rooms whose blocks don't line up" {
   (rate, allowed_rate, wait) = each(
     (48_000, 500, 1.05s),
     (8000, 500, 1.29s),

@@ -123,7 +123,7 @@ fn Service.unplug_for_ten_seconds(edit self, room: Size) {
   @seat(room)
 }
 
-// Returns the position where it should take effect, after the 1.05 seconds that README.md gives.
+// Returns the position where it should take effect, after the 1.05 seconds that LIMITS.md gives.
 fn Service.press(edit self, text: Str) -> Int {
   expect @evening.send(text) == "ok"
   position_at(@start, @evening.now) + 50_257
