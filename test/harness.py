@@ -69,7 +69,9 @@ class Server:
     def press(self, datagram):
         with socket.socket(socket.AF_INET, socket.SOCK_DGRAM) as panel:
             panel.settimeout(self.reply_within)
-            panel.sendto(datagram, self.control)
+            # Its port may be that of a speaker that was just stopped, which is still being sent music.
+            panel.connect(self.control)
+            panel.send(datagram)
             return panel.recv(100).decode()
 
 

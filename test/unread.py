@@ -26,7 +26,7 @@ def start_server(number, output):
 def is_answering(server):
     try:
         return server.press(b"status").startswith("paused")
-    except TimeoutError:
+    except (TimeoutError, ConnectionRefusedError):  # It isn't listening yet.
         return False
 
 
@@ -89,6 +89,7 @@ def a_speaker_gets_its_goodbye_while_a_pipe_is_full():
     deadline = time.monotonic() + 20
     while not is_answering(server):
         assert time.monotonic() < deadline, "it never answered"
+        time.sleep(0.05)
     with socket.socket(socket.AF_INET, socket.SOCK_DGRAM) as speaker:
         speaker.settimeout(2)
         speaker.connect(server.address)
