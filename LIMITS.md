@@ -3,6 +3,7 @@
 This page says how far the promises in [README.md](README.md) and the rules in [NOTES.md](NOTES.md) go. A speaker's
 *count* is the number of samples that it has played, and its *drift* is how fast its clock is, in parts per million
 (ppm). A *correction* is one sample that's repeated or dropped. To *start again* is to leave the room and rejoin it.
+A *wild* report has a count that's far from the truth, and README.md says what the tests' *bad network* is.
 
 ## How close the rooms are
 - A correction waits for a lull until its room is 0.5 ms off. So in music with no lulls, a fast room and a
@@ -106,7 +107,8 @@ The reported gap can be wrong by more than that:
 - now and then, by a millisecond or two, with heavy jitter while a speaker is new;
 - with some steps of over 25 ms (see "Counts that move in steps").
 
-A room that gets no audio, but still answers the asks, is reported as in step. Only its count of resent packets shows it.
+A room that gets no audio, but whose speaker still answers, is reported as in step. Only its count of resent packets
+shows it.
 
 The music and the commands never wait for a report to be read. **While nothing reads them, as with a full pipe or
 after Ctrl-S, reports are dropped,** apart from the newest. That doesn't change the exit status. But if the last report,

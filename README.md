@@ -1,18 +1,57 @@
 # Hours of Music Without Drift
 
-A UDP server that plays long recordings through several speakers whose clocks run at slightly
-different speeds, and keeps the rooms within a millisecond or two of each other once it has measured
-them, if their speakers count exactly.
+This server plays long recordings through one speaker in each of several rooms, and keeps the rooms together. It was
+written for a funeral home, whose inexpensive speakers drift apart over the hours, because their clocks run at slightly
+different speeds. Once it has measured them, it keeps the rooms within a millisecond or two of each other, as long as
+the speakers count their samples exactly.
 
-Ten times a second it asks each speaker how many samples it has played. From the quickest round trips
-it works out the speaker's steady drift, and makes up for it by repeating or dropping single samples
-where the music is quietest. It sends numbered packets a second before they're due, and sends lost
-ones again while there's time. [PROTOCOL.md](PROTOCOL.md) says what a speaker has to do.
+Ten times a second, it asks each speaker over UDP how many samples it has played. From the quickest answers it works out
+the speaker's steady drift, and it makes up for that by repeating or dropping single samples where the music is
+quietest. It sends numbered packets a second before they're due, and sends lost ones again while there's time.
 
-## Running it
+## Trying it
+You need Stet, bash and Python 3, but no speakers and no recordings. From the top of the project, build the server and
+a stand-in for a speaker:
 
     stet build && stet build src/speaker
-    tmp/main --listen 0.0.0.0:7400 --room chapel --room lounge prelude.wav hymns.wav
+
+Then write three tones to use as music:
+
+```bash
+python3 -c '
+import array, math, wave
+for name, pitch, seconds in ("prelude", 262, 20), ("hymn", 330, 3), ("postlude", 392, 20):
+    with wave.open(f"tmp/{name}.wav", "wb") as file:
+        file.setparams((1, 2, 48000, 0, "NONE", ""))
+        angles = (math.tau * pitch * i / 48000 for i in range(seconds * 48000))
+        file.writeframes(array.array("h", (int(10000 * math.sin(angle)) for angle in angles)))
+'
+```
+
+Now play two of them in two rooms, which takes about half a minute. The chapel's clock is fast by 80 parts in a million
+(ppm), and it loses 5% of its packets. The lounge's clock is slow by 120. Each stand-in writes what it plays to a file,
+as raw 16-bit stereo.
+
+```bash
+tmp/speaker --server 127.0.0.1:7400 --room chapel --drift-ppm 80 --loss 5 > tmp/chapel.pcm &
+tmp/speaker --server 127.0.0.1:7400 --room lounge --drift-ppm -120 > tmp/lounge.pcm &
+tmp/main --listen 127.0.0.1:7400 --room chapel --room lounge tmp/prelude.wav tmp/hymn.wav
+```
+
+All three programs exit when the music ends. The server prints a report every ten seconds, and the last looks like this:
+
+    0:00:23 the rooms are 0.86 ms apart, give or take 0.10 ms
+      chapel: 0.37 ms early, drift +79.9 ppm, 1104079 samples = 1104000 used + 79 inserted - 0 dropped, 267 resent
+      lounge: 0.49 ms late, drift -120.3 ppm, 1103874 samples = 1104000 used + 0 inserted - 126 dropped, 0 resent
+
+The first line says how far apart the rooms are, and "give or take" is how much more the network or a speaker could be
+hiding. Each room's line gives its drift, and accounts for every sample that it was sent. **The report measures a
+speaker's clock and not its sound, so a room that gets no audio is still reported as in step.** The only sign is that
+its count of resent packets keeps climbing.
+
+## Playing your own music
+Give the server an address that the speakers can reach, such as `--listen 0.0.0.0:7400`, a `--room` for each speaker,
+and the files in order. [PROTOCOL.md](PROTOCOL.md) says what a real speaker has to do.
 
 The files are 16-bit PCM WAV, in mono or stereo, all at one rate from 8,000 to 192,000. They're read as they play, so
 they can be hours long, and they follow each other without a gap. The server exits when the last one ends, unless it has
@@ -27,24 +66,9 @@ play it. [LIMITS.md](LIMITS.md#files) says what happens instead.
 | `--max-ppm N` | 500 | The allowed rate: the most corrections in a million samples, from 50 to 5000 |
 | `--report-every TIME` | 10s | How often to print how far apart the rooms are |
 
-To try it without real speakers, run a stand-in for each room. It imitates a poor clock and a lossy
-network, and writes what it plays as raw 16-bit stereo:
-
-    tmp/speaker --server 127.0.0.1:7400 --room chapel --drift-ppm 80 --loss 5 > tmp/chapel.pcm &
-    tmp/speaker --server 127.0.0.1:7400 --room lounge --drift-ppm -120 > tmp/lounge.pcm
-
-The server's reports look like this:
-
-    0:00:35 the rooms are 0.29 ms apart, give or take 0.07 ms
-      chapel: 0.14 ms early, drift +80.3 ppm, 1606937 samples = 1606803 used + 134 inserted - 0 dropped, 299 resent
-      lounge: 0.15 ms late, drift -120.0 ppm, 1606602 samples = 1606803 used + 0 inserted - 201 dropped, 0 resent
-
-"Give or take" is how much a slow network or a coarse count could hide. **The report measures a speaker's clock, and
-not its sound, so a room that gets no audio is still reported as in step.** The only sign is that its count of resent
-packets keeps climbing.
-
 ## Running a service
-With `--control`, the server starts paused at the start of file 1, and returns there after the last file.
+With `--control`, a wall panel can pause the music, choose a file and set each room's volume. The server then starts
+paused at the start of file 1, and returns there after the last file.
 **Anyone who can reach the control address has control,** so choose one that only the panel can reach.
 Nothing sent to the speakers' address is a command. If the address can't be opened, the server exits with 1.
 
@@ -61,18 +85,9 @@ Each datagram is one command, perhaps ending in a newline. It gets one line back
 | `delay MS ROOM` | Play that room MS milliseconds late, from 0 to 200, in place of its last delay. It starts at 0, and outlasts the room's speaker. |
 | `status` | Say what's heard now in a room with no delay, such as `paused 2 0:01:07`. A fade counts as playing. Each report ends with this. |
 
-This short service runs in bash, after the build above. Three tones stand in for the music, and each comment
-begins with the reply.
+This short service plays the three tones from above. Each comment begins with the reply.
 
 ```bash
-python3 -c '
-import array, math, wave
-for name, pitch, seconds in ("prelude", 262, 20), ("hymn", 330, 3), ("postlude", 392, 20):
-    with wave.open(f"tmp/{name}.wav", "wb") as file:
-        file.setparams((1, 2, 48000, 0, "NONE", ""))
-        angles = (math.tau * pitch * i / 48000 for i in range(seconds * 48000))
-        file.writeframes(array.array("h", (int(10000 * math.sin(angle)) for angle in angles)))
-'
 tmp/main --listen 127.0.0.1:7400 --control 127.0.0.1:7401 --room chapel --room "family room" \
   tmp/prelude.wav tmp/hymn.wav tmp/postlude.wav > tmp/reports.txt & server=$!
 tmp/speaker --server 127.0.0.1:7400 --room chapel > tmp/chapel.pcm & chapel=$!
@@ -120,6 +135,7 @@ Each line says where its proof stops, and what's beyond that is only tested. The
 sent. That music, repairs and replies really do go out is only tested.
 
 A *stream* is all that one speaker is sent. Its *source* is the sound that it's made from, before any corrections.
+A *correction* is one sample that's repeated or dropped.
 Each line holds with or without `--control`, unless it says otherwise.
 
 **The music**
@@ -165,8 +181,8 @@ up: that an accepted command reaches the mixer, and that each room is fed from i
 - During the music, a delay slides by at most a sample at a time, and never away from the one that was asked for.
   It waits whenever the room's corrections are over half a millisecond behind. That it gets there, and that the
   room is then really that far behind, are only tested.
-- A new delay doesn't make a speaker start again at the moment when it's given. That it doesn't later is only
-  tested.
+- A new delay leaves what's already in a stream on time, so it can't make the speaker start again before its next block.
+  That it doesn't later is only tested.
 
 **The packets**
 - Within a session, every packet under one number has the same samples and the same count to play at,
@@ -195,47 +211,39 @@ up: that an accepted command reaches the mixer, and that each room is fed from i
   can't hold it up is only tested, with a full pipe and a stopped terminal. slow/unread.sh does that for minutes.
 
 ## What's only tested
-- That the rooms stay together on a bad network, which has 5 ms of jitter each way, 5% loss and 1% wild
-  reports. With clocks 300 in a million apart, in 200 short evenings:
-  - In the first minute they're within 3 ms in nine evenings of ten, and 4.5 ms in all. Most of that
-    builds up before the drift is known. After it they're within 2 ms, as they are in one evening of
-    three hours.
-  - No sample is missed, and the reported gap is within its margin.
-  - One evening is left out, because wild reports outvoted a speaker's first few and it had to start again.
-- That hiccups are made up. On a quiet network, after a jump of 1 to 49 ms from 20 seconds after joining,
-  no sample is missed, the room doesn't go more than 1 ms past its neighbor, and its drift stays within
-  10 ppm. From 20 seconds after the jump, the reported gap is within its margin and half a millisecond.
-  A change of speed is still followed, and one wild report changes nothing.
-- The same on the bad network, for jumps of 12, 20 and 48 ms, 130 seconds after joining. There the room
-  doesn't go more than 2 ms past its neighbor, and its drift stays within 25 ppm. With its jitter but no
-  loss, a jump of 25 to 500 ms is believed in time even if four seconds in ten are congested, and one that's
-  undone after ten seconds is ignored.
-- That the margin is honest during congestion on an otherwise quiet network, with queues of up to 255 ms
-  each way that last up to 200 seconds, and clocks within 250 ppm. From 20 seconds after any jump, a
-  speaker is where the server thinks, to within its margin and a quarter of a millisecond.
-- That a slower network doesn't move a room. Through twenty minutes of a queue of 80 or 200 ms in either
-  direction, or 20 ms in both, rooms with steady clocks are within 2 ms and miss nothing. On the bad network
-  it's 3 ms, for queues of 12 and 80 ms. In 200 slowdowns that are steady, grow or keep changing, a speaker is
-  within 1.5 ms of where the server thinks. A room plays on when its reports are 2.8 seconds late.
-- What LIMITS.md says of steps of up to 25 ms, for 700 speakers with clocks within 255 ppm, and for two such
-  rooms together. Of larger steps, only 43 and 85 ms are tested, and the rest was tried by hand.
-- That commands do what "Running a service" says. Sixty runs of random commands are checked against a plain
-  model, a sample at a time. In eight services, every sample that two drifting speakers play is checked
-  too. After a pause of twenty minutes they're within 1 ms, and through five minutes of
-  commands on the bad network they're within 3 ms. The service above is run as it's written, on other ports.
-- That delays do what "Holding a room back" says. Every sample is checked in five more services. A room with
-  5 ms of jitter and 5% loss stays within 3 ms of a delay of 200 ms for an hour. Slides of 30 and 200 ms arrive
-  in time with clocks within 200 ppm, on a quiet network or the bad one. In forty runs of random commands, a
-  room whose delay keeps changing hears the same music, and the other room's packets are as they'd have been. In 400
-  pauses of 1 ms to 3 seconds, with all sorts of options, each makes as much of a change as it has room for.
-- That packets go out on time, and that lost ones are repaired before they're due, at sample rates
-  from 8,000 to 192,000. After 100 bursts of loss behind queues of up to 250 ms each way, a room misses only what's
-  due before a report and one resend could get through.
-- That the music comes back as "A busy link" in LIMITS.md says. There are 300 simulated links, with one to six rooms, queues of 20
-  to 500 ms, and up to eight seconds of an outage, or of 40% to 120% of the speed that the music needs.
-- That a reply to a join is smaller than the join, and that an offer which isn't taken up soon lapses.
-- That a changed file is never played, in a thousand pairs of small files and in the whole server.
-- Reading WAV files, the messages' bytes, the options and the printed reports.
+Most of these tests simulate the speakers and the network. Their *bad network* has 5 ms of jitter each way, loses 5% of
+its datagrams, and gives a wild count in 1% of the reports.
+
+- **The rooms stay together.** In 200 short evenings on the bad network, with clocks 300 ppm apart, no sample is missed
+  and the reported gap is within its margin. In the first minute the rooms are within 3 ms in nine evenings of ten, and
+  4.5 ms in all. After that they're within 2 ms, as they are in one evening of three hours. One evening is left out,
+  because wild reports made a speaker start again.
+- **A jump in a speaker's count is made up.** After a jump of 1 to 49 ms on a quiet network, from 20 seconds after
+  joining, no sample is missed, the room doesn't go more than 1 ms past its neighbor, and its drift stays within 10 ppm.
+  Jumps of 12, 20 and 48 ms are tried 130 seconds into the bad network, where the figures are 2 ms and 25 ppm. A real
+  change of speed is still followed.
+- **A slower network doesn't move a room.** Through twenty minutes of a queue of up to 200 ms, rooms with steady clocks
+  are within 2 ms and miss nothing. On the bad network it's 3 ms, for queues of 12 and 80 ms.
+- **The report's margin is honest.** In 500 spells of congestion on an otherwise quiet network, a speaker is where the
+  server thinks, to within its margin and a quarter of a millisecond, from 20 seconds after any jump.
+- **Counts that move in steps are allowed for,** as LIMITS.md says. Steps of up to 25 ms are tested in 700 speakers, and
+  in two rooms together. Of larger steps, only 43 and 85 ms are tested.
+- **Packets go out on time, and lost ones are repaired,** at sample rates from 8,000 to 192,000. After 100 bursts of
+  loss, a room misses only what's due before one resend could get through. On 300 busy links, the music comes back
+  after an outage or a slow spell, as LIMITS.md says.
+- **Commands do what "Running a service" says.** Sixty runs of random commands are checked against a plain model, a
+  sample at a time. In eight services, every sample that two drifting speakers play is checked too.
+- **Delays do what "Holding a room back" says.** Every sample is checked in five more services, and a room stays within
+  3 ms of its delay for an hour of jitter and loss. Slides arrive in time, the other room's packets don't change, and
+  each of 400 pauses makes as much of a change as it has room for.
+- **A changed file is never played,** in a thousand pairs of small files and in the whole server.
+- Tests also cover reading WAV files, the messages' bytes, the options, the printed reports and the exit status. They
+  check that a reply to a join is smaller than the join, and that an offer which isn't taken up soon lapses. The two
+  examples above are run as they're written, on other ports.
 
 The server isn't proved never to panic. Arithmetic and indexes that the compiler can't show to be safe
 are checked at run time, and a failed check ends it.
+
+## Changing it
+[AGENTS.md](AGENTS.md) says where things are in the code, and [NOTES.md](NOTES.md) has the rules that must always hold.
+To check a change, run `stet prove --thorough` and then `stet test --thorough --scripts`.
