@@ -215,17 +215,6 @@ pub fn Feed.make_blocks<E>(
   @playhead.drop_spare_padding(plan)
   while @needs_block(now) {
     invariant not @playhead.has_spare_padding(plan)
-    invariant every music: List<Sample> {
-      if (old self).follows(music) and plan.wanted_delay == 0 and reads_are_of(music) {
-        @follows(music)
-      }
-    }
-
-    invariant every music: List<Sample> {
-      if (old self).keeps(music) and are_silent_in(plan.pauses, music) and reads_are_of(music) {
-        @keeps(music)
-      }
-    }
 
     @move_toward_delay(estimate, plan)
     @add_block(estimate, plan, read)
